@@ -1,0 +1,149 @@
+// One bottle, from being made to being empty. Only this file can change one.
+import json { Json }
+import ./clocks { Clocks, Handling, Limits }
+import ./family { Twin }
+import ./minutes { Minute, Stamp }
+
+pub const max_ml = 360
+
+pub type Ml = Int where 0 <= it <= max_ml
+
+pub type Step =
+  | chilled
+  | taken_out
+  | warmed
+  // A feed is kept here and nowhere else. Its amount is zero until it's finished.
+  | started(twin: Twin, drunk_ml: Ml)
+  | finished
+  | poured_away
+
+pub data Mark { stamp: Stamp, step: Step }
+
+pub type Refusal = empty | being_fed | not_being_fed | no_change | too_much
+
+pub type Bottle {
+  pub readonly made: Stamp,
+  // What the parents call it. A number is used again once its bottle is long gone.
+  pub readonly number: Int,
+  pub readonly made_ml: Ml,
+  pub readonly discarded_ml: Ml,
+  pub readonly remaining_ml: Ml,
+  pub readonly marks: List<Mark>,
+}
+  claim @marks.sum(mark => mark.drunk_ml()) + @discarded_ml + @remaining_ml == @made_ml
+
+pub Bottle is Json
+
+pub fn Bottle.new(made: Stamp, number: Int, ml: Ml) -> Bottle {
+  Bottle { made, number, made_ml: ml, discarded_ml: 0, remaining_ml: ml, marks: [] }
+}
+
+pub fn Mark.drunk_ml(self) -> Int {
+  if @step is :started(_, ml) { ml } else { 0 }
+}
+
+table handling(step: Step) -> Handling {
+  :chilled       => :chill
+  :warmed        => :warm
+  :started(_, _) => :start
+  else           => :other
+}
+
+pub fn Bottle.drunk_ml(self) -> Int {
+  claim result + @discarded_ml + @remaining_ml == @made_ml
+
+  @marks.sum(mark => mark.drunk_ml())
+}
+
+pub fn Bottle.is_empty(self) -> Bool { @remaining_ml == 0 }
+
+pub fn Bottle.last_step(self) -> Step? { @marks.last()?.step }
+
+pub fn Bottle.is_being_fed(self) -> Bool { @last_step() is some(:started(_, _)) }
+
+pub fn Bottle.was_started_by(self, twin: Twin) -> Bool {
+  @marks.any(mark => mark.step is :started(fed, _) and fed == twin)
+}
+
+spec fn replayed(made_at: Minute, marks: [Mark]) -> Clocks {
+  last = marks.last() else return Clocks(made_at)
+  replayed(made_at, marks[..marks.size - 1]).after(handling(last.step), last.stamp.at)
+}
+
+// The clocks are worked out from the marks, so they follow any time that's corrected.
+pub fn Bottle.clocks(self) -> Clocks {
+  claim result == replayed(@made.at, @marks)
+
+  var running = Clocks(@made.at)
+  for index, mark in @marks {
+    invariant running == replayed(@made.at, @marks[..index])
+
+    running = running.after(handling(mark.step), mark.stamp.at)
+  }
+
+  running
+}
+
+pub fn Bottle.is_past(self, limits: Limits, now: Minute) -> Bool { @clocks().is_past(limits, now) }
+
+// Moves the bottle into the fridge or out of it.
+pub fn Bottle.set_chilled(edit self, is_chilled: Bool, stamp: Stamp) {
+  claim if succeeds {
+    @clocks() == (old @clocks()).after(if is_chilled { :chill } else { :other }, stamp.at)
+  }
+
+  // The fridge never brings back a bottle that's past a limit.
+  claim every limits: Limits {
+    every later: Minute {
+      if stamp.at <= later and (old self).is_past(limits, stamp.at) { @is_past(limits, later) }
+    }
+  }
+
+  @check_is_idle()
+  if @clocks().is_chilled == is_chilled { fail Refusal.no_change }
+  @marks.push(Mark { stamp, step: if is_chilled { :chilled } else { :taken_out } })
+}
+
+pub fn Bottle.warm(edit self, stamp: Stamp) {
+  claim if succeeds { @clocks() == (old @clocks()).after(:warm, stamp.at) }
+
+  @check_is_idle()
+  @marks.push(Mark { stamp, step: :warmed })
+}
+
+pub fn Bottle.start(edit self, twin: Twin, stamp: Stamp) {
+  claim if succeeds { @clocks() == (old @clocks()).after(:start, stamp.at) }
+
+  @check_is_idle()
+  @marks.push(Mark { stamp, step: :started(twin, 0) })
+}
+
+// Ends the feed. Whatever wasn't drunk stays in the bottle.
+pub fn Bottle.finish(edit self, drunk_ml: Ml, stamp: Stamp) {
+  claim if succeeds { @remaining_ml == old @remaining_ml - drunk_ml }
+  claim @discarded_ml == old @discarded_ml and @made_ml == old @made_ml
+
+  some(:started(twin, 0)) = @last_step() else fail Refusal.not_being_fed
+  if drunk_ml > @remaining_ml { fail Refusal.too_much }
+  @marks[@marks.size - 1].step = :started(twin, drunk_ml)
+  @remaining_ml -= drunk_ml
+  @marks.push(Mark { stamp, step: :finished })
+}
+
+pub fn Bottle.pour_away(edit self, stamp: Stamp) {
+  claim if succeeds {
+    @is_empty() and @discarded_ml == old @discarded_ml + old @remaining_ml
+  }
+
+  claim @made_ml == old @made_ml
+
+  @check_is_idle()
+  @discarded_ml += @remaining_ml
+  @remaining_ml = 0
+  @marks.push(Mark { stamp, step: :poured_away })
+}
+
+fn Bottle.check_is_idle(self) {
+  if @is_empty() { fail Refusal.empty }
+  if @is_being_fed() { fail Refusal.being_fed }
+}

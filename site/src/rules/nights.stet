@@ -1,0 +1,79 @@
+// A night runs from when a parent begins it until one ends it. The entries in between belong to it.
+import ./family { Parent }
+import ./journal { Journal, Tap }
+import ./minutes { Minute, Stamp }
+
+pub const nights_kept = 30
+
+pub data Night { began: Stamp, ended: Stamp? = none }
+
+pub fn Night.has(self, stamp: Stamp) -> Bool { @began <= stamp and stamp <= (@ended else stamp) }
+
+// Oldest first.
+pub fn all(journal: Journal) -> List<Night> {
+  var found = List<Night>()
+  for tap in journal.taps {
+    match tap.event {
+      :began(_) => found.push(Night { began: tap.stamp })
+      :ended if not found.is_empty() => found[found.size - 1].ended = tap.stamp
+      else => {}
+    }
+  }
+
+  found
+}
+
+pub fn running(journal: Journal) -> Night? {
+  night = try all(journal).last()
+  if night.ended is none { night } else { none }
+}
+
+pub fn taps_in(journal: Journal, night: Night) -> List<Tap> {
+  journal.taps.filter(tap => night.has(tap.stamp))
+}
+
+// Who has the babies, since when, and whether the other parent is up too.
+pub data Duty { parent: Parent, since: Minute, has_help: Bool = false }
+
+pub fn Duty.after(self, tap: Tap) -> Duty {
+  match tap.event {
+    :began(parent) | :took_over(parent) => Duty { parent, since: tap.stamp.at }
+    :got_up => Duty { ..self, has_help: true }
+    :lay_down => Duty { ..self, has_help: false }
+    else => self
+  }
+}
+
+// This is none between nights.
+pub fn duty(journal: Journal) -> Duty? {
+  night = try running(journal)
+  var current = Duty { parent: :first, since: night.began.at }
+  for tap in taps_in(journal, night) { current = current.after(tap) }
+  current
+}
+
+// Does nothing if a night is running already.
+pub fn begin(edit journal: Journal, parent: Parent, now: Minute) {
+  if running(journal) is not none { return }
+  journal.record(:began(parent), now)
+  forget_old_nights(edit journal)
+}
+
+pub fn hand_over(edit journal: Journal, to: Parent, now: Minute) {
+  if duty(journal)?.parent == to.other() { journal.record(:took_over(to), now) }
+}
+
+pub fn end(edit journal: Journal, now: Minute) {
+  if running(journal) is not none { journal.record(:ended, now) }
+}
+
+// A browser has little room. This counts nights and not days, so a wrong clock can't erase any.
+fn forget_old_nights(edit journal: Journal) {
+  nights = all(journal)
+  if nights.size <= nights_kept { return }
+
+  oldest = nights[nights.size - nights_kept].began
+  journal.taps.retain(tap => tap.stamp >= oldest)
+  journal.bottles.retain(bottle => not bottle.is_empty() or bottle.clocks().handled_at >= oldest.at)
+  journal.settled.retain(id => id >= oldest.id)
+}

@@ -143,6 +143,15 @@ pub fn Bottle.pour_away(edit self, stamp: Stamp) {
   @marks.push(Mark { stamp, step: :poured_away })
 }
 
+// Gives the feed at this position to a twin, and leaves the amounts and the clocks as they were.
+pub fn Bottle.reassign(edit self, index: Size, to: Twin) {
+  require index < @marks.size
+  claim @made_ml == old @made_ml and @remaining_ml == old @remaining_ml
+  claim @drunk_ml() == old @drunk_ml()
+
+  if @marks[index].step is :started(_, ml) { @marks[index].step = :started(to, ml) }
+}
+
 fn Bottle.check_is_idle(self) {
   if @is_empty() { fail Refusal.empty }
   if @is_being_fed() { fail Refusal.being_fed }

@@ -1,12 +1,4 @@
-// Logs a ten-minute feed from a new bottle, and returns the feed's id.
-fn feed(edit journal: Journal, twin: Twin, ml: Ml, at: Minute) -> Int {
-  bottle_id = journal.next_id
-  _ = journal.make_bottle(150, at, false)
-  feed_id = journal.next_id
-  journal.move_bottle(bottle_id, :start(twin), at)
-  journal.move_bottle(bottle_id, :finish(ml), at + 10)
-  feed_id
-}
+import ./helpers { feed }
 
 fn totals(journal: Journal) -> List<(Int, Int)> {
   nights.all(journal)

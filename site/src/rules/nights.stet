@@ -2,12 +2,16 @@
 import ./family { Parent }
 import ./journal { Journal, Tap }
 import ./minutes { Minute, Stamp }
+import ./spans { Span }
 
 pub const nights_kept = 30
 
 pub data Night { began: Stamp, ended: Stamp? = none }
 
 pub fn Night.has(self, stamp: Stamp) -> Bool { @began <= stamp and stamp <= (@ended else stamp) }
+
+// The part of the night that has gone by.
+pub fn Night.window(self, now: Minute) -> Span { spans.between(@began.at, @ended?.at else now) }
 
 // Oldest first.
 pub fn all(journal: Journal) -> List<Night> {

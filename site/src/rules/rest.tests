@@ -1,0 +1,67 @@
+import ./helpers { feed }
+import ./journal { Care }
+
+test "a parent can sleep off duty, or on duty while both twins do" {
+  var journal = Journal {}
+  nights.begin(edit journal, :first, 0)
+  journal.record(:cared(:first, :fell_asleep), 10)
+  journal.record(:cared(:second, :fell_asleep), 30)
+  _ = journal.make_bottle(120, 50, true)
+  _ = feed(edit journal, :second, 90, 150)
+  journal.record(:got_up, 165)
+  journal.record(:cared(:second, :fell_asleep), 170)
+  journal.record(:lay_down, 180)
+  nights.hand_over(edit journal, :second, 240)
+  night = nights.all(journal)[0]
+
+  expect longest_chance(journal, night, :first, 300) == spans.between(50, 150)
+  expect longest_chance(journal, night, :second, 300) == spans.between(0, 165)
+  expect longest_chance(journal, night, :first, 420) == spans.between(240, 420)
+}
+
+test "a parent whose twins never settle has no chance" {
+  var journal = Journal {}
+  nights.begin(edit journal, :first, 0)
+  expect longest_chance(journal, nights.all(journal)[0], :first, 60) is none
+}
+
+type Act = wait | care(Twin, Care) | settle_both | swap | help | stop_helping
+
+// The model walks through the night a minute at a time, and counts each parent's unbroken run.
+test "the longest chance agrees with counting minute by minute" (acts: List<Act>, parent: Parent) {
+  var journal = Journal {}, now = 0, run = 0, longest = 0
+  var on_duty = Parent.first, is_helping = false, asleep = [false, false]
+  nights.begin(edit journal, on_duty, now)
+  for act in acts {
+    match act {
+      :wait => now += 1
+      :care(twin, care) => {
+        journal.record(:cared(twin, care), now)
+        asleep[Int(twin)] = care == :fell_asleep
+      }
+      :settle_both => {
+        for twin in Twin.all { journal.record(:cared(twin, :fell_asleep), now) }
+        asleep = [true, true]
+      }
+      :swap => {
+        (on_duty, is_helping) = (on_duty.other(), false)
+        nights.hand_over(edit journal, on_duty, now)
+      }
+      :help | :stop_helping => {
+        is_helping = act == :help
+        journal.record(if is_helping { :got_up } else { :lay_down }, now)
+      }
+    }
+
+    is_free = if parent == on_duty { asleep[0] and asleep[1] } else { not is_helping }
+    if act is :wait {
+      run = if is_free { run + 1 } else { 0 }
+    } else if parent == on_duty or act is :swap | :help | :stop_helping {
+      run = 0
+    }
+
+    longest = max(longest, run)
+  }
+
+  expect (longest_chance(journal, nights.all(journal)[0], parent, now)?.minutes() else 0) == longest
+}

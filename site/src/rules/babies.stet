@@ -6,7 +6,7 @@ import ./minutes { Minute, Stamp }
 import ./nights { Night }
 import ./spans { Span }
 
-pub type Activity = tapped(Care) | fed
+pub type Activity = tapped(Care) | fed(bottle_id: Int)
 
 pub data Happening { key stamp: Stamp, twin: Twin, activity: Activity }
 
@@ -19,7 +19,7 @@ pub fn happenings(journal: Journal, night: Night) -> List<Happening> {
   }
 
   for feed in feeds.in_night(journal, night) {
-    found.push(Happening { stamp: feed.stamp, twin: feed.twin, activity: :fed })
+    found.push(Happening { stamp: feed.stamp, twin: feed.twin, activity: :fed(feed.bottle_id) })
   }
 
   found.sorted_by(happening => happening.stamp)
@@ -29,6 +29,8 @@ pub fn happenings(journal: Journal, night: Night) -> List<Happening> {
 pub fn Happening.leaves_asleep(self) -> Bool { @activity == :tapped(:fell_asleep) }
 
 pub fn Happening.is_change(self) -> Bool { @activity is :tapped(:wet | :dirty) }
+
+pub fn Happening.is_feed(self) -> Bool { @activity is :fed(_) }
 
 // A twin is awake until the log says otherwise.
 pub fn is_asleep(happened: [Happening], twin: Twin) -> Bool {

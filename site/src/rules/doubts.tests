@@ -1,0 +1,83 @@
+import ./helpers { feed }
+
+// A night in which the taps come a minute apart, from minute 1. Their ids count up from 2.
+fn night_with(taps: [(Twin, Care)]) -> Journal {
+  var journal = Journal {}
+  nights.begin(edit journal, :first, 0)
+  for index, (twin, care) in taps { journal.record(:cared(twin, care), index + 1) }
+  journal
+}
+
+fn reasons(journal: Journal) -> List<Reason> {
+  in_night(journal, nights.all(journal)[0]).map(doubt => doubt.reason)
+}
+
+fn both_asleep() -> Journal {
+  night_with([(:first, :fell_asleep), (:second, :fell_asleep)])
+}
+
+test "falling asleep twice is doubted while the other twin is awake, until it's vouched for" {
+  var journal = night_with([(:first, :fell_asleep), (:first, :fell_asleep)])
+  expect reasons(journal) == [:already_asleep]
+  journal.settled.push(3)
+  expect reasons(journal).is_empty()
+}
+
+test "waking twice is doubted while the other twin sleeps, but not just after a feed began" {
+  var journal = both_asleep()
+  _ = feed(edit journal, :second, 90, 100)
+  expect reasons(journal).is_empty()
+  journal.record(:cared(:second, :woke), 115)
+  expect reasons(journal) == [:already_awake]
+
+  var catching_up = both_asleep()
+  catching_up.record(:cared(:second, :wet), 100)
+  catching_up.record(:cared(:second, :woke), 105)
+  expect reasons(catching_up).is_empty()
+}
+
+test "feeding the sleeping twin is doubted while the other is awake and unfed" {
+  var journal = both_asleep()
+  journal.record(:cared(:second, :woke), 100)
+  _ = feed(edit journal, :first, 90, 105)
+  expect reasons(journal) == [:was_asleep(4)]
+}
+
+test "waking the second twin for their turn isn't doubted" {
+  var journal = both_asleep()
+  journal.record(:cared(:second, :woke), 100)
+  _ = feed(edit journal, :second, 90, 105)
+  _ = feed(edit journal, :first, 90, 120)
+  expect reasons(journal).is_empty()
+}
+
+test "a second bottle is doubted for 45 minutes, if the other twin is awake and unfed" {
+  for (second_at, expected) in [(55, [Reason.just_fed(45)][..]), (56, [])] {
+    var journal = night_with([])
+    _ = feed(edit journal, :first, 90, 10)
+    _ = feed(edit journal, :first, 90, second_at)
+    expect reasons(journal) == expected
+  }
+
+  var both_fed = night_with([])
+  for twin in [Twin.second, :first, :first] { _ = feed(edit both_fed, twin, 90, 10) }
+  expect reasons(both_fed).is_empty()
+}
+
+test "going back to the same bottle isn't doubted" {
+  var journal = night_with([])
+  _ = feed(edit journal, :first, 40, 10)
+  journal.move_bottle(journal.bottles[0].made.id, :start(:first), 30)
+  expect reasons(journal).is_empty()
+}
+
+test "two wet diapers in a row are doubted, but a wet and a dirty one aren't" {
+  expect reasons(night_with([(:first, :wet), (:first, :wet)])) == [:just_changed(1)]
+  expect reasons(night_with([(:first, :wet), (:first, :dirty)])).is_empty()
+  expect reasons(night_with([(:second, :wet), (:first, :wet), (:first, :wet)])).is_empty()
+}
+
+test "the twins are judged alike" (taps: List<(Twin, Care)>) {
+  swapped = taps.map(((twin, care)) => (twin.other(), care))
+  expect reasons(night_with(taps)) == reasons(night_with(swapped))
+}

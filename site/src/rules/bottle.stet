@@ -152,6 +152,44 @@ pub fn Bottle.reassign(edit self, index: Size, to: Twin) {
   if @marks[index].step is :started(_, ml) { @marks[index].step = :started(to, ml) }
 }
 
+// The most that the finished feed at this position could have been.
+pub fn Bottle.most_for_feed(self, index: Size) -> Int {
+  @marks[index].drunk_ml() + @remaining_ml + @discarded_ml
+}
+
+// Corrects how much was drunk. If the bottle is empty by now, the difference was poured away.
+pub fn Bottle.correct_amount(edit self, index: Size, drunk_ml: Ml) {
+  require index < @marks.size
+  claim if succeeds { @marks[index].drunk_ml() == drunk_ml }
+  claim if (old self).is_empty() { @is_empty() }
+  claim @made_ml == old @made_ml
+
+  :started(twin, _) = @marks[index].step else fail Refusal.not_being_fed
+  if index == @marks.size - 1 { fail Refusal.being_fed }
+  left = Ml.of(@most_for_feed(index) - drunk_ml) else fail Refusal.too_much
+  (@remaining_ml, @discarded_ml) = if @is_empty() { (0, left) } else { (left, 0) }
+  @marks[index].step = :started(twin, drunk_ml)
+}
+
+// Corrects the time of the bottle's making or of one of its marks.
+pub fn Bottle.correct_time(edit self, id: Int, at: Minute) {
+  if @made.id == id { @made.at = at }
+  if @marks.find_where(mark => mark.stamp.id == id) is some(index) { @marks[index].stamp.at = at }
+}
+
+// Removes the latest mark, as one that never happened, and puts back any milk that it took.
+pub fn Bottle.take_back(edit self) {
+  claim @made_ml == old @made_ml
+
+  last = @marks.pop() else return
+  @remaining_ml += last.drunk_ml() + @discarded_ml
+  @discarded_ml = 0
+  if @last_step() is some(:started(twin, drunk_ml)) {
+    @marks[@marks.size - 1].step = :started(twin, 0)
+    @remaining_ml += drunk_ml
+  }
+}
+
 fn Bottle.check_is_idle(self) {
   if @is_empty() { fail Refusal.empty }
   if @is_being_fed() { fail Refusal.being_fed }

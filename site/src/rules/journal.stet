@@ -79,6 +79,8 @@ pub fn Journal.move_bottle(edit self, id: Int, move: Move, now: Minute) {
   }
 }
 
+pub fn Journal.tap(self, id: Int) -> Tap? { @taps.first_where(tap => tap.stamp.id == id) }
+
 pub fn Journal.bottle(self, id: Int) -> Bottle? {
   @bottles.first_where(bottle => bottle.made.id == id)
 }

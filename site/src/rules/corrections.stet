@@ -1,0 +1,103 @@
+// Putting the log right afterward: the wrong twin, the wrong time, the wrong amount, or a stray
+// tap.
+import ./bottle { Ml }
+import ./family { Twin }
+import ./feeds
+import ./journal { Event, Journal, NoSuchEntry, Tap }
+import ./minutes { Minute, Stamp }
+import ./nights
+import ./spans { Span }
+
+// A parent has said whose entry this is, so it isn't doubted again.
+pub fn give_to(edit journal: Journal, id: Int, twin: Twin) {
+  if journal.taps.find_where(tap => tap.stamp.id == id) is some(index) {
+    :cared(_, care) = journal.taps[index].event else fail NoSuchEntry {}
+    journal.taps[index].event = :cared(twin, care)
+  } else {
+    feeds.reassign(edit journal, id, twin)
+  }
+
+  if not journal.settled.has(id) { journal.settled.push(id) }
+}
+
+pub fn set_amount(edit journal: Journal, id: Int, drunk_ml: Ml) {
+  place = feeds.find_mark(journal, id) else fail NoSuchEntry {}
+  journal.bottles[place.bottle].correct_amount(place.mark, drunk_ml)
+}
+
+// Moves an entry as near to `wanted` as it may go.
+pub fn set_time(edit journal: Journal, id: Int, wanted: Minute, now: Minute) {
+  range = time_range(journal, id, now) else fail NoSuchEntry {}
+  at = wanted.clamp(range.from, range.to)
+  for edit bottle in journal.bottles { bottle.correct_time(id, at) }
+  for edit tap in journal.taps {
+    if tap.stamp.id == id { tap.stamp.at = at }
+  }
+
+  journal.taps.sort_by(tap => tap.stamp)
+}
+
+// The times that an entry can be moved to. It stays in its night and out of the future, and a
+// bottle's steps and the parents' shifts each keep their order.
+pub fn time_range(journal: Journal, id: Int, now: Minute) -> Span? {
+  if journal.tap(id) is some(tap) {
+    return between_neighbors(tap.stamp, fences_of(journal, tap.event), now)
+  }
+
+  if journal.bottle(id) is some(bottle) {
+    return spans.between(0, bottle.marks.first()?.stamp.at else max(now, bottle.made.at))
+  }
+
+  place = try feeds.find_mark(journal, id)
+  bottle = journal.bottles[place.bottle]
+  mark = bottle.marks[place.mark]
+  var fences = [bottle.made] + bottle.marks.map(other => other.stamp)
+  if mark.step is :started(_, _) { fences.append(stamps_where(journal, is_edge)) }
+  between_neighbors(mark.stamp, fences, now)
+}
+
+// The entries that a tap can't be moved past.
+fn fences_of(journal: Journal, event: Event) -> List<Stamp> {
+  match event {
+    :began(_) | :ended => stamps_where(journal, _ => true) + feeds.all(journal).map(it => it.stamp)
+    :cared(_, _) | :noted(_) => stamps_where(journal, is_edge)
+    else => stamps_where(journal, other => other is not :cared(_, _) | :noted(_))
+  }
+}
+
+fn is_edge(event: Event) -> Bool { event is :began(_) | :ended }
+
+fn stamps_where(journal: Journal, is_wanted: fn(Event) -> Bool) -> List<Stamp> {
+  journal.taps.filter(tap => is_wanted(tap.event)).map(tap => tap.stamp)
+}
+
+fn between_neighbors(stamp: Stamp, fences: [Stamp], now: Minute) -> Span {
+  from = fences.filter(fence => fence < stamp).map(fence => fence.at).max() else 0
+  to = fences.filter(fence => fence > stamp).map(fence => fence.at).min() else max(now, stamp.at)
+  spans.between(from, to)
+}
+
+// For a night that nobody remembered to end.
+pub fn end_at_last_entry(edit journal: Journal, now: Minute) {
+  if nights.running(journal) is none { return }
+  id = journal.next_id
+  nights.end(edit journal, now)
+  set_time(edit journal, id, 0, now)
+}
+
+// A bottle's steps are taken back from the latest, and only the latest night can be reopened.
+pub fn can_remove(journal: Journal, id: Int) -> Bool {
+  if journal.tap(id) is some(tap) {
+    return not is_edge(tap.event) or (tap.event == :ended and journal.taps.last() == tap)
+  }
+
+  if journal.bottle(id) is some(bottle) { return feeds.of_bottle(bottle).is_empty() }
+  journal.bottles.any(bottle => bottle.marks.last()?.stamp.id == id)
+}
+
+pub fn remove(edit journal: Journal, id: Int) {
+  if not can_remove(journal, id) { fail NoSuchEntry {} }
+  journal.taps.retain(tap => tap.stamp.id != id)
+  journal.bottles.retain(bottle => bottle.made.id != id)
+  if feeds.find_mark(journal, id) is some(place) { journal.bottles[place.bottle].take_back() }
+}

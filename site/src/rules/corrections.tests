@@ -1,0 +1,122 @@
+import ./babies
+import ./helpers { feed }
+import ./journal { Care, Move }
+
+fn amounts(journal: Journal) -> (Int, Int, Int) {
+  bottle = journal.bottles[0]
+  (bottle.drunk_ml(), bottle.discarded_ml, bottle.remaining_ml)
+}
+
+fn begun_at(minute: Minute) -> Journal {
+  var journal = Journal {}
+  nights.begin(edit journal, :first, minute)
+  journal
+}
+
+test "a corrected amount comes out of the bottle, or out of what was poured away" {
+  var journal = begun_at(0)
+  id = feed(edit journal, :first, 90, 10)
+  set_amount(edit journal, id, 100)
+  expect amounts(journal) == (100, 0, 50)
+  journal.move_bottle(journal.bottles[0].made.id, :pour_away, 30)
+  set_amount(edit journal, id, 70)
+  expect amounts(journal) == (70, 80, 0)
+  expect set_amount(edit journal, id, 155) fails bottle.Refusal.too_much
+}
+
+test "a bottle's steps are taken back from the latest, and the milk comes back" {
+  var journal = begun_at(0)
+  id = feed(edit journal, :first, 90, 10)
+  bottle_id = journal.bottles[0].made.id
+  journal.move_bottle(bottle_id, :pour_away, 30)
+  expect not can_remove(journal, id) and not can_remove(journal, bottle_id)
+  remove(edit journal, id + 2)
+  expect amounts(journal) == (90, 0, 60)
+  remove(edit journal, id + 1)
+  expect amounts(journal) == (0, 0, 150) and journal.bottles[0].is_being_fed()
+  remove(edit journal, id)
+  remove(edit journal, bottle_id)
+  expect journal.bottles.is_empty()
+}
+
+test "a tap can move past other taps, but not out of its night" {
+  var journal = begun_at(100)
+  journal.record(:cared(:first, :woke), 110)
+  journal.record(:cared(:first, :fell_asleep), 120)
+  expect time_range(journal, 3, 130) == spans.between(100, 130)
+  set_time(edit journal, 3, 50, 130)
+  expect journal.taps.map(tap => (tap.stamp.id, Int(tap.stamp.at)))
+    == [(1, 100), (3, 100), (2, 110)]
+}
+
+test "a forgotten night ends at its last entry" {
+  var journal = begun_at(100)
+  journal.record(:cared(:first, :woke), 700)
+  end_at_last_entry(edit journal, 1500)
+  expect nights.all(journal)[0].window(1500) == spans.between(100, 700)
+}
+
+type Pick = Int where 0 <= it < 12
+
+type Act =
+  | wait
+  | toggle_night
+  | care(Twin, Care)
+  | make(Pick, Bool)
+  | move(Pick, Move)
+  | feed_now(Pick, Twin)
+  | retime(Pick, Pick)
+  | amount(Pick, Ml)
+  | give(Pick, Twin)
+  | erase(Pick)
+
+fn perform(edit journal: Journal, act: Act, now: Minute) {
+  is_night = nights.running(journal) is not none
+  ids = journal.bottles.map(it => it.made.id)
+  recent = journal.next_id - 1
+  match act {
+    :wait => {}
+    :toggle_night if is_night => nights.end(edit journal, now)
+    :toggle_night => nights.begin(edit journal, :first, now)
+    :care(twin, care) => if is_night { journal.record(:cared(twin, care), now) }
+    :make(ago, is_chilled) => _ = journal.make_bottle(150, now - ago, is_chilled)
+    :move(_, :start(_)) | :feed_now(_, _) if not is_night => {}
+    :move(pick, move) => journal.move_bottle(ids.get(pick % 3) else return, move, now)
+    :feed_now(pick, twin) => _ = feed(edit journal, twin, pick * 10, now - 10)
+    :retime(pick, shift) => set_time(edit journal, recent - pick, now + 20 - shift * 10, now)
+    :amount(pick, ml) => set_amount(edit journal, recent - pick, ml)
+    :give(pick, twin) => give_to(edit journal, recent - pick, twin)
+    :erase(pick) => remove(edit journal, recent - pick)
+  }
+}
+
+test "after any corrections, the log is in order and the nights account for all the milk" (
+  acts: List<Act>,
+) {
+  var journal = begun_at(1000), now = 1000
+  for act in acts {
+    if act is :wait | :feed_now(_, _) { now += 10 }
+    _ = perform(edit journal, act, now) catch _ {}
+
+    expect journal.latest_minute() <= now
+    for it in journal.bottles {
+      stamps = [it.made] + it.marks.map(mark => mark.stamp)
+      expect stamps == stamps.sorted()
+    }
+
+    var in_nights = 0, listed = 0
+    for night in nights.all(journal) {
+      for twin in Twin.all {
+        baby = babies.night_of(journal, night, twin, now)
+        in_nights += baby.drunk_ml
+        listed += baby.feeds.sum(it => it.drunk_ml)
+      }
+    }
+
+    // A bottle with milk in it outlasts the thirty nights that are kept, and so do its feeds.
+    oldest = nights.all(journal)[0].began
+    forgotten = feeds.all(journal).filter(it => it.stamp < oldest).sum(it => it.drunk_ml)
+    expect forgotten == 0 or nights.all(journal).size == nights.nights_kept
+    expect in_nights + forgotten == journal.bottles.sum(it => it.drunk_ml()) and listed == in_nights
+  }
+}

@@ -1,0 +1,18 @@
+import test_tabs { BrowserTab, open_tab }
+
+with test_tabs
+
+pub fn fill_names(tab: BrowserTab) {
+  tab.type("Twin on the left", "Ada")
+  tab.type("Twin on the right", "Ben")
+  tab.type("One parent", "Maya")
+  tab.type("The other parent", "Sam")
+}
+
+// A tab's clock starts at 9:00 AM.
+pub fn open_set_up() -> BrowserTab {
+  tab = open_tab("/")
+  fill_names(tab)
+  tab.click("Start our log")
+  tab
+}

@@ -1,0 +1,115 @@
+// The names and the bottle limits. This is both the first screen's form and the settings.
+import unicode
+import ../rules/clocks { Allowance, Limit, Limits }
+import ../rules/family { Household }
+import ../words
+
+// A limit as it's typed. A blank box counts as zero.
+data Typed { hours: Int?, minutes: Int? }
+
+data Problem { message: Text }
+
+fn Typed.of(allowance: Allowance) -> Typed {
+  Typed { hours: allowance / 60, minutes: allowance % 60 }
+}
+
+fn read_allowance(typed: [Typed], limit: Limit) -> Allowance {
+  (hours, minutes) = (typed[Int(limit)].hours else 0, typed[Int(limit)].minutes else 0)
+  if 0 <= hours <= clocks.max_allowance
+      and 0 <= minutes <= clocks.max_allowance
+      and Allowance.of(hours * 60 + minutes) is some(allowance) {
+    return allowance
+  }
+
+  fail Problem { message: "“{words.limit_name(limit)}” has to be from 1 minute to 7 days." }
+}
+
+fn read_names(first: Str, second: Str, who: Str) -> (Text, Text) {
+  names = (unicode.trim(first), unicode.trim(second))
+  if names.0.is_empty() or names.1.is_empty() {
+    fail Problem { message: "Give both {who} a name." }
+  }
+
+  if unicode.name_key(names.0) == unicode.name_key(names.1) {
+    fail Problem { message: "Give the {who} different names, so the log can tell them apart." }
+  }
+
+  (names.0, names.1)
+}
+
+fn read_household(draft: Household, typed: [Typed]) -> Household {
+  (first_twin, second_twin) = read_names(draft.first_twin, draft.second_twin, "twins")
+  (first_parent, second_parent) = read_names(draft.first_parent, draft.second_parent, "parents")
+  limits = Limits {
+    since_made: read_allowance(typed, :since_made),
+    out_of_fridge: read_allowance(typed, :out_of_fridge),
+    since_warmed: read_allowance(typed, :since_warmed),
+    since_started: read_allowance(typed, :since_started),
+  }
+
+  Household { first_twin, second_twin, first_parent, second_parent, limits }
+}
+
+table hint(limit: Limit) -> Str {
+  :since_made    => "Runs wherever the bottle is."
+  :out_of_fridge => "Every trip out is added up."
+  :since_warmed  => "From the first warming."
+  :since_started => "From when a baby first starts it."
+}
+
+pub view HouseholdForm(initial: Household, submit: Str, on.save: Household) {
+  var draft = initial
+  var typed = Limit.all.map(limit => Typed.of(initial.limits.allowance(limit)))
+  var problem: Text? = none
+
+  fn save() {
+    @problem = none
+    household = read_household(@draft, @typed) catch found {
+      @problem = found.message
+      return
+    }
+
+    on.save(household)
+  }
+
+  <form class="panel" on.submit={save()}>
+    <h2>"Who's in the house?"</h2>
+    <div class="names">
+      <NameField label="Twin on the left" name={edit @draft.first_twin}/>
+      <NameField label="Twin on the right" name={edit @draft.second_twin}/>
+      <NameField label="One parent" name={edit @draft.first_parent}/>
+      <NameField label="The other parent" name={edit @draft.second_parent}/>
+    </div>
+    <hgroup>
+      <h2>"How long is a bottle good for?"</h2>
+      <p>
+        "Check these against your milk's label or your clinician's advice. They apply to every bottle, and the page knows nothing else about milk."
+      </p>
+    </hgroup>
+    for limit in Limit.all {
+      <LimitFields limit={limit} typed={edit @typed[Int(limit)]}/>
+    }
+    if @problem is some(message) { <p class="alert danger" role="alert">{message}</p> }
+    <button class="primary">{submit}</button>
+  </form>
+}
+
+view NameField(label: Str, edit name: Text) {
+  <label>{label} <input maxlength="14" autocomplete="off" value={edit @name}/></label>
+}
+
+view LimitFields(limit: Limit, edit typed: Typed) {
+  name = words.limit_name(limit)
+
+  <div class="limit">
+    <div>{name} <small>{hint(limit)}</small></div>
+    <span class="input">
+      <input aria-label="{name}, hours" inputmode="numeric" value={edit @typed.hours}/>
+      "h"
+    </span>
+    <span class="input">
+      <input aria-label="{name}, minutes" inputmode="numeric" value={edit @typed.minutes}/>
+      "min"
+    </span>
+  </div>
+}

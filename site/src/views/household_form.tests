@@ -1,0 +1,29 @@
+import test_tabs { open_tab, role }
+import ../helpers { fill_names }
+
+with test_tabs
+
+test "the form says what's wrong, and keeps what it's given" {
+  tab = open_tab("/")
+  tab.click("Start our log")
+  expect tab.texts(role(:alert)) == ["Give both twins a name."]
+
+  fill_names(tab)
+  tab.type("The other parent", " maya")
+  tab.click("Start our log")
+  expect tab.is_visible("Give the parents different names, so the log can tell them apart.")
+
+  tab.type("The other parent", "Sam")
+  for hours in ["", "0", "-1", "169", "9000000000000000"] {
+    tab.type("Since warmed, hours", hours)
+    tab.click("Start our log")
+    expect tab.is_visible("“Since warmed” has to be from 1 minute to 7 days.")
+  }
+
+  tab.type("Since warmed, hours", "")
+  tab.type("Since warmed, minutes", "90")
+  tab.click("Start our log")
+  tab.reload()
+  expect tab.value("Twin on the right") == "Ben"
+  expect (tab.value("Since warmed, hours"), tab.value("Since warmed, minutes")) == ("1", "30")
+}

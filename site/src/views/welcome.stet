@@ -1,0 +1,23 @@
+import ../state
+import ./face { Face }
+import ./household_form { HouseholdForm }
+
+pub view Welcome() {
+  <main>
+    <header>
+      <div class="faces">
+        <Face twin={:first} mood={:asleep}/><Face twin={:second} mood={:awake}/>
+      </div>
+      <h1>"Twins Night Handover"</h1>
+      <p>
+        "Leave it in the kitchen and tap with one thumb. It follows sleep, feeds and each bottle's clock, and briefs whoever wakes up next."
+      </p>
+      <small>"There's no account. Everything stays in this browser."</small>
+    </header>
+    <HouseholdForm
+      initial={state.household}
+      submit="Start our log"
+      on.save={state.set_household(value)}
+    />
+  </main>
+}

@@ -50,3 +50,49 @@ input { min-height: 2.75rem; }
   border-radius: 1.4rem;
   background: var(--card);
 }
+
+/* The screen scrolls above a row of tabs, which stays under the thumb. */
+body:has(.dock) { display: grid; grid-template: minmax(0, 1fr) auto / minmax(0, 1fr); height: 100dvh; }
+body:has(.dock) > main { min-height: 0; }
+
+.screen {
+  display: flex;
+  flex-direction: column;
+  gap: var(--gutter);
+  height: 100%;
+  margin: 0;
+  padding: var(--gutter) max(var(--gutter), (100% - 78rem) / 2) 4.5rem;
+  overflow-y: auto;
+}
+
+.screen > * { flex: none; }
+
+.dock {
+  display: flex;
+  justify-content: center;
+  gap: 0.25rem;
+  margin: 0;
+  padding: 0.4rem var(--gutter) max(0.4rem, env(safe-area-inset-bottom));
+  border: 0;
+  border-top: 1px solid var(--border);
+  background: #0d0f22;
+  box-shadow: none;
+}
+
+.dock [role="tab"] {
+  display: flex;
+  flex: 0 1 11rem;
+  flex-direction: column;
+  gap: 0.1rem;
+  min-height: 3.5rem;
+  padding: 0;
+  border: 0;
+  border-radius: var(--radius);
+  box-shadow: none;
+  font-size: 0.85rem;
+}
+
+.dock svg { width: 1.35rem; height: 1.35rem; }
+.dock [aria-selected="true"] { background: var(--card); color: var(--lamp); }
+
+.toasts { --toasts-inset: auto var(--gutter) 4.9rem auto; }

@@ -1,13 +1,43 @@
+import icons { Icon }
+import widgets/tabs
 import widgets/toasts
 import ./state
-import ./views/household_form { HouseholdForm }
+import ./views/settings { Settings }
+import ./views/tonight { Tonight }
 import ./views/welcome { Welcome }
 
+table Screen | label: Str | icon: icons.Drawing {
+  tonight    | "Tonight"  | icons.moon_star
+  settings   | "Settings" | icons.settings
+}
+
 view Page() {
-  if state.is_set_up {
-    <HouseholdForm initial={state.household} submit="Save" on.save={state.set_household(value)}/>
-  } else {
-    <Welcome/>
-  }
+  if state.is_set_up { <Screens/> } else { <Welcome/> }
   <toasts.ToastList/>
+}
+
+view Screens() {
+  var screen = Screen.tonight
+
+  <main>
+    <tabs.Panel id="screens" class="screen" key={@screen}>
+      match @screen {
+        :tonight => <Tonight/>
+        :settings => <Settings/>
+      }
+    </tabs.Panel>
+  </main>
+  <tabs.Tabs
+    id="screens"
+    class="dock"
+    aria-label="Screens"
+    items={Screen.all}
+    selected={@screen}
+    on.select={@screen = value}
+  >
+    view label(item) {
+      <Icon name={item.icon}/>
+      {item.label}
+    }
+  </tabs.Tabs>
 }

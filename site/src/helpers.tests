@@ -16,3 +16,10 @@ pub fn open_set_up() -> BrowserTab {
   tab.click("Start our log")
   tab
 }
+
+// Maya has the first shift, from 9:00 AM.
+pub fn open_night() -> BrowserTab {
+  tab = open_set_up()
+  tab.click("Maya")
+  tab
+}

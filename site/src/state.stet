@@ -1,7 +1,12 @@
 // What the page knows, and the only code that changes it.
 import storage
+import widgets/toasts
 import ./rules/clocks { starting_limits }
 import ./rules/family { Household }
+import ./rules/journal { Event, Journal }
+import ./rules/minutes { Minute, minute_of }
+import ./rules/nights
+import ./words
 
 const nobody = Household {
   first_twin: "",
@@ -13,8 +18,64 @@ const nobody = Household {
 
 // The :unsent area is the one that outlasts a crash or a flat battery.
 live saved_household = storage.slot("household", nobody, area: :unsent)
+live saved_journal = storage.slot("journal", Journal {}, area: :unsent)
+
+// The device's clock, which is what bottles are judged by.
+pub var now = minute_of(Clock.now())
 
 pub live household = @saved_household.value
 pub live is_set_up = @household != nobody
 
+pub live journal = @saved_journal.value
+pub live tonight = nights.running(@journal)
+pub live duty = nights.duty(@journal)
+
+// The log runs on to this, so that it stays whole if the device's clock is put back.
+pub live log_now = max(@now, @journal.latest_minute())
+
+// A tablet stops its timers while it sleeps, so the clock is read often and not just once a minute.
+task keep_time {
+  loop {
+    await sleep(1s)
+    @now = minute_of(Clock.now())
+  }
+}
+
 pub fn set_household(household: Household) { @saved_household.set(household) }
+
+pub fn record(event: Event) {
+  change(words.event(@household, event), (current, minute) => current.record(event, minute))
+}
+
+// Makes one change to the journal, which is saved whole or not at all, and offers to undo it.
+pub fn change<E>(done: Str, make_change: pure fn(edit Journal, Minute) fails E) {
+  @now = minute_of(Clock.now())
+  minute = @now
+  (before, after) = @saved_journal.change(current => {
+    earlier = copy current
+    make_change(edit current, minute)
+    (earlier, copy current)
+  }) catch _ {
+    toasts.show("That has changed in the meantime, so nothing was logged.", kind: :warning)
+    return
+  }
+
+  if before != after { offer_undo(done, before, after) }
+}
+
+action offer_undo(done: Text, before: Journal, after: Journal) {
+  restart if running
+
+  if not await toasts.show_with_button(done, "Undo", duration: 8s) { return }
+
+  // Another tab may have logged something since, which mustn't be lost.
+  is_undone = @saved_journal.change(current => {
+    if current != after { return false }
+    current = before
+    true
+  })
+
+  if not is_undone {
+    toasts.show("The log has changed since, so that wasn't undone.", kind: :warning)
+  }
+}

@@ -24,6 +24,7 @@ test "the form says what's wrong, and keeps what it's given" {
   tab.type("Since warmed, minutes", "90")
   tab.click("Start our log")
   tab.reload()
+  tab.click("Settings")
   expect tab.value("Twin on the right") == "Ben"
   expect (tab.value("Since warmed, hours"), tab.value("Since warmed, minutes")) == ("1", "30")
 }

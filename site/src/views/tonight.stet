@@ -1,0 +1,20 @@
+// The screen that stays open all night.
+import ../rules/family { Twin }
+import ../state
+import ./duty_bar { BeginNight, DutyBar }
+import ./twin_card { TwinCard }
+
+pub view Tonight() {
+  if state.duty is some(duty) { <DutyBar duty={duty}/> }
+  <div class="tonight">
+    <div class="nursery">
+      if state.tonight is some(night) {
+        <div class="twins">
+          for twin in Twin.all { <TwinCard twin={twin} night={night}/> }
+        </div>
+      } else {
+        <BeginNight/>
+      }
+    </div>
+  </div>
+}

@@ -1,0 +1,46 @@
+.twin {
+  container-type: inline-size;
+  display: grid;
+  grid-template-rows: 1fr auto auto;
+  gap: 0.8rem;
+  min-width: 0;
+  transition: background-color 0.4s, border-color 0.4s;
+}
+
+.awake {
+  border-color: color-mix(in srgb, var(--own) 60%, var(--card));
+  background: color-mix(in srgb, var(--own) 10%, var(--card));
+}
+
+header { --face-size: clamp(4rem, 32cqi, 7.5rem); display: flex; gap: 1rem; align-items: center; }
+header > div { min-width: 0; }
+h2 { overflow-wrap: anywhere; color: var(--own); font-size: clamp(1.3rem, 10cqi, 2rem); line-height: 1.15; }
+.status-line { font-size: clamp(1rem, 6.5cqi, 1.3rem); font-weight: 600; }
+small, dt { color: var(--muted-foreground); }
+
+.facts { display: grid; gap: 0.2rem; }
+.facts > div { display: flex; justify-content: space-between; gap: 0.4rem; }
+
+.pad { display: grid; grid-template-columns: 1fr 1fr; gap: 0.5rem; }
+
+.pad button {
+  flex-direction: column;
+  gap: 0.2rem;
+  min-width: 0;
+  min-height: clamp(3.9rem, 9.5dvh, 5.5rem);
+  padding: 0.25rem;
+  border-color: transparent;
+  background: var(--secondary);
+  font-size: 1.05rem;
+}
+
+.pad button:active { background: var(--accent); }
+.pad button :global(svg) { width: 1.4rem; height: 1.4rem; color: var(--own); }
+.pad .current { border-color: var(--own); background: color-mix(in srgb, var(--own) 18%, var(--secondary)); }
+
+@container (width < 14rem) {
+  header { flex-direction: column; gap: 0.1rem; text-align: center; }
+  .facts { font-size: 0.85rem; }
+  .pad { gap: 0.35rem; }
+  .pad button { font-size: 0.95rem; }
+}

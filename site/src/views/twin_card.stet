@@ -1,0 +1,100 @@
+// One twin's side of the screen. Its buttons never move, so a thumb can learn where they are.
+import icons { Icon }
+import widgets/toasts
+import ../rules/babies { BabyNight }
+import ../rules/doubts
+import ../rules/family { Twin }
+import ../rules/journal { Care }
+import ../rules/minutes { since }
+import ../rules/nights { Night }
+import ../state
+import ../words
+import ./face { Face, Mood }
+
+// The same button again within this time is a slip of the thumb.
+const double_tap = 1s
+
+table button_for(care: Care) -> (Str, icons.Drawing) {
+  :fell_asleep => ("Asleep", icons.moon)
+  :woke        => ("Awake", icons.sun)
+  :wet         => ("Wet", icons.droplet)
+  :dirty       => ("Dirty", icons.cloud)
+}
+
+pub view TwinCard(twin: Twin, night: Night) {
+  live name = state.household.twin(twin)
+  live baby = babies.night_of(state.journal, night, twin, state.log_now)
+  live mood: Mood = if @baby.latest.is_asleep { :asleep } else { :awake }
+
+  <section class="panel twin twin-{twin.name}" class.awake={@mood != :asleep} aria-label={@name}>
+    <header>
+      <Face twin={twin} mood={@mood}/>
+      <div>
+        <h2>{@name}</h2>
+        <p class="status-line">
+          "{if @baby.latest.is_asleep { "Asleep" } else { "Awake" }} {words.length(@baby.latest.span.minutes())}"
+        </p>
+        <small>"since {words.time(@baby.latest.span.from)}"</small>
+      </div>
+    </header>
+    <Facts baby={@baby}/>
+    <div class="pad">
+      for care in Care.all {
+        <CareButton twin={twin} care={care} night={night} is_asleep={@baby.latest.is_asleep}/>
+      }
+    </div>
+  </section>
+}
+
+view Facts(baby: BabyNight) {
+  <dl class="facts">
+    <div>
+      <dt>"Fed"</dt>
+      <dd>
+        if baby.feeds.last() is some(feed) {
+          {words.ago(since(feed.stamp.at, state.log_now))}
+        } else {
+          "not yet"
+        }
+      </dd>
+    </div>
+    <div>
+      <dt>"Changed"</dt>
+      <dd>
+        if baby.changes.last() is some(change) {
+          {words.ago(since(change.stamp.at, state.log_now))}
+        } else {
+          "not yet"
+        }
+      </dd>
+    </div>
+    <div><dt>"Tonight"</dt><dd class="total">"{baby.drunk_ml} ml"</dd></div>
+  </dl>
+}
+
+view CareButton(twin: Twin, care: Care, night: Night, is_asleep: Bool) {
+  live name = state.household.twin(twin)
+
+  action tap() {
+    skip if running
+
+    if doubts.is_pointless(care, babies.happenings(state.journal, night)) {
+      toasts.show("Both twins are already {if is_asleep { "asleep" } else { "awake" }}.")
+    } else {
+      state.record(:cared(twin, care))
+    }
+
+    await sleep(double_tap)
+  }
+
+  (label, icon) = button_for(care)
+
+  <button
+    class.current={care == if is_asleep { :fell_asleep } else { :woke }}
+    aria-label="{@name}: {label}"
+    on.click={tap()}
+  >
+    <Icon name={icon}/>
+    {label}
+  </button>
+}

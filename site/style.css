@@ -42,6 +42,8 @@ h2 { font-size: 1.2rem; }
 
 /* Every control is large enough for a thumb. */
 button { min-height: 3rem; height: auto; font-weight: 600; touch-action: manipulation; }
+button:where(:not(.primary, .ghost, .danger, .plain, [role="tab"], th *)) { background: var(--secondary); }
+button:where(:not(.primary, .ghost, .danger, .plain, [role="tab"], th *)):active { background: var(--accent); }
 input { min-height: 2.75rem; }
 
 .panel {
@@ -61,7 +63,7 @@ body:has(.dock) > main { min-height: 0; }
   gap: var(--gutter);
   height: 100%;
   margin: 0;
-  padding: var(--gutter) max(var(--gutter), (100% - 78rem) / 2) 4.5rem;
+  padding: var(--gutter) max(var(--gutter), (100% - 78rem) / 2);
   overflow-y: auto;
 }
 
@@ -95,4 +97,10 @@ body:has(.dock) > main { min-height: 0; }
 .dock svg { width: 1.35rem; height: 1.35rem; }
 .dock [aria-selected="true"] { background: var(--card); color: var(--lamp); }
 
-.toasts { --toasts-inset: auto var(--gutter) 4.9rem auto; }
+/* Toasts are at the top, where they cover no button that a thumb is about to press. */
+.toasts { --toasts-inset: 0.4rem 0 auto 0; margin-inline: auto; }
+
+/* A sheet sets its own width and margins in its style attribute. */
+dialog.thumb-sheet { width: min(100%, 32rem) !important; margin-inline: auto !important; border-radius: 1.4rem 1.4rem 0 0; }
+.pair { display: grid; grid-auto-columns: 1fr; grid-auto-flow: column; gap: 0.6rem; }
+.pair > button { min-width: 0; min-height: 3.75rem; white-space: normal; }

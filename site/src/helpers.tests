@@ -23,3 +23,10 @@ pub fn open_night() -> BrowserTab {
   tab.click("Maya")
   tab
 }
+
+// Makes bottles of the same amount as last time, which is 120 ml to begin with.
+pub fn make_bottles(tab: BrowserTab, count: Int, place: Str = "Straight in the fridge") {
+  tab.click("Make bottles")
+  for _ in 1..count { tab.click("How many: more") }
+  tab.click(place)
+}

@@ -1,11 +1,13 @@
 // What the page knows, and the only code that changes it.
 import storage
 import widgets/toasts
+import ./rules/bottle { Bottle }
 import ./rules/clocks { starting_limits }
-import ./rules/family { Household }
-import ./rules/journal { Event, Journal }
+import ./rules/family { Household, Twin }
+import ./rules/journal { Event, Journal, Move }
 import ./rules/minutes { Minute, minute_of }
 import ./rules/nights
+import ./rules/shelf
 import ./words
 
 const nobody = Household {
@@ -30,6 +32,13 @@ pub live journal = @saved_journal.value
 pub live tonight = nights.running(@journal)
 pub live duty = nights.duty(@journal)
 
+pub live on_shelf = @journal.bottles.filter(bottle => not bottle.is_empty())
+
+// The bottle to use first, for each twin in turn.
+pub live suggestions = Twin.all.map(twin => {
+  shelf.suggest(@on_shelf, twin, @household.limits, @now).map(position => copy @on_shelf[position])
+})
+
 // The log runs on to this, so that it stays whole if the device's clock is put back.
 pub live log_now = max(@now, @journal.latest_minute())
 
@@ -45,6 +54,12 @@ pub fn set_household(household: Household) { @saved_household.set(household) }
 
 pub fn record(event: Event) {
   change(words.event(@household, event), (current, minute) => current.record(event, minute))
+}
+
+pub fn move_bottle(bottle: Bottle, move: Move) {
+  change(words.move(@household, bottle.number, move), (current, minute) => {
+    current.move_bottle(bottle.made.id, move, minute)
+  })
 }
 
 // Makes one change to the journal, which is saved whole or not at all, and offers to undo it.

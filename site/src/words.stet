@@ -1,8 +1,10 @@
 // How the page says things.
 import locale
+import ./rules/bottle { Bottle }
 import ./rules/clocks { Limit }
 import ./rules/family { Household }
-import ./rules/journal { Care, Event }
+import ./rules/feeds
+import ./rules/journal { Care, Event, Move }
 import ./rules/minutes { Minute, moment_of }
 
 pub fn time(at: Minute) -> Text { locale.moment_time(moment_of(at)) }
@@ -40,6 +42,37 @@ pub fn event(household: Household, happened: Event) -> Text {
     :cared(twin, given) => care(household.twin(twin), given)
     :noted(note) => "Note: {note}"
   }
+}
+
+pub fn move(household: Household, number: Int, done: Move) -> Text {
+  match done {
+    :chill => "Bottle {number} went in the fridge"
+    :take_out => "Bottle {number} came out of the fridge"
+    :warm => "Bottle {number} was warmed"
+    :start(twin) => "{household.twin(twin)} started bottle {number}"
+    :finish(drunk_ml) => "{drunk_ml} ml was drunk from bottle {number}"
+    :pour_away => "Bottle {number} was poured away"
+  }
+}
+
+// What's in a bottle and where it is, as in "40 of 120 ml, left by Ada, in the fridge".
+pub fn contents(household: Household, bottle: Bottle) -> Text {
+  is_full = bottle.remaining_ml == bottle.made_ml
+  amount = if is_full {
+    "{bottle.made_ml} ml"
+  } else {
+    "{bottle.remaining_ml} of {bottle.made_ml} ml"
+  }
+
+  drinker = feeds.of_bottle(bottle).last().map(feed => household.twin(feed.twin))
+  place = match bottle.last_step() {
+    some(:started(twin, _)) => return "{amount}, {household.twin(twin)} is drinking it"
+    some(:chilled) => "in the fridge"
+    some(:warmed) => "warmed"
+    else => "out"
+  }
+
+  if drinker is some(name) { "{amount}, left by {name}, {place}" } else { "{amount}, {place}" }
 }
 
 pub table limit_name(limit: Limit) -> Str {

@@ -4,6 +4,7 @@ import ../rules/family { Parent }
 import ../rules/nights { Duty }
 import ../state
 import ../words
+import ./controls { TapButton }
 import ./face { Face }
 
 pub view DutyBar(duty: Duty) {
@@ -16,7 +17,7 @@ pub view DutyBar(duty: Duty) {
         "since {words.time(duty.since)}" if duty.has_help { ", with {@resting} helping" }
       </p>
     </hgroup>
-    <button on.click={state.record(if duty.has_help { :lay_down } else { :got_up })}>
+    <TapButton on.tap={state.record(if duty.has_help { :lay_down } else { :got_up })}>
       if duty.has_help {
         <Icon name={icons.bed}/>
         "{@resting}'s back in bed"
@@ -24,7 +25,7 @@ pub view DutyBar(duty: Duty) {
         <Icon name={icons.users}/>
         "{@resting}'s up too"
       }
-    </button>
+    </TapButton>
     <time class="wide-only">{words.time(state.now)}</time>
   </header>
 }
@@ -39,15 +40,15 @@ pub view BeginNight() {
     <div class="choices">
       for parent in Parent.all {
         name = state.household.parent(parent)
-        <button
+        <TapButton
           class="primary"
-          on.click={state.change(
+          on.tap={state.change(
             "{name} began the night",
             (journal, now) => nights.begin(edit journal, parent, now),
           )}
         >
           {name}
-        </button>
+        </TapButton>
       }
     </div>
   </section>

@@ -1,6 +1,7 @@
 // The screen that stays open all night.
 import ../rules/family { Twin }
 import ../state
+import ./bottle_shelf { BottleShelf }
 import ./duty_bar { BeginNight, DutyBar }
 import ./twin_card { TwinCard }
 
@@ -16,5 +17,6 @@ pub view Tonight() {
         <BeginNight/>
       }
     </div>
+    <BottleShelf/>
   </div>
 }

@@ -50,6 +50,9 @@ test "the parent who's off duty can get up to help, and go back to bed" {
   tab = open_night()
   tab.click("Sam's up too")
   expect tab.has_text(css(".duty"), "with Sam helping")
+
+  // The button is in the same place, so a tap on it at once would count as a double tap.
+  wait(1s)
   tab.click("Sam's back in bed")
   expect tab.has_text(css(".duty"), "Maya is on duty") and tab.is_visible("Sam's up too")
 }

@@ -19,28 +19,25 @@ h2 { overflow-wrap: anywhere; color: var(--own); font-size: clamp(1.3rem, 10cqi,
 small, dt { color: var(--muted-foreground); }
 
 .facts { display: grid; gap: 0.2rem; }
-.facts > div { display: flex; justify-content: space-between; gap: 0.4rem; }
+.facts > div { display: flex; align-items: baseline; justify-content: space-between; gap: 0.4rem; }
 
 .pad { display: grid; grid-template-columns: 1fr 1fr; gap: 0.5rem; }
 
-.pad button {
+.pad > :global(button) {
   flex-direction: column;
   gap: 0.2rem;
   min-width: 0;
   min-height: clamp(3.9rem, 9.5dvh, 5.5rem);
   padding: 0.25rem;
-  border-color: transparent;
-  background: var(--secondary);
   font-size: 1.05rem;
 }
 
-.pad button:active { background: var(--accent); }
-.pad button :global(svg) { width: 1.4rem; height: 1.4rem; color: var(--own); }
-.pad .current { border-color: var(--own); background: color-mix(in srgb, var(--own) 18%, var(--secondary)); }
+.pad > :global(button) :global(svg) { width: 1.4rem; height: 1.4rem; color: var(--own); }
+.pad > :global(.current) { box-shadow: inset 0 0 0 2px var(--own); }
 
 @container (width < 14rem) {
   header { flex-direction: column; gap: 0.1rem; text-align: center; }
   .facts { font-size: 0.85rem; }
   .pad { gap: 0.35rem; }
-  .pad button { font-size: 0.95rem; }
+  .pad > :global(button) { font-size: 0.95rem; }
 }

@@ -9,10 +9,8 @@ import ../rules/minutes { since }
 import ../rules/nights { Night }
 import ../state
 import ../words
+import ./controls { TapButton }
 import ./face { Face, Mood }
-
-// The same button again within this time is a slip of the thumb.
-const double_tap = 1s
 
 table button_for(care: Care) -> (Str, icons.Drawing) {
   :fell_asleep => ("Asleep", icons.moon)
@@ -75,26 +73,20 @@ view Facts(baby: BabyNight) {
 view CareButton(twin: Twin, care: Care, night: Night, is_asleep: Bool) {
   live name = state.household.twin(twin)
 
-  action tap() {
-    skip if running
-
+  fn tap() {
     if doubts.is_pointless(care, babies.happenings(state.journal, night)) {
       toasts.show("Both twins are already {if is_asleep { "asleep" } else { "awake" }}.")
     } else {
       state.record(:cared(twin, care))
     }
-
-    await sleep(double_tap)
   }
 
-  (label, icon) = button_for(care)
-
-  <button
+  <TapButton
     class.current={care == if is_asleep { :fell_asleep } else { :woke }}
-    aria-label="{@name}: {label}"
-    on.click={tap()}
+    aria-label="{@name}: {button_for(care).0}"
+    on.tap={tap()}
   >
-    <Icon name={icon}/>
-    {label}
-  </button>
+    <Icon name={button_for(care).1}/>
+    {button_for(care).0}
+  </TapButton>
 }

@@ -1,0 +1,85 @@
+import icons { Icon }
+import ../rules/bottle { Bottle }
+import ../rules/clocks { Clocks, Limit }
+import ../rules/family { Twin }
+import ../rules/journal { Move }
+import ../state
+import ../words
+import ./bottle_picture { BottlePicture }
+import ./controls { TapButton }
+
+// A bottle with this little time left is marked as running out.
+const soon = 15
+
+// `first_for` has the twins for whom this is the bottle to use first.
+pub view BottleCard(bottle: Bottle, first_for: List<Twin>) {
+  live clocks = bottle.clocks()
+  live left = @clocks.minutes_left(state.household.limits, state.now)
+  live is_past = bottle.is_past(state.household.limits, state.now)
+
+  <li
+    class="panel bottle"
+    class.chilled={@clocks.is_chilled}
+    class.past={@is_past}
+    class.first={not first_for.is_empty()}
+  >
+    <BottlePicture number={bottle.number} ml={bottle.remaining_ml} made_ml={bottle.made_ml}/>
+    <div class="about">
+      <div class="title">
+        <h3>"Bottle {bottle.number}"</h3>
+        match first_for {
+          [] => {}
+          [twin] => <span class="use-first">"Use first for {state.household.twin(twin)}"</span>
+          else => <span class="use-first">"Use first"</span>
+        }
+      </div>
+      <p class="where">{words.contents(state.household, bottle)}</p>
+      <p class="verdict" class.soon={@left <= soon}>
+        if @is_past {
+          "Past its limit. Don't use it."
+        } else {
+          "Good for {words.length(@left)}, until {words.time(state.now + @left)}"
+        }
+      </p>
+    </div>
+    <div class="clocks">
+      for limit in Limit.all { <ClockBar clocks={@clocks} limit={limit}/> }
+    </div>
+    <div class="moves">
+      <MoveButton bottle={bottle} move={if @clocks.is_chilled { :take_out } else { :chill }}/>
+      <MoveButton bottle={bottle} move={:warm}/>
+      <MoveButton bottle={bottle} move={:pour_away}/>
+    </div>
+  </li>
+}
+
+view ClockBar(clocks: Clocks, limit: Limit) {
+  elapsed = clocks.elapsed(limit, state.now) else return
+  allowed = state.household.limits.allowance(limit)
+
+  <div class="clock" class.over={clocks.has_passed(limit, state.household.limits, state.now)}>
+    <span>{words.limit_name(limit)}</span>
+    <span class="track"><span style.width="{min(100, elapsed * 100 / allowed)}%"></span></span>
+    <span class="figure">
+      if clocks.is_paused(limit) { <Icon name={icons.pause} aria-label="Paused"/> }
+      "{words.length(elapsed)} of {words.length(allowed)}"
+    </span>
+  </div>
+}
+
+table button_for(move: Move) -> (Str, icons.Drawing) {
+  :chill    => ("Chill", icons.snowflake)
+  :take_out => ("Take out", icons.arrow_up_from_line)
+  :warm     => ("Warm", icons.flame)
+  else      => ("Pour away", icons.trash_2)
+}
+
+view MoveButton(bottle: Bottle, move: Move) {
+  <TapButton
+    aria-label="Bottle {bottle.number}: {button_for(move).0}"
+    on.tap={state.move_bottle(bottle, move)}
+  >
+    <Icon name={button_for(move).1}/>
+    {button_for(move).0}
+  </TapButton>
+}

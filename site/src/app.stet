@@ -1,4 +1,5 @@
 import icons { Icon }
+import widgets/dialog
 import widgets/tabs
 import widgets/toasts
 import ./state
@@ -13,6 +14,7 @@ table Screen | label: Str | icon: icons.Drawing {
 
 view Page() {
   if state.is_set_up { <Screens/> } else { <Welcome/> }
+  <dialog.ConfirmDialog/>
   <toasts.ToastList/>
 }
 

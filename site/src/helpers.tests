@@ -1,4 +1,4 @@
-import test_tabs { BrowserTab, open_tab }
+import test_tabs { BrowserTab, open_tab, wait }
 
 with test_tabs
 
@@ -29,4 +29,13 @@ pub fn make_bottles(tab: BrowserTab, count: Int, place: Str = "Straight in the f
   tab.click("Make bottles")
   for _ in 1..count { tab.click("How many: more") }
   tab.click(place)
+}
+
+// Starts the bottle that's suggested, which has to be this one, and finishes it ten minutes later.
+pub fn feed(tab: BrowserTab, twin: Str, bottle: Int, ml: Int, ending: Str) {
+  tab.click("{twin}: Start bottle {bottle}")
+  wait(10m)
+  tab.click("{twin}: Finish bottle {bottle}")
+  tab.type("Drunk, in ml", "{ml}")
+  tab.click(ending)
 }

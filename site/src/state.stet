@@ -4,6 +4,7 @@ import widgets/toasts
 import ./rules/bottle { Bottle }
 import ./rules/clocks { starting_limits }
 import ./rules/family { Household, Twin }
+import ./rules/feeds { Feed }
 import ./rules/journal { Event, Journal, Move }
 import ./rules/minutes { Minute, minute_of }
 import ./rules/nights
@@ -34,6 +35,8 @@ pub live duty = nights.duty(@journal)
 
 pub live on_shelf = @journal.bottles.filter(bottle => not bottle.is_empty())
 
+live feeds_under_way = feeds.all(@journal).filter(feed => feed.ended_at is none)
+
 // The bottle to use first, for each twin in turn.
 pub live suggestions = Twin.all.map(twin => {
   shelf.suggest(@on_shelf, twin, @household.limits, @now).map(position => copy @on_shelf[position])
@@ -46,8 +49,14 @@ pub live log_now = max(@now, @journal.latest_minute())
 task keep_time {
   loop {
     await sleep(1s)
-    @now = minute_of(Clock.now())
+    read_clock()
   }
+}
+
+pub fn read_clock() { @now = minute_of(Clock.now()) }
+
+pub fn feed_under_way(twin: Twin) -> Feed? {
+  @feeds_under_way.first_where(feed => feed.twin == twin)
 }
 
 pub fn set_household(household: Household) { @saved_household.set(household) }
@@ -64,7 +73,7 @@ pub fn move_bottle(bottle: Bottle, move: Move) {
 
 // Makes one change to the journal, which is saved whole or not at all, and offers to undo it.
 pub fn change<E>(done: Str, make_change: pure fn(edit Journal, Minute) fails E) {
-  @now = minute_of(Clock.now())
+  read_clock()
   minute = @now
   (before, after) = @saved_journal.change(current => {
     earlier = copy current

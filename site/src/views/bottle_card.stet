@@ -2,11 +2,13 @@ import icons { Icon }
 import ../rules/bottle { Bottle }
 import ../rules/clocks { Clocks, Limit }
 import ../rules/family { Twin }
+import ../rules/feeds
 import ../rules/journal { Move }
 import ../state
 import ../words
 import ./bottle_picture { BottlePicture }
 import ./controls { TapButton }
+import ./feed_sheets { FinishSheet, StartSheet }
 
 // A bottle with this little time left is marked as running out.
 const soon = 15
@@ -45,12 +47,40 @@ pub view BottleCard(bottle: Bottle, first_for: List<Twin>) {
     <div class="clocks">
       for limit in Limit.all { <ClockBar clocks={@clocks} limit={limit}/> }
     </div>
-    <div class="moves">
-      <MoveButton bottle={bottle} move={if @clocks.is_chilled { :take_out } else { :chill }}/>
-      <MoveButton bottle={bottle} move={:warm}/>
-      <MoveButton bottle={bottle} move={:pour_away}/>
-    </div>
+    <Moves key={bottle.is_being_fed()} bottle={bottle} is_chilled={@clocks.is_chilled}/>
   </li>
+}
+
+view Moves(bottle: Bottle, is_chilled: Bool) {
+  var is_starting = false
+  var is_finishing = false
+  live under_way = feeds.of_bottle(bottle).first_where(feed => feed.ended_at is none)
+
+  <div class="moves">
+    if @under_way is not none {
+      <TapButton aria-label="Bottle {bottle.number}: Finish" on.tap={@is_finishing = true}>
+        <Icon name={icons.check}/>
+        "Finish"
+      </TapButton>
+    } else {
+      <MoveButton bottle={bottle} move={if is_chilled { :take_out } else { :chill }}/>
+      <MoveButton bottle={bottle} move={:warm}/>
+      // A feed has to belong to a night.
+      if state.tonight is not none {
+        <TapButton aria-label="Bottle {bottle.number}: Feed" on.tap={@is_starting = true}>
+          <Icon name={icons.baby}/>
+          "Feed"
+        </TapButton>
+      }
+      <MoveButton bottle={bottle} move={:pour_away}/>
+    }
+  </div>
+  if @is_starting and state.tonight is not none {
+    <StartSheet bottle={bottle} on.close={@is_starting = false}/>
+  }
+  if @is_finishing and @under_way is some(feed) {
+    <FinishSheet feed={feed} on.close={@is_finishing = false}/>
+  }
 }
 
 view ClockBar(clocks: Clocks, limit: Limit) {

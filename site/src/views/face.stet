@@ -1,6 +1,10 @@
 import ../rules/family { Twin }
 
-pub type Mood = asleep | awake | feeding
+pub table Mood | label: Str {
+  asleep       | "Asleep"
+  awake        | "Awake"
+  feeding      | "Feeding"
+}
 
 // The twins differ in their hair as well as their color, so they can be told apart in dim light.
 pub view Face(twin: Twin, mood: Mood) {

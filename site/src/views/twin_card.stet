@@ -5,12 +5,13 @@ import ../rules/babies { BabyNight }
 import ../rules/doubts
 import ../rules/family { Twin }
 import ../rules/journal { Care }
-import ../rules/minutes { since }
+import ../rules/minutes { Minute, since }
 import ../rules/nights { Night }
 import ../state
 import ../words
 import ./controls { TapButton }
 import ./face { Face, Mood }
+import ./feed_button { FeedButton }
 
 table button_for(care: Care) -> (Str, icons.Drawing) {
   :fell_asleep => ("Asleep", icons.moon)
@@ -19,20 +20,38 @@ table button_for(care: Care) -> (Str, icons.Drawing) {
   :dirty       => ("Dirty", icons.cloud)
 }
 
+pub data Status { mood: Mood, since: Minute }
+
+// A baby who nods off over the bottle is asleep, though the feed hasn't been finished.
+pub fn status_of(baby: BabyNight) -> Status {
+  if baby.latest.is_asleep {
+    return Status { mood: :asleep, since: baby.latest.span.from }
+  }
+
+  match state.feed_under_way(baby.twin) {
+    some(feed) => Status { mood: :feeding, since: feed.stamp.at }
+    none => Status { mood: :awake, since: baby.latest.span.from }
+  }
+}
+
 pub view TwinCard(twin: Twin, night: Night) {
   live name = state.household.twin(twin)
   live baby = babies.night_of(state.journal, night, twin, state.log_now)
-  live mood: Mood = if @baby.latest.is_asleep { :asleep } else { :awake }
+  live status = status_of(@baby)
 
-  <section class="panel twin twin-{twin.name}" class.awake={@mood != :asleep} aria-label={@name}>
+  <section
+    class="panel twin twin-{twin.name}"
+    class.awake={@status.mood != :asleep}
+    aria-label={@name}
+  >
     <header>
-      <Face twin={twin} mood={@mood}/>
+      <Face twin={twin} mood={@status.mood}/>
       <div>
         <h2>{@name}</h2>
         <p class="status-line">
-          "{if @baby.latest.is_asleep { "Asleep" } else { "Awake" }} {words.length(@baby.latest.span.minutes())}"
+          "{@status.mood.label} {words.length(since(@status.since, state.log_now))}"
         </p>
-        <small>"since {words.time(@baby.latest.span.from)}"</small>
+        <small>"since {words.time(@status.since)}"</small>
       </div>
     </header>
     <Facts baby={@baby}/>
@@ -40,6 +59,7 @@ pub view TwinCard(twin: Twin, night: Night) {
       for care in Care.all {
         <CareButton twin={twin} care={care} night={night} is_asleep={@baby.latest.is_asleep}/>
       }
+      <FeedButton twin={twin}/>
     </div>
   </section>
 }

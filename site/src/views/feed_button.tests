@@ -1,0 +1,62 @@
+import test_tabs { css, open_tab, wait }
+import ../helpers { feed, make_bottles, open_night }
+
+with test_tabs
+
+test "the twins feed side by side, each from their own bottle" {
+  tab = open_night()
+  expect tab.is_visible("Ada: Make a bottle")
+  make_bottles(tab, 2)
+  tab.click("Ada: Start bottle 1")
+  wait(5m)
+  feed(tab, "Ben", 2, 85, "Pour away 35 ml")
+  expect tab.texts(css(".status-line")) == ["Feeding 15m", "Awake 15m"]
+  expect tab.texts(css(".feed small")) == ["Good for 45m more", "None is ready"]
+
+  tab.click("Bottle 1: Finish")
+  tab.click("All gone")
+  expect tab.texts(css(".total")) == ["120 ml", "85 ml"]
+  expect tab.texts(css(".facts > div:first-child dd")) == ["15m ago", "10m ago"]
+  expect tab.count(css(".bottle")) == 0
+}
+
+test "what's kept is offered to the same twin, until an hour after the first sip" {
+  tab = open_night()
+  make_bottles(tab, 2)
+  feed(tab, "Ada", 1, 50, "Keep 70 ml")
+  tab.click("Bottle 1: Chill")
+  expect tab.texts(css(".where"))[0] == "70 of 120 ml, left by Ada, in the fridge"
+  expect tab.texts(css(".use-first")) == ["Use first for Ada", "Use first for Ben"]
+  expect tab.texts(css(".feed small")) == ["70 ml, good for 50m", "120 ml, good for 23h 50m"]
+  wait(3001s)
+  expect tab.is_visible("Ada: Start bottle 2") and tab.texts(css(".use-first")) == ["Use first"]
+}
+
+test "a bottle past its limit is logged only after a warning" {
+  tab = open_night()
+  make_bottles(tab, 1, place: "Left out")
+  wait(121m)
+  for (answer, status) in [("Cancel", "Awake 2h 1m"), ("Log it anyway", "Feeding 0m")] {
+    tab.click("Bottle 1: Feed")
+    tab.click("Feed Ben")
+    expect tab.is_visible("Bottle 1 is past its limit")
+    tab.click(answer)
+    expect tab.texts(css(".status-line"))[1] == status
+  }
+
+  expect tab.is_visible("It's past its limit")
+}
+
+test "a feed that another tab finishes is counted once" {
+  tab = open_night()
+  make_bottles(tab, 2)
+  tab.click("Ada: Start bottle 1")
+  wait(1m)
+  tab.click("Ada: Finish bottle 1")
+  expect tab.is_visible("How much did Ada drink?")
+  other = open_tab("/")
+  other.click("Ada: Finish bottle 1")
+  other.click("All gone")
+  expect not tab.is_visible("How much did Ada drink?")
+  expect tab.texts(css(".total")) == ["120 ml", "0 ml"]
+}

@@ -3,6 +3,7 @@ import ../rules/family { Twin }
 import ../state
 import ./bottle_shelf { BottleShelf }
 import ./duty_bar { BeginNight, DutyBar }
+import ./question { Questions }
 import ./twin_card { TwinCard }
 
 pub view Tonight() {
@@ -13,6 +14,7 @@ pub view Tonight() {
         <div class="twins">
           for twin in Twin.all { <TwinCard twin={twin} night={night}/> }
         </div>
+        <Questions night={night}/>
       } else {
         <BeginNight/>
       }

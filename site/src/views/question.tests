@@ -1,0 +1,54 @@
+import test_tabs { BrowserTab, css, wait }
+import ../helpers { feed, make_bottles, open_night }
+
+with test_tabs
+
+// Both twins sleep for an hour, and then Ben is marked awake and Ada is fed.
+fn feed_the_sleeper() -> BrowserTab {
+  tab = open_night()
+  make_bottles(tab, 2)
+  tab.click("Ada: Asleep")
+  tab.click("Ben: Asleep")
+  wait(1h)
+  tab.click("Ben: Awake")
+  wait(5m)
+  feed(tab, "Ada", 1, 90, "Pour away 30 ml")
+  wait(1s)
+  tab
+}
+
+test "moving a doubted feed changes both totals, and gives the sleeper their sleep back" {
+  tab = feed_the_sleeper()
+  expect tab.is_visible("Ada was fed at 10:05 AM while marked asleep, and Ben was awake.")
+  expect tab.texts(css(".total")) == ["90 ml", "0 ml"]
+  tab.click("Yes, it was Ben")
+  expect tab.texts(css(".total")) == ["0 ml", "90 ml"]
+  expect tab.texts(css(".status-line")) == ["Asleep 1h 15m", "Awake 15m"]
+  expect tab.count(css(".question")) == 0
+
+  tab.click("Undo")
+  expect tab.texts(css(".total")) == ["90 ml", "0 ml"] and tab.is_visible("Was that Ben?")
+}
+
+test "it may be the waking that was given to the wrong twin" {
+  tab = feed_the_sleeper()
+  tab.click("No, Ada woke and Ben didn't")
+  expect tab.texts(css(".total")) == ["90 ml", "0 ml"]
+  expect tab.texts(css(".status-line")) == ["Awake 15m", "Asleep 1h 15m"]
+}
+
+test "a tap that a parent vouches for isn't asked about again" {
+  tab = open_night()
+  for _ in 0..3 {
+    tab.click("Ben: Wet")
+    wait(2m)
+  }
+
+  expect tab.is_visible("Was that Ada? 1 of 2")
+  expect tab.is_visible(
+    "Ben was changed twice within 2m, at 9:02 AM, and Ada was awake and waiting."
+  )
+  tab.click("No, it was Ben")
+  tab.reload()
+  expect tab.is_visible("Was that Ada?") and tab.has_text(css(".question"), "9:04 AM")
+}

@@ -55,19 +55,23 @@ input { min-height: 2.75rem; }
 
 /* The screen scrolls above a row of tabs, which stays under the thumb. */
 body:has(.dock) { display: grid; grid-template: minmax(0, 1fr) auto / minmax(0, 1fr); height: 100dvh; }
-body:has(.dock) > main { min-height: 0; }
+body:has(.dock) > main { display: flex; flex-direction: column; min-height: 0; }
 
 .screen {
   display: flex;
   flex-direction: column;
   gap: var(--gutter);
-  height: 100%;
+  flex: 1;
+  min-height: 0;
   margin: 0;
   padding: var(--gutter) max(var(--gutter), (100% - 78rem) / 2);
   overflow-y: auto;
 }
 
 .screen > * { flex: none; }
+
+.example { display: flex; justify-content: center; gap: 1rem; align-items: center; padding: 0.2rem var(--gutter); background: #0d0f22; color: var(--muted-foreground); font-size: 0.85rem; line-height: 1.2; }
+.example button { flex: none; min-height: 2rem; font-size: inherit; }
 
 .dock {
   display: flex;

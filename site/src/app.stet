@@ -13,7 +13,7 @@ table Screen | label: Str | icon: icons.Drawing {
 }
 
 view Page() {
-  if state.is_set_up { <Screens/> } else { <Welcome/> }
+  if state.is_set_up { <Screens key={state.is_example}/> } else { <Welcome/> }
   <dialog.ConfirmDialog/>
   <toasts.ToastList/>
 }
@@ -22,6 +22,12 @@ view Screens() {
   var screen = Screen.tonight
 
   <main>
+    if state.is_example {
+      <p class="example">
+        "This is an example, and nothing here is saved."
+        <button on.click={state.close_example()}>"Leave the example"</button>
+      </p>
+    }
     <tabs.Panel id="screens" class="screen" key={@screen}>
       match @screen {
         :tonight => <Tonight/>

@@ -21,6 +21,9 @@ pub fn open_set_up() -> BrowserTab {
 pub fn open_night() -> BrowserTab {
   tab = open_set_up()
   tab.click("Maya")
+
+  // A twin's button takes this one's place, and a tap on it at once would count as a double tap.
+  wait(1s)
   tab
 }
 
@@ -38,4 +41,11 @@ pub fn feed(tab: BrowserTab, twin: Str, bottle: Int, ml: Int, ending: Str) {
   tab.click("{twin}: Finish bottle {bottle}")
   tab.type("Drunk, in ml", "{ml}")
   tab.click(ending)
+}
+
+// It's 2:40 AM there, and the night began at 7:30 PM.
+pub fn open_example() -> BrowserTab {
+  tab = open_tab("/")
+  tab.click("Try it on an example night")
+  tab
 }

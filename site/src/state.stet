@@ -1,8 +1,11 @@
 // What the page knows, and the only code that changes it.
+import locale
 import storage
+import time
 import widgets/toasts
 import ./rules/bottle { Bottle }
 import ./rules/clocks { starting_limits }
+import ./rules/example as made_up
 import ./rules/family { Household, Twin }
 import ./rules/feeds { Feed }
 import ./rules/journal { Event, Journal, Move }
@@ -19,17 +22,24 @@ const nobody = Household {
   limits: starting_limits,
 }
 
+const example_time = time.TimeOfDay { hour: 2, minute: 40, second: 0, ms: 0 }
+
 // The :unsent area is the one that outlasts a crash or a flat battery.
 live saved_household = storage.slot("household", nobody, area: :unsent)
 live saved_journal = storage.slot("journal", Journal {}, area: :unsent)
 
+// The example night is kept in memory alone. `clock_shift` makes it the small hours there.
+data Example { household: Household, journal: Journal, clock_shift: Int }
+
+var example: Example? = none
+
 // The device's clock, which is what bottles are judged by.
 pub var now = minute_of(Clock.now())
 
-pub live household = @saved_household.value
+pub live is_example = @example is not none
+pub live household = @example?.household else @saved_household.value
 pub live is_set_up = @household != nobody
-
-pub live journal = @saved_journal.value
+pub live journal = @example?.journal else @saved_journal.value
 pub live tonight = nights.running(@journal)
 pub live duty = nights.duty(@journal)
 
@@ -45,21 +55,58 @@ pub live suggestions = Twin.all.map(twin => {
 // The log runs on to this, so that it stays whole if the device's clock is put back.
 pub live log_now = max(@now, @journal.latest_minute())
 
-// A tablet stops its timers while it sleeps, so the clock is read often and not just once a minute.
+// This wakes as each minute turns, and in between too, in case the clock has jumped.
 task keep_time {
   loop {
-    await sleep(1s)
+    moment = Clock.now()
+    await sleep(min(15s, moment.round_down(1m) + 1m - moment))
     read_clock()
   }
 }
 
-pub fn read_clock() { @now = minute_of(Clock.now()) }
+// A tablet stops its timers while its screen is off.
+task catch_up {
+  loop {
+    await Window.wait_for(["visibilitychange", "focus"])
+    read_clock()
+  }
+}
+
+pub fn read_clock() {
+  @now = minute_of(Clock.now()) + (@example?.clock_shift else 0)
+}
 
 pub fn feed_under_way(twin: Twin) -> Feed? {
   @feeds_under_way.first_where(feed => feed.twin == twin)
 }
 
-pub fn set_household(household: Household) { @saved_household.set(household) }
+pub fn set_household(household: Household) {
+  if edit @example is some(open) {
+    open.household = household
+  } else {
+    @saved_household.set(household)
+  }
+}
+
+pub fn open_example() {
+  moment = Clock.now()
+  today = locale.local_date(moment) else time.date(moment)
+  small_hours = minute_of(locale.moment_at(today, example_time) else moment)
+  @example = Example {
+    household: made_up.household,
+    journal: made_up.night_until(small_hours),
+    clock_shift: small_hours - minute_of(moment),
+  }
+
+  offer_undo.stop()
+  read_clock()
+}
+
+pub fn close_example() {
+  @example = none
+  offer_undo.stop()
+  read_clock()
+}
 
 pub fn record(event: Event) {
   change(words.event(@household, event), (current, minute) => current.record(event, minute))
@@ -75,7 +122,7 @@ pub fn move_bottle(bottle: Bottle, move: Move) {
 pub fn change<E>(done: Str, make_change: pure fn(edit Journal, Minute) fails E) {
   read_clock()
   minute = @now
-  (before, after) = @saved_journal.change(current => {
+  (before, after) = change_journal(current => {
     earlier = copy current
     make_change(edit current, minute)
     (earlier, copy current)
@@ -87,13 +134,21 @@ pub fn change<E>(done: Str, make_change: pure fn(edit Journal, Minute) fails E) 
   if before != after { offer_undo(done, before, after) }
 }
 
+fn change_journal<R: Owned, E>(make_change: pure fn(edit Journal) -> R fails E) -> R {
+  open = @example else return @saved_journal.change(make_change)
+  var changed = copy open.journal
+  outcome = make_change(edit changed)
+  @example = Example { ..open, journal: changed }
+  outcome
+}
+
 action offer_undo(done: Text, before: Journal, after: Journal) {
   restart if running
 
   if not await toasts.show_with_button(done, "Undo", duration: 8s) { return }
 
   // Another tab may have logged something since, which mustn't be lost.
-  is_undone = @saved_journal.change(current => {
+  is_undone = change_journal(current => {
     if current != after { return false }
     current = before
     true

@@ -12,5 +12,8 @@ pub view Settings() {
   <div class="settings">
     <h1>"Settings"</h1>
     <HouseholdForm initial={state.household} submit="Save" on.save={save(value)}/>
+    if not state.is_example {
+      <button on.click={state.open_example()}>"Try it on an example night"</button>
+    }
   </div>
 }

@@ -29,11 +29,19 @@ small, dt { color: var(--muted-foreground); }
   min-width: 0;
   min-height: clamp(3.9rem, 9.5dvh, 5.5rem);
   padding: 0.25rem;
+  background: #ffffff12;
   font-size: 1.05rem;
 }
 
 .pad > :global(button) :global(svg) { width: 1.4rem; height: 1.4rem; color: var(--own); }
+.pad > :global(button:active) { background: #ffffff2b; }
 .pad > :global(.current) { box-shadow: inset 0 0 0 2px var(--own); }
+
+@container (width >= 19rem) {
+  .facts { grid-template-columns: 3fr 3fr 2fr; }
+  .facts > div { flex-direction: column; gap: 0; }
+  dt { font-size: 0.85rem; }
+}
 
 @container (width < 14rem) {
   header { flex-direction: column; gap: 0.1rem; text-align: center; }

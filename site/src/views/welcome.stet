@@ -12,6 +12,7 @@ pub view Welcome() {
       <p>
         "Leave it in the kitchen and tap with one thumb. It follows sleep, feeds and each bottle's clock, and briefs whoever wakes up next."
       </p>
+      <button on.click={state.open_example()}>"Try it on an example night"</button>
       <small>"There's no account. Everything stays in this browser."</small>
     </header>
     <HouseholdForm

@@ -3,10 +3,11 @@
 @palette { color: #f2c879 }
 
 /* The page is always dark, since it's read at night by someone who hopes to go back to sleep. */
-:root {
+:root.dark {
   --night: #11132a;
   --lamp: #f2c879;
   --milk: #fbf3df;
+  --rest: #c3b5ff;
   --cold: #93c2f5;
   --gutter: clamp(0.65rem, 2vw, 1.25rem);
 
@@ -17,7 +18,7 @@
   --secondary: #2b3055;
   --accent: #363c66;
   --border: #30355c;
-  --input: #777da8;
+  --input: #878db6;
   --foreground: #eeeaf4;
   --muted-foreground: #abaecb;
   --primary: var(--lamp);
@@ -108,3 +109,6 @@ body:has(.dock) > main { display: flex; flex-direction: column; min-height: 0; }
 dialog.thumb-sheet { width: min(100%, 32rem) !important; margin-inline: auto !important; border-radius: 1.4rem 1.4rem 0 0; }
 .pair { display: grid; grid-auto-columns: 1fr; grid-auto-flow: column; gap: 0.6rem; }
 .pair > button { min-width: 0; min-height: 3.75rem; white-space: normal; }
+
+.milk-table :is(th, td) { height: 2.1rem; padding: 0 0.45rem; }
+.milk-table tbody tr:last-child { font-weight: 700; }

@@ -3,12 +3,14 @@ import widgets/dialog
 import widgets/tabs
 import widgets/toasts
 import ./state
+import ./views/handover { Handover }
 import ./views/settings { Settings }
 import ./views/tonight { Tonight }
 import ./views/welcome { Welcome }
 
 table Screen | label: Str | icon: icons.Drawing {
   tonight    | "Tonight"  | icons.moon_star
+  handover   | "Handover" | icons.arrow_left_right
   settings   | "Settings" | icons.settings
 }
 
@@ -31,6 +33,7 @@ view Screens() {
     <tabs.Panel id="screens" class="screen" key={@screen}>
       match @screen {
         :tonight => <Tonight/>
+        :handover => <Handover on.taken_over={@screen = :tonight}/>
         :settings => <Settings/>
       }
     </tabs.Panel>

@@ -6,8 +6,11 @@ import ./rules/family { Household }
 import ./rules/feeds
 import ./rules/journal { Care, Event, Move }
 import ./rules/minutes { Minute, moment_of }
+import ./rules/spans { Span }
 
 pub fn time(at: Minute) -> Text { locale.moment_time(moment_of(at)) }
+
+pub fn span(times: Span) -> Text { "{time(times.from)} to {time(times.to)}" }
 
 pub fn length(minutes: Int) -> Text {
   match (minutes / 60, minutes % 60) {

@@ -1,0 +1,115 @@
+// The parts of the summary that's read at the changeover.
+import icons { Icon }
+import ../rules/babies
+import ../rules/family { Parent, Twin }
+import ../rules/milk
+import ../rules/minutes { since }
+import ../rules/nights { Night }
+import ../rules/rest
+import ../rules/shelf
+import ../state
+import ../words
+import ./face { Face }
+import ./milk_table { MilkTable }
+import ./twin_card { status_of }
+
+pub view BabySummary(twin: Twin, night: Night) {
+  live baby = babies.night_of(state.journal, night, twin, state.log_now)
+  live status = status_of(@baby)
+
+  <section class="panel baby twin-{twin.name}">
+    <header>
+      <Face twin={twin} mood={if night.ended is none { @status.mood } else { :asleep }}/>
+      <div>
+        <h2>{state.household.twin(twin)}</h2>
+        if night.ended is none {
+          <p class="now">
+            "{@status.mood.label} since {words.time(@status.since)}. {last_feed(@baby)} {next_bottle(twin)}"
+          </p>
+        }
+      </div>
+    </header>
+    <dl>
+      <Figure
+        label="Slept"
+        figure={words.length(@baby.minutes_asleep())}
+        detail="longest {words.length(@baby.longest_sleep())}"
+      />
+      <Figure
+        label="Drank"
+        figure="{@baby.drunk_ml} ml"
+        detail={@baby.feeds.size.with_noun("feed", "feeds")}
+      />
+      <Figure
+        label="Woke"
+        figure="{@baby.wakings}"
+        detail={if @baby.wakings == 1 { "time" } else { "times" }}
+      />
+      <Figure
+        label="Diapers"
+        figure="{@baby.diapers(:wet)} wet"
+        detail="{@baby.diapers(:dirty)} dirty"
+      />
+    </dl>
+  </section>
+}
+
+view Figure(label: Str, figure: Str, detail: Str) {
+  <div><dt>{label}</dt><dd><strong>{figure}</strong> " " <small>{detail}</small></dd></div>
+}
+
+fn last_feed(baby: babies.BabyNight) -> Text {
+  feed = baby.feeds.last() else return "No feed yet."
+  if feed.ended_at is none { return "Partway through bottle {feed.bottle_number}." }
+  "Last fed {feed.drunk_ml} ml, {words.ago(since(feed.stamp.at, state.log_now))}."
+}
+
+fn next_bottle(twin: Twin) -> Text {
+  bottle = state.suggestions[Int(twin)] else return "The next bottle needs making."
+  until = state.now + shelf.minutes_left(bottle, state.household.limits, state.now)
+  "Use bottle {bottle.number} next, before {words.time(until)}."
+}
+
+pub view Notes(night: Night) {
+  for tap in nights.taps_in(state.journal, night) key tap.stamp {
+    :noted(note) = tap.event else continue
+    <p class="panel note">
+      <Icon name={icons.sticky_note}/><span>{note}</span><small>{words.time(tap.stamp.at)}</small>
+    </p>
+  }
+}
+
+pub view Chances(night: Night) {
+  <section class="panel chances">
+    <h2>"Longest chance to sleep"</h2>
+    <dl>
+      for parent in Parent.all {
+        name = state.household.parent(parent)
+        if rest.longest_chance(state.journal, night, parent, state.log_now) is some(span) {
+          <Figure label={name} figure={words.length(span.minutes())} detail={words.span(span)}/>
+        } else {
+          <Figure label={name} figure="None" detail="not one quiet minute"/>
+        }
+      }
+    </dl>
+    <p class="how">"That's time off duty, or on duty with both twins asleep and nothing to log."</p>
+  </section>
+}
+
+pub view Milk(night: Night) {
+  live bottles = milk.bottles_of(state.journal, night)
+  live past =
+    @bottles.filter(it => not it.is_empty() and it.is_past(state.household.limits, state.now))
+
+  <section class="panel milk">
+    <h2>"Milk, in ml"</h2>
+    for bottle in @past key bottle.made.id {
+      <p class="alert danger">"Bottle {bottle.number} is past a limit. Pour it away."</p>
+    }
+    if @bottles.is_empty() {
+      <p class="how">"No bottles were logged."</p>
+    } else {
+      <MilkTable bottles={@bottles}/>
+    }
+  </section>
+}

@@ -1,0 +1,79 @@
+import test_tabs { BrowserTab, css, wait }
+import ../helpers { feed, make_bottles, open_example, open_night, open_set_up }
+
+with test_tabs
+
+fn figures(tab: BrowserTab, section: Str) -> List<Text> { tab.texts(css("{section} dd")) }
+
+// The answers here were worked out by hand from the script in rules/example.stet.
+test "the briefing sums up each baby's night, and follows a feed that's reassigned" {
+  tab = open_example()
+  tab.click("Handover")
+  expect tab.is_visible("For Sam: the night so far")
+  expect figures(tab, ".twin-first")
+    == ["5h 23m longest 2h 40m", "305 ml 3 feeds", "3 times", "2 wet 0 dirty"]
+  expect figures(tab, ".twin-second")
+    == ["4h 45m longest 2h 32m", "220 ml 2 feeds", "2 times", "1 wet 1 dirty"]
+
+  tab.click("Yes, it was Ben")
+  expect figures(tab, ".twin-first")[..3] == ["5h 44m longest 2h 40m", "195 ml 2 feeds", "2 times"]
+  expect figures(tab, ".twin-second")[1] == "330 ml 3 feeds"
+  expect tab.texts(css(".now")) == [
+    "Asleep since 1:15 AM. Last fed 75 ml, 3h 44m ago. Use bottle 6 next, before 3:15 AM.",
+    "Awake since 2:12 AM. Last fed 110 ml, 21m ago. Use bottle 6 next, before 3:15 AM.",
+  ]
+}
+
+test "the briefing gives each parent's longest chance, and accounts for the milk" {
+  tab = open_example()
+  tab.click("Handover")
+  expect figures(tab, ".chances") == ["2h 13m 8:22 PM to 10:35 PM", "3h 20m 7:30 PM to 10:50 PM"]
+  expect tab.texts(css(".milk .alert")) == ["Bottle 4 is past a limit. Pour it away."]
+  expect tab.texts(css(".milk td")).chunks(5).map(cells => cells.join(" ")) == [
+    "1 120 120 0 0", "2 120 100 20 0", "3 120 120 0 0", "4 120 75 0 45", "5 120 110 10 0",
+    "6 120 0 0 120", "7 120 0 0 120", "All 840 525 30 285",
+  ]
+}
+
+test "a note is passed on, and the other parent takes over" {
+  tab = open_night()
+  wait(20m)
+  tab.click("Handover")
+  expect figures(tab, ".chances") == ["None not one quiet minute", "20m 9:00 AM to 9:20 AM"]
+  expect tab.texts(css(".now"))[0]
+    == "Awake since 9:00 AM. No feed yet. The next bottle needs making."
+  tab.click("Leave a note")
+  tab.type("Note", "  ")
+  expect tab.is_disabled("Add")
+  tab.type("Note", "Vitamin drops are done")
+  tab.click("Add")
+  wait(1s)
+  tab.click("Sam takes over")
+  expect tab.has_text(css(".duty"), "Sam is on duty") and tab.is_visible("since 9:20 AM")
+  tab.click("Handover")
+  expect tab.is_visible("For Maya: the night so far") and tab.is_visible("Vitamin drops are done")
+}
+
+test "a new night starts from nothing, and the last one can still be read" {
+  tab = open_set_up()
+  tab.click("Handover")
+  expect tab.is_visible("Nothing to hand over yet")
+  tab.click("Tonight")
+  tab.click("Maya")
+  make_bottles(tab, 2)
+  feed(tab, "Ben", 1, 60, "Pour away 60 ml")
+  tab.click("Handover")
+  wait(1s)
+  tab.click("End the night")
+  wait(5m)
+  tab.click("Tonight")
+  tab.click("Sam")
+  tab.click("Handover")
+  expect figures(tab, ".twin-second")[1] == "0 ml 0 feeds"
+  expect tab.texts(css(".milk td"))[5..] == ["All", "120", "0", "0", "120"]
+
+  tab.click("Earlier night")
+  expect tab.is_visible("The night of Mar 1") and tab.is_visible("9:00 AM to 9:10 AM")
+  expect figures(tab, ".twin-second")[1] == "60 ml 1 feed" and not tab.is_visible("End the night")
+  expect tab.texts(css(".milk td"))[10..] == ["All", "240", "60", "60", "120"]
+}

@@ -7,6 +7,8 @@
   --night: #11132a;
   --lamp: #f2c879;
   --milk: #fbf3df;
+  --first-twin: #f5b08b;
+  --second-twin: #8ad4c8;
   --rest: #c3b5ff;
   --cold: #93c2f5;
   --gutter: clamp(0.65rem, 2vw, 1.25rem);
@@ -30,8 +32,8 @@
   --font-sans: ui-rounded, Nunito, "Segoe UI", Roboto, "Liberation Sans", sans-serif;
 }
 
-.twin-first { --own: #f5b08b; }
-.twin-second { --own: #8ad4c8; }
+.twin-first { --own: var(--first-twin); }
+.twin-second { --own: var(--second-twin); }
 
 body {
   background: radial-gradient(70rem 26rem at 50% -8rem, #292c62, transparent) no-repeat, var(--night);
@@ -110,5 +112,8 @@ dialog.thumb-sheet { width: min(100%, 32rem) !important; margin-inline: auto !im
 .pair { display: grid; grid-auto-columns: 1fr; grid-auto-flow: column; gap: 0.6rem; }
 .pair > button { min-width: 0; min-height: 3.75rem; white-space: normal; }
 
-.milk-table :is(th, td) { height: 2.1rem; padding: 0 0.45rem; }
-.milk-table tbody tr:last-child { font-weight: 700; }
+/* A data table sets its columns' widths in style attributes, and they're too wide for a phone. */
+.snug-table { --row-background: var(--card); margin: 0; padding: 0; }
+.snug-table table { width: 100% !important; min-width: 0 !important; table-layout: auto !important; }
+.snug-table :is(col, th) { width: auto !important; min-width: 0 !important; }
+.snug-table :is(th, td) { height: 2.1rem; padding: 0 0.4rem; background: var(--card); }

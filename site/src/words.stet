@@ -10,6 +10,12 @@ import ./rules/spans { Span }
 
 pub fn time(at: Minute) -> Text { locale.moment_time(moment_of(at)) }
 
+// "8 PM" is clear by itself, but "20" isn't.
+pub fn hour(at: Minute) -> Text {
+  full = time(at)
+  if full.ends_with("M") { full.replace(":00", "") } else { full }
+}
+
 pub fn span(times: Span) -> Text { "{time(times.from)} to {time(times.to)}" }
 
 pub fn length(minutes: Int) -> Text {

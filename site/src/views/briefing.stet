@@ -1,6 +1,7 @@
 // The parts of the summary that's read at the changeover.
 import icons { Icon }
 import ../rules/babies
+import ../rules/bottle { Bottle }
 import ../rules/family { Parent, Twin }
 import ../rules/milk
 import ../rules/minutes { since }
@@ -24,7 +25,9 @@ pub view BabySummary(twin: Twin, night: Night) {
         <h2>{state.household.twin(twin)}</h2>
         if night.ended is none {
           <p class="now">
-            "{@status.mood.label} since {words.time(@status.since)}. {last_feed(@baby)} {next_bottle(twin)}"
+            <strong>"{@status.mood.label} since {words.time(@status.since)}. "</strong>
+            <span>"{last_feed(@baby)} "</span>
+            <span>{next_bottle(twin)}</span>
           </p>
         }
       </div>
@@ -96,20 +99,39 @@ pub view Chances(night: Night) {
   </section>
 }
 
+pub view Warnings() {
+  for bottle in state.on_shelf key bottle.made.id {
+    if bottle.is_past(state.household.limits, state.now) {
+      <p class="panel note past">
+        <Icon name={icons.triangle_alert}/>
+        "Bottle {bottle.number} is past a limit. Pour it away."
+      </p>
+    }
+  }
+}
+
 pub view Milk(night: Night) {
   live bottles = milk.bottles_of(state.journal, night)
-  live past =
-    @bottles.filter(it => not it.is_empty() and it.is_past(state.household.limits, state.now))
 
   <section class="panel milk">
-    <h2>"Milk, in ml"</h2>
-    for bottle in @past key bottle.made.id {
-      <p class="alert danger">"Bottle {bottle.number} is past a limit. Pour it away."</p>
-    }
-    if @bottles.is_empty() {
-      <p class="how">"No bottles were logged."</p>
-    } else {
-      <MilkTable bottles={@bottles}/>
-    }
+    <div class="sum">
+      <h2>"Milk, in ml"</h2>
+      if @bottles.is_empty() { <p class="how">"No bottles were logged."</p> } else { <MilkSum bottles={@bottles}/> }
+    </div>
+    if not @bottles.is_empty() { <MilkTable bottles={@bottles}/> }
   </section>
+}
+
+view MilkSum(bottles: List<Bottle>) {
+  total = milk.account(bottles)
+  <div class="shares" aria-hidden="true">
+    <i class="drunk" style.flex-grow={total.drunk}></i>
+    <i class="discarded" style.flex-grow={total.discarded}></i>
+    <i class="remaining" style.flex-grow={total.remaining}></i>
+  </div>
+  <p class="equation">
+    <b class="drunk">"{total.drunk} drunk"</b> " + "
+    <b class="discarded">"{total.discarded} discarded"</b> " + "
+    <b class="remaining">"{total.remaining} left"</b> " = {total.made} made"
+  </p>
 }

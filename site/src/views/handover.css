@@ -4,7 +4,14 @@ h1 { font-size: clamp(1.25rem, 3.5vw, 1.7rem); }
 header button { width: 3rem; padding: 0; }
 
 .halves { display: grid; grid-template-columns: repeat(auto-fit, minmax(min(100%, 22rem), 1fr)); gap: calc(var(--gutter) * 0.7); }
-.uneven { align-items: start; }
+.notices { display: flex; flex-wrap: wrap; gap: 0.5rem calc(var(--gutter) * 0.7); }
+.notices:empty { display: none; }
+.notices > :global(*) { flex: 1 1 22rem; }
+.overview { display: grid; grid-template-columns: minmax(0, 1fr); gap: calc(var(--gutter) * 0.7); }
+
+@media (width >= 60rem) {
+  .overview { grid-template-columns: minmax(0, 1fr) 22rem; }
+}
 
 /* These buttons stay under the thumb while the briefing scrolls. */
 footer {

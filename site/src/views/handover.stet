@@ -6,9 +6,10 @@ import ../rules/minutes { moment_of }
 import ../rules/nights { Duty, Night }
 import ../state
 import ../words
-import ./briefing { BabySummary, Chances, Milk, Notes }
+import ./briefing { BabySummary, Chances, Milk, Notes, Warnings }
 import ./controls { Sheet, TapButton }
 import ./question { Questions }
+import ./timeline { Timeline }
 
 pub view Handover(on.taken_over) {
   var nights_back = 0
@@ -28,11 +29,15 @@ pub view Handover(on.taken_over) {
       }
     </header>
     <Questions night={night}/>
-    <Notes night={night}/>
+    <div class="notices">
+      if night.ended is none { <Warnings/> }
+      <Notes night={night}/>
+    </div>
     <div class="halves">
       for twin in Twin.all { <BabySummary twin={twin} night={night}/> }
     </div>
-    <div class="halves uneven"><Chances night={night}/><Milk night={night}/></div>
+    <div class="overview"><Timeline night={night}/><Chances night={night}/></div>
+    <Milk night={night}/>
     if night.ended is none and state.duty is some(duty) {
       <Changeover duty={duty} on.taken_over={on.taken_over()}/>
     }

@@ -28,7 +28,8 @@ test "the briefing gives each parent's longest chance, and accounts for the milk
   tab = open_example()
   tab.click("Handover")
   expect figures(tab, ".chances") == ["2h 13m 8:22 PM to 10:35 PM", "3h 20m 7:30 PM to 10:50 PM"]
-  expect tab.texts(css(".milk .alert")) == ["Bottle 4 is past a limit. Pour it away."]
+  expect tab.texts(css(".equation")) == ["525 drunk + 30 discarded + 285 left = 840 made"]
+  expect tab.texts(css(".past")) == ["Bottle 4 is past a limit. Pour it away."]
   expect tab.texts(css(".milk td")).chunks(5).map(cells => cells.join(" ")) == [
     "1 120 120 0 0", "2 120 100 20 0", "3 120 120 0 0", "4 120 75 0 45", "5 120 110 10 0",
     "6 120 0 0 120", "7 120 0 0 120", "All 840 525 30 285",

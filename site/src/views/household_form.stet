@@ -87,6 +87,7 @@ pub view HouseholdForm(initial: Household, submit: Str, on.save: Household) {
       </p>
     </hgroup>
     for limit in Limit.all {
+      // allow(old-index): There is one item for each limit, and they never move.
       <LimitFields limit={limit} typed={edit @typed[Int(limit)]}/>
     }
     if @problem is some(message) { <p class="alert danger" role="alert">{message}</p> }

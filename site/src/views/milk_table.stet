@@ -3,6 +3,9 @@ import extra/data_table
 import ../rules/bottle { Bottle }
 import ../rules/milk
 
+// No entry has this id.
+const total_id = 0
+
 pub data Row { id: Int, bottle: Text, made: Int, drunk: Int, discarded: Int, remaining: Int }
 pub Row is fields.Fields
 
@@ -16,7 +19,8 @@ fn amount_column(field: Str, label: Str) -> data_table.Column {
 }
 
 pub view MilkTable(bottles: List<Bottle>) {
-  live rows = bottles.map(it => row(it.made.id, "{it.number}", [it])) + [row(0, "All", bottles)]
+  live rows =
+    bottles.map(it => row(it.made.id, "{it.number}", [it])) + [row(total_id, "All", bottles)]
   live columns = [
     data_table.column("bottle", "Bottle", sortable: false),
     amount_column("made", "Made"),
@@ -26,5 +30,10 @@ pub view MilkTable(bottles: List<Bottle>) {
   ]
   live table = data_table.table(@rows, it => "{it.id}", @columns, is_paged: false)
 
-  <data_table.Table table={@table} label="Milk, in ml" class="milk-table" cards={false}/>
+  <data_table.Table table={@table} label="Milk, in ml" class="snug-table" cards={false}>
+    view cell(shown, field) {
+      text = @table.cell_text(shown, field)
+      if shown.id == total_id { <strong>{text}</strong> } else { {text} }
+    }
+  </data_table.Table>
 }

@@ -4,6 +4,7 @@ import widgets/tabs
 import widgets/toasts
 import ./state
 import ./views/handover { Handover }
+import ./views/log { History }
 import ./views/settings { Settings }
 import ./views/tonight { Tonight }
 import ./views/welcome { Welcome }
@@ -11,6 +12,7 @@ import ./views/welcome { Welcome }
 table Screen | label: Str | icon: icons.Drawing {
   tonight    | "Tonight"  | icons.moon_star
   handover   | "Handover" | icons.arrow_left_right
+  log | "Log" | icons.list
   settings   | "Settings" | icons.settings
 }
 
@@ -34,6 +36,7 @@ view Screens() {
       match @screen {
         :tonight => <Tonight/>
         :handover => <Handover on.taken_over={@screen = :tonight}/>
+        :log => <History/>
         :settings => <Settings/>
       }
     </tabs.Panel>

@@ -2,6 +2,7 @@
 import locale
 import ./rules/bottle { Bottle }
 import ./rules/clocks { Limit }
+import ./rules/entries { Entry }
 import ./rules/family { Household }
 import ./rules/feeds
 import ./rules/journal { Care, Event, Move }
@@ -15,6 +16,8 @@ pub fn hour(at: Minute) -> Text {
   full = time(at)
   if full.ends_with("M") { full.replace(":00", "") } else { full }
 }
+
+pub fn day(at: Minute) -> Text { locale.moment_date(moment_of(at), :full) }
 
 pub fn span(times: Span) -> Text { "{time(times.from)} to {time(times.to)}" }
 
@@ -61,6 +64,15 @@ pub fn move(household: Household, number: Int, done: Move) -> Text {
     :start(twin) => "{household.twin(twin)} started bottle {number}"
     :finish(drunk_ml) => "{drunk_ml} ml was drunk from bottle {number}"
     :pour_away => "Bottle {number} was poured away"
+  }
+}
+
+pub fn entry(household: Household, logged: Entry) -> Text {
+  match logged.deed {
+    :tapped(happened) => event(household, happened)
+    :made(number, ml) => "Bottle {number} was made, {ml} ml"
+    :moved(number, :finish(ml)) if logged.twin() is some(twin) => "{household.twin(twin)} drank {ml} ml from bottle {number}"
+    :moved(number, done) => move(household, number, done)
   }
 }
 

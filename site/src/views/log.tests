@@ -1,0 +1,78 @@
+import test_tabs { BrowserTab, css, wait }
+import ../helpers { feed, make_bottles, open_example, open_night }
+
+with test_tabs
+
+fn lines(tab: BrowserTab) -> List<Text> {
+  times = tab.texts(css(".entry time"))
+  var found = List<Text>()
+  for index, text in tab.texts(css(".entry span")) { found.push("{times[index]} {text}") }
+  found
+}
+
+fn correct(tab: BrowserTab, line: Str, steps: [Str]) {
+  tab.click("Log")
+  tab.click(css(".entry span", text: line))
+  wait(1s)
+  for step in steps { tab.click(step) }
+}
+
+test "the log is newest first, and can be narrowed to one twin" {
+  tab = open_example()
+  tab.click("Log")
+  expect tab.texts(css(".log h2")) == ["Monday, March 1, 2027", "Sunday, February 28, 2027"]
+
+  // The script has 33 lines, and each of the 7 bottles was made and chilled before it.
+  expect lines(tab).size == 33 + 7 * 2
+  expect lines(tab)[..3] == [
+    "2:36 AM Bottle 5 was poured away",
+    "2:36 AM Ada drank 110 ml from bottle 5",
+    "2:19 AM Ada started bottle 5",
+  ]
+  tab.click("Ben")
+  expect lines(tab)[..3]
+    == ["2:12 AM Ben woke", "11:40 PM Ben fell asleep", "11:05 PM Ben had a dirty diaper"]
+}
+
+test "a feed's twin and amount are corrected together, and the milk still adds up" {
+  tab = open_night()
+  make_bottles(tab, 1)
+  feed(tab, "Ada", 1, 80, "Pour away 40 ml")
+  correct(tab, "Ada drank 80 ml from bottle 1", ["It was Ben", "Drunk: more", "Cancel"])
+  correct(tab, "Ada drank 80 ml from bottle 1", [
+    "It was Ben", "Drunk: less", "Drunk: less", "Save",
+  ])
+  expect lines(tab)[1..3]
+    == ["9:10 AM Ben drank 70 ml from bottle 1", "9:00 AM Ben started bottle 1"]
+  tab.click("Tonight")
+  expect tab.texts(css(".total")) == ["0 ml", "70 ml"]
+  tab.click("Handover")
+  expect tab.texts(css(".equation")) == ["70 drunk + 50 discarded + 0 left = 120 made"]
+}
+
+test "a step that was tapped late is moved back, and the bottle's clock follows" {
+  tab = open_night()
+  make_bottles(tab, 1)
+  wait(70m)
+  tab.click("Bottle 1: Warm")
+  correct(tab, "Bottle 1 was warmed", ["−1h", "−15m"])
+  expect tab.is_visible("Happened 1h 10m ago") and tab.is_disabled("−5m")
+  tab.click("Save")
+  tab.click("Tonight")
+  expect tab.is_visible("Past its limit. Don't use it.") and tab.is_visible("Ada: Make a bottle")
+}
+
+test "a stray tap is removed, and a night that was ended too soon is reopened" {
+  tab = open_night()
+  tab.click("Ada: Dirty")
+  tab.click("Handover")
+  tab.click("End the night")
+  correct(tab, "The night ended", ["Remove"])
+  correct(tab, "Ada had a dirty diaper", ["Remove"])
+  expect lines(tab) == ["9:00 AM Maya began the night"]
+  correct(tab, "Maya began the night", ["−1h"])
+  expect not tab.is_visible("Remove")
+  tab.click("Save")
+  tab.click("Tonight")
+  expect tab.texts(css(".status-line")) == ["Awake 1h", "Awake 1h"]
+}

@@ -1,4 +1,5 @@
 import icons { Icon }
+import site
 import widgets/dialog
 import widgets/tabs
 import widgets/toasts
@@ -7,7 +8,13 @@ import ./views/handover { Handover }
 import ./views/log { History }
 import ./views/settings { Settings }
 import ./views/tonight { Tonight }
+import ./views/trouble { Trouble }
 import ./views/welcome { Welcome }
+
+// The kitchen's wifi may be down at three in the morning.
+const config = site.Config { offline: site.Offline { files: ["icon.svg"] } }
+
+claim before state.erase_journal() { dialog.confirm returned true }
 
 table Screen | label: Str | icon: icons.Drawing {
   tonight    | "Tonight"  | icons.moon_star
@@ -33,6 +40,7 @@ view Screens() {
       </p>
     }
     <tabs.Panel id="screens" class="screen" key={@screen}>
+      <Trouble/>
       match @screen {
         :tonight => <Tonight/>
         :handover => <Handover on.taken_over={@screen = :tonight}/>

@@ -26,7 +26,7 @@ const example_time = time.TimeOfDay { hour: 2, minute: 40, second: 0, ms: 0 }
 
 // The :unsent area is the one that outlasts a crash or a flat battery.
 live saved_household = storage.slot("household", nobody, area: :unsent)
-live saved_journal = storage.slot("journal", Journal {}, area: :unsent)
+live saved_journal = storage.slot("journal", Journal {}, area: :unsent, shows_notice: false)
 
 // The example night is kept in memory alone. `clock_shift` makes it the small hours there.
 data Example { household: Household, journal: Journal, clock_shift: Int }
@@ -40,6 +40,8 @@ pub live is_example = @example is not none
 pub live household = @example?.household else @saved_household.value
 pub live is_set_up = @household != nobody
 pub live journal = @example?.journal else @saved_journal.value
+pub live has_save_failed = @saved_journal.has_failed and not @is_example
+pub live is_unreadable = @saved_journal.is_unreadable and not @is_example
 pub live tonight = nights.running(@journal)
 pub live duty = nights.duty(@journal)
 
@@ -106,6 +108,13 @@ pub fn close_example() {
   @example = none
   offer_undo.stop()
   read_clock()
+}
+
+pub fn erase_journal() {
+  offer_undo.stop()
+
+  // Ids carry on, so that a sheet that's open in another tab can't point at some new entry.
+  change_journal(current => current = Journal { next_id: current.next_id })
 }
 
 pub fn record(event: Event) {

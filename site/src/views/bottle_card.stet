@@ -39,6 +39,8 @@ pub view BottleCard(bottle: Bottle, first_for: List<Twin>) {
       <p class="verdict" class.soon={@left <= soon}>
         if @is_past {
           "Past its limit. Don't use it."
+        } else if @clocks.handled_at > state.now {
+          "Its age is unknown. Check the clock."
         } else {
           "Good for {words.length(@left)}, until {words.time(state.now + @left)}"
         }

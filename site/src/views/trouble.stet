@@ -1,0 +1,40 @@
+// Things that have gone wrong with the log itself, which a parent has to know before trusting it.
+import ../rules/corrections
+import ../state
+import ../words
+import ./controls { TapButton }
+
+// No night is this long, so somebody forgot to end it.
+const longest_night = 18 * 60
+
+pub view Trouble() {
+  if state.has_save_failed {
+    <p class="panel" role="alert">
+      "This browser couldn't save the log, so your latest taps may be lost. Free some space on the device."
+    </p>
+  }
+  if state.is_unreadable {
+    <p class="panel" role="alert">
+      "The saved log couldn't be read, so this one starts empty. Don't trust any bottle that isn't listed."
+    </p>
+  }
+  if state.log_now > state.now {
+    <p class="panel" role="alert">
+      "This device's clock is behind the log, whose latest entry is at {words.time(state.log_now)} on {words.day(state.log_now)}. "
+      "Set the clock right, or correct that entry."
+    </p>
+  }
+  if state.tonight is some(night) and state.now - night.began.at > longest_night {
+    <p class="panel" role="alert">
+      <span>"This night began {words.ago(state.now - night.began.at)}. Was it left running?"</span>
+      <TapButton
+        on.tap={state.change(
+          "The night ended",
+          (journal, now) => corrections.end_at_last_entry(edit journal, now),
+        )}
+      >
+        "End it at its last entry"
+      </TapButton>
+    </p>
+  }
+}

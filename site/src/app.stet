@@ -19,7 +19,7 @@ claim before state.erase_journal() { dialog.confirm returned true }
 table Screen | label: Str | icon: icons.Drawing {
   tonight    | "Tonight"  | icons.moon_star
   handover   | "Handover" | icons.arrow_left_right
-  log | "Log" | icons.list
+  log        | "Log"      | icons.list
   settings   | "Settings" | icons.settings
 }
 

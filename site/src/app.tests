@@ -1,5 +1,11 @@
+import json
 import test_tabs { css, wait }
-import ./helpers { open_example, open_night }
+import ./helpers { open_example, open_night, open_set_up }
+import ./rules/family { Twin }
+import ./rules/helpers as logging
+import ./rules/journal { Journal }
+import ./rules/minutes { minute_of }
+import ./rules/nights
 
 with test_tabs
 
@@ -32,4 +38,55 @@ test "nothing that's done in the example reaches the real log" {
     and tab.is_visible("9:00 AM")
     and not tab.is_visible("Undo")
   expect (tab.stored(:unsent, "journal"), tab.stored(:unsent, "household")) == before
+}
+
+test "every screen fits a small phone, with the longest names" {
+  tab = open_example()
+  tab.resize(340, 700)
+  tab.click("Settings")
+  for index, field in ["Twin on the left", "Twin on the right", "One parent", "The other parent"] {
+    tab.type(field, "Maximilianna-{index}")
+  }
+
+  tab.click("Save")
+  for screen in ["Tonight", "Handover", "Log", "Settings"] {
+    tab.click(screen)
+    expect not tab.overflows_horizontally(css(".screen"))
+  }
+}
+
+test "a full month of busy nights loads, takes a tap and can be read back" {
+  set_time_limit(2m)
+  tab = open_set_up()
+  var saved = Journal {}
+  for days_ago in reverse 0..30 {
+    began_at = minute_of(Clock.now()) - days_ago * 1440 - 720
+    nights.begin(edit saved, :first, began_at)
+    for round in 0..12 {
+      (twin, at) = (Twin.all[round % 2], began_at + round * 55)
+      saved.record(:cared(twin, :woke), at)
+      _ = logging.feed(edit saved, twin, 100, at)
+      saved.move_bottle(saved.bottles[saved.bottles.size - 1].made.id, :pour_away, at + 10)
+      saved.record(:cared(twin, :wet), at + 15)
+      saved.record(:cared(twin, :fell_asleep), at + 20)
+    }
+
+    if days_ago > 0 { nights.end(edit saved, began_at + 700) }
+  }
+
+  expect json.encode(saved).size < 500_000
+  tab.store(:unsent, "journal", json.encode(saved))
+  tab.reload()
+  tab.click("Ada: Awake")
+  expect tab.texts(css(".total")) == ["600 ml", "600 ml"]
+  tab.click("Handover")
+  expect tab.texts(css(".equation")) == ["1200 drunk + 600 discarded + 0 left = 1800 made"]
+  tab.click("Log")
+  tab.click("Show earlier entries")
+  expect tab.count(css(".entry")) == 120
+}
+
+test "random tapping doesn't break the page" {
+  set_time_limit(3m)
+  for tab in [open_example(), open_night()] { tab.run_random_steps(120) }
 }

@@ -117,12 +117,23 @@ pub fn erase_journal() {
   change_journal(current => current = Journal { next_id: current.next_id })
 }
 
+data NightIsOver {}
+
+// Another tab may have ended the night, and a tap or a feed outside one would be in no summary.
+fn check_night_is_running(current: Journal) {
+  if nights.running(current) is none { fail NightIsOver {} }
+}
+
 pub fn record(event: Event) {
-  change(words.event(@household, event), (current, minute) => current.record(event, minute))
+  change(words.event(@household, event), (current, minute) => {
+    check_night_is_running(current)
+    current.record(event, minute)
+  })
 }
 
 pub fn move_bottle(bottle: Bottle, move: Move) {
   change(words.move(@household, bottle.number, move), (current, minute) => {
+    if move is :start(_) { check_night_is_running(current) }
     current.move_bottle(bottle.made.id, move, minute)
   })
 }
@@ -132,9 +143,9 @@ pub fn change<E>(done: Str, make_change: pure fn(edit Journal, Minute) fails E) 
   read_clock()
   minute = @now
   (before, after) = change_journal(current => {
-    earlier = copy current
-    make_change(edit current, minute)
-    (earlier, copy current)
+    var changed = copy current
+    make_change(edit changed, minute)
+    (replace(edit current, changed), changed)
   }) catch _ {
     toasts.show("That has changed in the meantime, so nothing was logged.", kind: :warning)
     return

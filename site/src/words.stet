@@ -71,7 +71,8 @@ pub fn entry(household: Household, logged: Entry) -> Text {
   match logged.deed {
     :tapped(happened) => event(household, happened)
     :made(number, ml) => "Bottle {number} was made, {ml} ml"
-    :moved(number, :finish(ml)) if logged.twin() is some(twin) => "{household.twin(twin)} drank {ml} ml from bottle {number}"
+    :moved(number, :finish(ml)) if logged.twin() is some(twin) =>
+      "{household.twin(twin)} drank {ml} ml from bottle {number}"
     :moved(number, done) => move(household, number, done)
   }
 }

@@ -26,7 +26,9 @@ pub fn newest_first(journal: Journal) -> List<Entry> {
 
 fn of_bottle(bottle: Bottle) -> List<Entry> {
   its_feeds = feeds.of_bottle(bottle)
-  var found: List<Entry> = [Entry { stamp: bottle.made, deed: :made(bottle.number, bottle.made_ml) }]
+  var found: List<Entry> = [
+    Entry { stamp: bottle.made, deed: :made(bottle.number, bottle.made_ml) },
+  ]
   for mark in bottle.marks {
     latest_feed = its_feeds.last_where(feed => feed.stamp.id <= mark.stamp.id)
     move: Move = match mark.step {

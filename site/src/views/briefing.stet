@@ -116,7 +116,11 @@ pub view Milk(night: Night) {
   <section class="panel milk">
     <div class="sum">
       <h2>"Milk, in ml"</h2>
-      if @bottles.is_empty() { <p class="how">"No bottles were logged."</p> } else { <MilkSum bottles={@bottles}/> }
+      if @bottles.is_empty() {
+        <p class="how">"No bottles were logged."</p>
+      } else {
+        <MilkSum bottles={@bottles}/>
+      }
     </div>
     if not @bottles.is_empty() { <MilkTable bottles={@bottles}/> }
   </section>
@@ -124,6 +128,7 @@ pub view Milk(night: Night) {
 
 view MilkSum(bottles: List<Bottle>) {
   total = milk.account(bottles)
+
   <div class="shares" aria-hidden="true">
     <i class="drunk" style.flex-grow={total.drunk}></i>
     <i class="discarded" style.flex-grow={total.discarded}></i>

@@ -39,14 +39,23 @@ pub view EntrySheet(entry: Entry, on.close) {
   <Sheet title={words.entry(state.household, entry)} on.close={on.close()}>
     if @twin is some(chosen) { <TwinChoice chosen={chosen} on.choose={@twin = value}/> }
     if entry.feed is some(feed) and feed.ended_at is not none {
-      <Stepper label="Drunk" amount={edit @drunk} low={0} high={most_for(feed)} step={ml_step} unit=" ml"/>
+      <Stepper
+        label="Drunk"
+        amount={edit @drunk}
+        low={0}
+        high={most_for(feed)}
+        step={ml_step}
+        unit=" ml"
+      />
     }
     if corrections.time_range(state.journal, entry.stamp.id, state.log_now) is some(range) {
       <TimePicker label="Happened" at={@at} range={range} on.pick={@at = value}/>
     }
     <small class="muted">{limits_on(entry)}</small>
     <div class="pair">
-      if corrections.can_remove(state.journal, entry.stamp.id) { <TapButton on.tap={remove()}>"Remove"</TapButton> }
+      if corrections.can_remove(state.journal, entry.stamp.id) {
+        <TapButton on.tap={remove()}>"Remove"</TapButton>
+      }
       <TapButton class="primary" on.tap={save()}>"Save"</TapButton>
     </div>
   </Sheet>
@@ -71,7 +80,13 @@ view TwinChoice(chosen: Twin, on.choose: Twin) {
   <div class="pair" role="group" aria-label="Whose was it?">
     for twin in Twin.all {
       name = state.household.twin(twin)
-      <button type="button" class="twin-{twin.name}" aria-label="It was {name}" aria-pressed={twin == chosen} on.click={on.choose(twin)}>
+      <button
+        type="button"
+        class="twin-{twin.name}"
+        aria-label="It was {name}"
+        aria-pressed={twin == chosen}
+        on.click={on.choose(twin)}
+      >
         <Face twin={twin} mood={if twin == chosen { :awake } else { :asleep }}/>
         {name}
       </button>

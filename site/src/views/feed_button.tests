@@ -60,3 +60,17 @@ test "a feed that another tab finishes is counted once" {
   expect not tab.is_visible("How much did Ada drink?")
   expect tab.texts(css(".total")) == ["120 ml", "0 ml"]
 }
+
+test "a feed isn't logged if another tab ends the night while the warning is open" {
+  tab = open_night()
+  make_bottles(tab, 1, place: "Left out")
+  wait(121m)
+  tab.click("Bottle 1: Feed")
+  tab.click("Feed Ben")
+  other = open_tab("/")
+  other.click("Handover")
+  other.click("End the night")
+  tab.click("Log it anyway")
+  expect tab.is_visible("That has changed in the meantime, so nothing was logged.")
+  expect tab.texts(css(".where")) == ["120 ml, out"]
+}

@@ -27,7 +27,9 @@ pub view Settings() {
   <div class="settings">
     <h1>"Settings"</h1>
     <HouseholdForm initial={state.household} submit="Save" on.save={save(value)}/>
-    <p class="muted">"The log keeps the last {nights.nights_kept} nights, in this browser alone."</p>
+    <p class="muted">
+      "The log keeps the last {nights.nights_kept} nights, in this browser alone."
+    </p>
     if not state.is_example {
       <div class="pair">
         <button on.click={state.open_example()}>"Try it on an example night"</button>

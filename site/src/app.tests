@@ -86,7 +86,12 @@ test "a full month of busy nights loads, takes a tap and can be read back" {
   expect tab.count(css(".entry")) == 120
 }
 
-test "random tapping doesn't break the page" {
+test "random tapping doesn't break the example night" {
   set_time_limit(3m)
-  for tab in [open_example(), open_night()] { tab.run_random_steps(120) }
+  open_example().run_random_steps(120)
+}
+
+test "random tapping doesn't break a new night" {
+  set_time_limit(3m)
+  open_night().run_random_steps(120)
 }

@@ -19,6 +19,13 @@ pub fn hour(at: Minute) -> Text {
 
 pub fn day(at: Minute) -> Text { locale.moment_date(moment_of(at), :full) }
 
+// A time that's most of a day away could be taken for today's, so it gets its weekday.
+pub fn deadline(now: Minute, minutes_left: Int) -> Text {
+  at = now + minutes_left
+  if minutes_left < 20 * 60 { return time(at) }
+  "{locale.moment_date(moment_of(at), :short_weekday)} {time(at)}"
+}
+
 pub fn span(times: Span) -> Text { "{time(times.from)} to {time(times.to)}" }
 
 pub fn length(minutes: Int) -> Text {

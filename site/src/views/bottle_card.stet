@@ -42,7 +42,7 @@ pub view BottleCard(bottle: Bottle, first_for: List<Twin>) {
         } else if @clocks.handled_at > state.now {
           "Its age is unknown. Check the clock."
         } else {
-          "Good for {words.length(@left)}, until {words.time(state.now + @left)}"
+          "Good for {words.length(@left)}, until {words.deadline(state.now, @left)}"
         }
       </p>
     </div>

@@ -5,5 +5,6 @@ ul { display: grid; grid-template-columns: repeat(auto-fill, minmax(min(100%, 20
 
 /* Beside the twins, the shelf scrolls by itself so that they stay in view. */
 @media (width >= 60rem) {
-  ul { max-height: calc(100dvh - 14.6rem); overflow-y: auto; scrollbar-width: thin; }
+  .shelf { contain: size; display: flex; flex-direction: column; margin-bottom: calc(var(--gutter) * -1); }
+  ul { grid-auto-rows: max-content; padding-bottom: var(--gutter); overflow-y: auto; scrollbar-width: thin; }
 }

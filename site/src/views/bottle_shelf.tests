@@ -24,6 +24,7 @@ test "a warmed bottle comes first until its limit, and the fridge doesn't bring 
   tab = open_night()
   make_bottles(tab, 2)
   expect used_first(tab) == ["Bottle 1"]
+  expect tab.texts(css(".verdict"))[0] == "Good for 24h, until Tue 9:00 AM"
   tab.click("Bottle 2: Warm")
   wait(59m)
   expect used_first(tab) == ["Bottle 2"]

@@ -69,8 +69,8 @@ fn last_feed(baby: babies.BabyNight) -> Text {
 
 fn next_bottle(twin: Twin) -> Text {
   bottle = state.suggestions[Int(twin)] else return "The next bottle needs making."
-  until = state.now + shelf.minutes_left(bottle, state.household.limits, state.now)
-  "Use bottle {bottle.number} next, before {words.time(until)}."
+  left = shelf.minutes_left(bottle, state.household.limits, state.now)
+  "Use bottle {bottle.number} next, before {words.deadline(state.now, left)}."
 }
 
 pub view Notes(night: Night) {

@@ -35,7 +35,7 @@ pub view BeginNight() {
     <div class="faces"><Face twin={:first} mood={:awake}/><Face twin={:second} mood={:awake}/></div>
     <h1>"Who has the first shift?"</h1>
     <p>
-      "Choose to begin {state.household.twin(:first)} and {state.household.twin(:second)}'s night."
+      "Tap a name to begin {state.household.twin(:first)} and {state.household.twin(:second)}'s night."
     </p>
     <div class="choices">
       for parent in Parent.all {

@@ -60,5 +60,5 @@ test "the log is erased only after a yes, and the names stay" {
     expect tab.count(css(".bottle")) == bottles
   }
 
-  expect tab.is_visible("Choose to begin Ada and Ben's night.")
+  expect tab.is_visible("Tap a name to begin Ada and Ben's night.")
 }

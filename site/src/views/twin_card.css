@@ -45,7 +45,8 @@ small, dt { color: var(--muted-foreground); }
 
 @container (width < 14rem) {
   header { flex-direction: column; gap: 0.1rem; text-align: center; }
-  .facts { font-size: 0.85rem; }
+  .facts :is(dt, dd) { font-size: min(0.85rem, 9.5cqi); white-space: nowrap; }
+  h2 { font-size: min(1.3rem, 14cqi); }
   .pad { gap: 0.35rem; }
   .pad > :global(button) { font-size: 0.95rem; }
 }

@@ -65,3 +65,16 @@ test "the longest chance agrees with counting minute by minute" (acts: List<Act>
 
   expect (longest_chance(journal, nights.all(journal)[0], parent, now)?.minutes() else 0) == longest
 }
+
+test "a parent is up until the feed is finished, even if the baby nods off over it" {
+  var journal = Journal {}
+  nights.begin(edit journal, :first, 0)
+  _ = journal.make_bottle(120, 0, false)
+  journal.move_bottle(2, :start(:first), 0)
+  for twin in Twin.all { journal.record(:cared(twin, :fell_asleep), 5) }
+  night = nights.all(journal)[0]
+  expect longest_chance(journal, night, :first, 40) is none
+
+  journal.move_bottle(2, :finish(60), 40)
+  expect longest_chance(journal, night, :first, 50) == spans.between(40, 50)
+}

@@ -24,6 +24,9 @@ test "what's kept is offered to the same twin, until an hour after the first sip
   tab = open_night()
   make_bottles(tab, 2)
   feed(tab, "Ada", 1, 50, "Keep 70 ml")
+  levels = tab.bounding_boxes(css(".bottle .milk")).map(milk => milk.height)
+  expect (120.0 * levels[0] / levels[1]).round() == 70.0
+
   tab.click("Bottle 1: Chill")
   expect tab.texts(css(".where"))[0] == "70 of 120 ml, left by Ada, in the fridge"
   expect tab.texts(css(".use-first")) == ["Use first for Ada", "Use first for Ben"]

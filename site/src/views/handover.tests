@@ -78,3 +78,16 @@ test "a new night starts from nothing, and the last one can still be read" {
   expect figures(tab, ".twin-second")[1] == "60 ml 1 feed" and not tab.is_visible("End the night")
   expect tab.texts(css(".milk td"))[10..] == ["All", "240", "60", "60", "120"]
 }
+
+test "each twin is pointed to their own next bottle, and the milk's bar is to scale" {
+  tab = open_night()
+  make_bottles(tab, 2)
+  feed(tab, "Ben", 1, 60, "Keep 60 ml")
+  tab.click("Handover")
+  expect tab.texts(css(".now span:last-child"))
+    == ["Use bottle 2 next, before Tue 9:00 AM.", "Use bottle 1 next, before 10:00 AM."]
+
+  whole = tab.bounding_box(css(".shares")).width
+  expect tab.bounding_boxes(css(".shares i")).map(part => (100.0 * part.width / whole).round())
+    == [25.0, 0.0, 75.0]
+}

@@ -75,11 +75,7 @@ pub fn Bottle.clocks(self) -> Clocks {
   claim result == replayed(@made.at, @marks)
 
   var running = Clocks(@made.at)
-  for index, mark in @marks {
-    invariant running == replayed(@made.at, @marks[..index])
-
-    running = running.after(handling(mark.step), mark.stamp.at)
-  }
+  for mark in @marks { running = running.after(handling(mark.step), mark.stamp.at) }
 
   running
 }

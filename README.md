@@ -24,10 +24,10 @@ A bottle has four clocks: since it was made, its total time out of the fridge, s
 
 | Rule | Proved | Only tested |
 |-|-|-|
-| A bottle past any limit is never suggested. | The suggested bottle has every clock under its limit. One is suggested whenever any is fit, and no fit one runs out sooner. The time that a bottle is said to have left is exactly how long until it's past a limit, if it stays where it is. | That each clock reads the right number of minutes, against a minute-by-minute model. That the page passes in the parents' limits and the current time. |
+| A bottle past any limit is never suggested. | The suggested bottle has every clock under its limit. One is suggested whenever any is fit, and no fit one runs out sooner. The time that a bottle is said to have left is exactly how long until it's past a limit, if it stays where it is. | That each clock reads the right number of minutes, against a minute-by-minute model. What else makes a bottle unfit, such as being in use. That the page passes in the parents' limits and the current time. |
 | Chilling a bottle again never restarts its clock. | Chilling, taking out, warming and starting a bottle set no clock back. Chilling makes no difference to three of the clocks. A bottle that's past a limit is still past it after going into the fridge or out of it. | That the fridge pauses the fourth, and that it carries on from there. |
 | Drunk, discarded and remaining equal the amount made. | It holds for every bottle, after every step and correction, and for the totals of any list of bottles. | Which bottles count toward a night. That saved amounts which don't add up are refused. |
-| Reassigning a feed updates both twins' totals together. | The feed's whole amount leaves one twin's total and joins the other's, and the two add up to the same as before in every night. | That the page's buttons reassign the right feed, and show those totals. |
+| Reassigning a feed updates both twins' totals together. | The feed's whole amount leaves one twin's total and joins the other's, and the two add up to the same as before in every night. | That a total counts the right feeds. That the page's buttons reassign the right one, and show those totals. |
 | A parent's longest chance to sleep is the longest. | Given the times when a parent was busy, the answer overlaps none of them, and no free stretch is longer. | Finding those times. |
 
 It's also proved that a new bottle's number isn't that of one with milk in it, and that the Erase button's code runs only after a yes. Everything else is only tested: the sleep figures, the wrong-twin questions, corrections, saving, and what's drawn. The page is set up to open offline once it has been loaded, which isn't tested.

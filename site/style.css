@@ -57,8 +57,8 @@ input { min-height: 2.75rem; }
 }
 
 /* The screen scrolls above a row of tabs, which stays under the thumb. */
-body:has(.dock) { display: grid; grid-template: minmax(0, 1fr) auto / minmax(0, 1fr); height: 100dvh; }
-body:has(.dock) > main { display: flex; flex-direction: column; min-height: 0; }
+.frame { display: grid; grid-template: minmax(0, 1fr) auto / minmax(0, 1fr); height: 100dvh; }
+.frame > main { display: flex; flex-direction: column; min-height: 0; }
 
 .screen {
   display: flex;

@@ -32,34 +32,36 @@ view Page() {
 view Screens() {
   var screen = Screen.tonight
 
-  <main>
-    if state.is_example {
-      <p class="example">
-        "This is an example, and nothing here is saved."
-        <button on.click={state.close_example()}>"Leave the example"</button>
-      </p>
-    }
-    <tabs.Panel id="screens" class="screen" key={@screen}>
-      <Trouble/>
-      match @screen {
-        :tonight => <Tonight/>
-        :handover => <Handover on.taken_over={@screen = :tonight}/>
-        :log => <History/>
-        :settings => <Settings/>
+  <div class="frame">
+    <main>
+      if state.is_example {
+        <p class="example">
+          "This is an example, and nothing here is saved."
+          <button on.click={state.close_example()}>"Leave the example"</button>
+        </p>
       }
-    </tabs.Panel>
-  </main>
-  <tabs.Tabs
-    id="screens"
-    class="dock"
-    aria-label="Screens"
-    items={Screen.all}
-    selected={@screen}
-    on.select={@screen = value}
-  >
-    view label(item) {
-      <Icon name={item.icon}/>
-      {item.label}
-    }
-  </tabs.Tabs>
+      <tabs.Panel id="screens" class="screen" key={@screen}>
+        <Trouble/>
+        match @screen {
+          :tonight => <Tonight/>
+          :handover => <Handover on.taken_over={@screen = :tonight}/>
+          :log => <History/>
+          :settings => <Settings/>
+        }
+      </tabs.Panel>
+    </main>
+    <tabs.Tabs
+      id="screens"
+      class="dock"
+      aria-label="Screens"
+      items={Screen.all}
+      selected={@screen}
+      on.select={@screen = value}
+    >
+      view label(item) {
+        <Icon name={item.icon}/>
+        {item.label}
+      }
+    </tabs.Tabs>
+  </div>
 }

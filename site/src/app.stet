@@ -3,6 +3,7 @@ import site
 import widgets/dialog
 import widgets/tabs
 import widgets/toasts
+import ./device { BrowserClock, DeviceClock }
 import ./state
 import ./views/handover { Handover }
 import ./views/log { History }
@@ -13,6 +14,8 @@ import ./views/welcome { Welcome }
 
 // The kitchen's wifi may be down at three in the morning.
 const config = site.Config { offline: site.Offline { files: ["icon.svg"] } }
+
+with DeviceClock = BrowserClock {}
 
 claim before state.erase_journal() { dialog.confirm returned true }
 

@@ -3,6 +3,7 @@ import locale
 import storage
 import time
 import widgets/toasts
+import ./device { DeviceClock }
 import ./rules/bottle { Bottle }
 import ./rules/clocks { starting_limits }
 import ./rules/example as made_up
@@ -34,7 +35,7 @@ data Example { household: Household, journal: Journal, clock_shift: Int }
 var example: Example? = none
 
 // The device's clock, which is what bottles are judged by.
-pub var now = minute_of(Clock.now())
+pub var now = minute_of(DeviceClock.now())
 
 pub live is_example = @example is not none
 pub live household = @example?.household else @saved_household.value
@@ -60,7 +61,7 @@ pub live log_now = max(@now, @journal.latest_minute())
 // This wakes as each minute turns, and in between too, in case the clock has jumped.
 task keep_time {
   loop {
-    moment = Clock.now()
+    moment = DeviceClock.now()
     await sleep(min(15s, moment.round_down(1m) + 1m - moment))
     read_clock()
   }
@@ -75,7 +76,7 @@ task catch_up {
 }
 
 pub fn read_clock() {
-  @now = minute_of(Clock.now()) + (@example?.clock_shift else 0)
+  @now = minute_of(DeviceClock.now()) + (@example?.clock_shift else 0)
 }
 
 pub fn feed_under_way(twin: Twin) -> Feed? {
@@ -91,7 +92,7 @@ pub fn set_household(household: Household) {
 }
 
 pub fn open_example() {
-  moment = Clock.now()
+  moment = DeviceClock.now()
   today = locale.local_date(moment) else time.date(moment)
   small_hours = minute_of(locale.moment_at(today, example_time) else moment)
   @example = Example {

@@ -1,0 +1,60 @@
+import test_tabs { BrowserTab, css, wait }
+import ./helpers { make_bottles, open_night }
+
+port ClockDial {
+  turn(by: Duration)
+}
+
+// The page's timers don't hear of a turn of the dial, just as they stand still in a dark tablet.
+shared type Tablet { shift: Duration = 0s }
+
+Tablet is ClockDial {
+  fn turn(edit self, by: Duration) { @shift += by }
+}
+
+Tablet is DeviceClock {
+  fn now(self) -> Moment { Clock.now() + @shift }
+}
+
+with test_tabs
+with DeviceClock, ClockDial = Tablet {}
+
+// It's 9:00 AM, and bottle 1 is good until 11:00.
+fn open_with_bottle_out() -> BrowserTab {
+  tab = open_night()
+  make_bottles(tab, 1, place: "Left out")
+  wait(1s)
+  tab
+}
+
+test "a tablet that wakes from a dark screen stops offering a bottle that has run out" {
+  tab = open_with_bottle_out()
+  for (dark_for, offer) in [(119m, "120 ml, good for 1m"), (1m, "None is ready")] {
+    tab.hide()
+    ClockDial.turn(dark_for)
+    tab.show()
+    expect tab.texts(css(".feed small")) == [offer, offer]
+  }
+}
+
+test "a tap on a bottle that ran out before the screen caught up gets the warning" {
+  tab = open_with_bottle_out()
+  ClockDial.turn(2h)
+  expect tab.texts(css(".feed small"))[0] == "120 ml, good for 2h"
+  tab.click("Ada: Start bottle 1")
+  expect tab.is_visible("Bottle 1 is past its limit")
+}
+
+test "a clock that jumps with no other sign is noticed within fifteen seconds" {
+  tab = open_with_bottle_out()
+  ClockDial.turn(2h)
+  wait(15s)
+  expect tab.texts(css(".feed small")) == ["None is ready", "None is ready"]
+}
+
+test "a bottle that's chilled before the screen has caught up keeps all its time out" {
+  tab = open_with_bottle_out()
+  ClockDial.turn(2h)
+  tab.click("Bottle 1: Chill")
+  expect tab.texts(css(".figure")) == ["2h of 24h", "2h of 2h"]
+}

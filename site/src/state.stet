@@ -67,15 +67,22 @@ task keep_time {
   }
 }
 
-// A tablet stops its timers while its screen is off.
+// A tablet stops its timers while its screen is off, and a frozen tab misses what another saves.
 task catch_up {
   loop {
     await Window.wait_for(["visibilitychange", "focus"])
-    read_clock()
+    refresh()
   }
 }
 
-pub fn read_clock() {
+// Reads again all that a bottle is judged by.
+pub fn refresh() {
+  @saved_household.read_again()
+  @saved_journal.read_again()
+  read_clock()
+}
+
+fn read_clock() {
   @now = minute_of(DeviceClock.now()) + (@example?.clock_shift else 0)
 }
 

@@ -1,3 +1,4 @@
+import json
 import test_tabs { BrowserTab, css, wait }
 import ./helpers { make_bottles, open_night }
 
@@ -57,4 +58,45 @@ test "a bottle that's chilled before the screen has caught up keeps all its time
   ClockDial.turn(2h)
   tab.click("Bottle 1: Chill")
   expect tab.texts(css(".figure")) == ["2h of 24h", "2h of 2h"]
+}
+
+// Another tab warms bottle 1 while this one is frozen, so that it hears nothing of it.
+fn warm_unheard(tab: BrowserTab) {
+  var saved = json.decode<Journal>(tab.stored(:unsent, "journal") else "")
+  saved.move_bottle(saved.bottles[0].made.id, :warm, minute_of(Clock.now()))
+  tab.store(:unsent, "journal", json.encode(saved), is_heard: false)
+}
+
+// The same, for cutting the limit on time out of the fridge to an hour.
+fn shorten_limit_unheard(tab: BrowserTab) {
+  var saved = json.decode<Household>(tab.stored(:unsent, "household") else "")
+  saved.limits.out_of_fridge = 60
+  tab.store(:unsent, "household", json.encode(saved), is_heard: false)
+}
+
+test "a tab that was frozen judges a bottle by what another tab saved meanwhile" {
+  tab = open_with_bottle_out()
+  tab.hide()
+  if each(true, false) { warm_unheard(tab) } else { shorten_limit_unheard(tab) }
+  ClockDial.turn(1h)
+  tab.show()
+  expect tab.texts(css(".feed small")) == ["None is ready", "None is ready"]
+}
+
+test "a tap on a bottle gets the warning, even if this tab hadn't heard why it's past a limit" {
+  tab = open_with_bottle_out()
+  if each(true, false) { warm_unheard(tab) } else { shorten_limit_unheard(tab) }
+  ClockDial.turn(1h)
+  tab.click("Ada: Start bottle 1")
+  expect tab.is_visible("Bottle 1 is past its limit")
+}
+
+test "waking doesn't lose a tap that couldn't be saved" {
+  tab = open_with_bottle_out()
+  tab.set_storage_full(true)
+  tab.click("Bottle 1: Warm")
+  expect tab.texts(css(".where")) == ["120 ml, warmed"]
+  tab.hide()
+  tab.show()
+  expect tab.texts(css(".where")) == ["120 ml, warmed"]
 }

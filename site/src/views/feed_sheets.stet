@@ -12,10 +12,12 @@ pub const ml_step = 5
 
 // The log has to be able to say what really happened, so a bottle that's past a limit can be
 // started. But it takes a second, deliberate tap.
-pub action start_feed(bottle: Bottle, twin: Twin) {
+pub action start_feed(drawn: Bottle, twin: Twin) {
   skip if running
 
-  state.read_clock()
+  // The screen may be out of date. If the bottle has gone since, the move is refused below.
+  state.refresh()
+  bottle = state.journal.bottle(drawn.made.id) else drawn
   if bottle.is_past(state.household.limits, state.now) {
     is_sure = await dialog.confirm(
       "Bottle {bottle.number} is past its limit",

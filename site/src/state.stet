@@ -4,6 +4,7 @@ import storage
 import time
 import widgets/toasts
 import ./device { DeviceClock }
+import ./rules/advice { Verdict }
 import ./rules/bottle { Bottle }
 import ./rules/clocks { starting_limits }
 import ./rules/example as made_up
@@ -12,7 +13,6 @@ import ./rules/feeds { Feed }
 import ./rules/journal { Event, Journal, Move }
 import ./rules/minutes { Minute, minute_of }
 import ./rules/nights
-import ./rules/shelf
 import ./words
 
 const nobody = Household {
@@ -51,12 +51,12 @@ pub live on_shelf = @journal.bottles.filter(bottle => not bottle.is_empty())
 live feeds_under_way = feeds.all(@journal).filter(feed => feed.ended_at is none)
 
 // The bottle to use first, for each twin in turn.
-pub live suggestions = Twin.all.map(twin => {
-  shelf.suggest(@on_shelf, twin, @household.limits, @now).map(position => copy @on_shelf[position])
-})
+pub live suggestions =
+  Twin.all.map(twin => advice.suggestion(@journal, twin, @household.limits, @now))
 
 // The log runs on to this, so that it stays whole if the device's clock is put back.
 pub live log_now = max(@now, @journal.latest_minute())
+pub live is_clock_behind = @now < @log_now
 
 // This wakes as each minute turns, and in between too, in case the clock has jumped.
 task keep_time {
@@ -84,6 +84,10 @@ pub fn refresh() {
 
 fn read_clock() {
   @now = minute_of(DeviceClock.now()) + (@example?.clock_shift else 0)
+}
+
+pub fn verdict(bottle: Bottle) -> Verdict {
+  advice.verdict(@journal, bottle, @household.limits, @now)
 }
 
 pub fn feed_under_way(twin: Twin) -> Feed? {

@@ -1,5 +1,5 @@
 import json
-import test_tabs { BrowserTab, css, wait }
+import test_tabs { BrowserTab, css, open_tab, wait }
 import ./helpers { make_bottles, open_night }
 
 port ClockDial {
@@ -99,4 +99,51 @@ test "waking doesn't lose a tap that couldn't be saved" {
   tab.hide()
   tab.show()
   expect tab.texts(css(".where")) == ["120 ml, warmed"]
+}
+
+// Logs a diaper so long after 9:00 AM, and then puts the clock back to 10:00.
+fn log_diaper_and_put_clock_back(tab: BrowserTab, after: Duration) {
+  ClockDial.turn(after)
+  tab.click("Ben: Wet")
+  ClockDial.turn(1h - after)
+  wait(15s)
+}
+
+test "putting the clock back doesn't bring back a bottle that the log shows to be past a limit" {
+  first = open_with_bottle_out()
+  log_diaper_and_put_clock_back(first, 125m)
+
+  // A new tab never saw the later time. It stands for a reload, since a page that's unloading can't
+  // reach the test's clock.
+  tab = if each(false, true) { open_tab("/") } else { first }
+  expect tab.has_text(css("body"), "clock is behind the log, whose latest entry is at 11:05 AM")
+  expect tab.texts(css(".feed small")) == ["Check the clock", "Check the clock"]
+  expect tab.texts(css(".verdict")) == ["Past its limit. Don't use it."]
+  expect tab.texts(css(".over .figure")) == ["2h 5m of 2h"]
+
+  tab.click("Handover")
+  expect tab.texts(css(".past")) == ["Bottle 1 is past a limit. Pour it away."]
+  expect tab.texts(css(".now span:last-child"))[0] == "Check the clock before you choose a bottle."
+
+  tab.click("Tonight")
+  tab.click("Bottle 1: Feed")
+  tab.click("Feed Ada")
+  wait(1s)
+  tab.click("Log it anyway")
+  expect tab.texts(css(".feed small"))[0] == "It's past its limit"
+}
+
+test "no bottle is called good while the clock is behind the log, and setting it right ends that" {
+  tab = open_with_bottle_out()
+  log_diaper_and_put_clock_back(tab, 115m)
+  expect tab.texts(css(".verdict")) == ["Its age is unknown. Check the clock."]
+  expect tab.is_visible("Ada: Make a bottle") and tab.count(css(".use-first")) == 0
+
+  ClockDial.turn(55m)
+  wait(15s)
+  expect tab.texts(css(".feed small"))[0] == "120 ml, good for 5m"
+  tab.click("Ada: Start bottle 1")
+  ClockDial.turn(-55m)
+  wait(15s)
+  expect tab.texts(css(".stop small, .finish small")) == ["Check the clock"]
 }

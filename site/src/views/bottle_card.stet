@@ -16,13 +16,13 @@ const soon = 15
 // `first_for` has the twins for whom this is the bottle to use first.
 pub view BottleCard(bottle: Bottle, first_for: List<Twin>) {
   live clocks = bottle.clocks()
-  live left = @clocks.minutes_left(state.household.limits, state.now)
-  live is_past = bottle.is_past(state.household.limits, state.now)
+  live verdict = state.verdict(bottle)
+  live is_short_of_time = not (@verdict is :good_for(left) and left > soon)
 
   <li
     class="panel bottle"
     class.chilled={@clocks.is_chilled}
-    class.past={@is_past}
+    class.past={@verdict == :past}
     class.first={not first_for.is_empty()}
   >
     <BottlePicture number={bottle.number} ml={bottle.remaining_ml} made_ml={bottle.made_ml}/>
@@ -36,13 +36,13 @@ pub view BottleCard(bottle: Bottle, first_for: List<Twin>) {
         }
       </div>
       <p class="where">{words.contents(state.household, bottle)}</p>
-      <p class="verdict" class.soon={@left <= soon}>
-        if @is_past {
-          "Past its limit. Don't use it."
-        } else if @clocks.handled_at > state.now {
-          "Its age is unknown. Check the clock."
-        } else {
-          "Good for {words.length(@left)}, until {words.deadline(state.now, @left)}"
+      <p class="verdict" class.soon={@is_short_of_time}>
+        match @verdict {
+          :past => "Past its limit. Don't use it."
+          :unknown => "Its age is unknown. Check the clock."
+          :good_for(
+            left
+          ) => "Good for {words.length(left)}, until {words.deadline(state.now, left)}"
         }
       </p>
     </div>
@@ -86,10 +86,10 @@ view Moves(bottle: Bottle, is_chilled: Bool) {
 }
 
 view ClockBar(clocks: Clocks, limit: Limit) {
-  elapsed = clocks.elapsed(limit, state.now) else return
+  elapsed = clocks.elapsed(limit, state.log_now) else return
   allowed = state.household.limits.allowance(limit)
 
-  <div class="clock" class.over={clocks.has_passed(limit, state.household.limits, state.now)}>
+  <div class="clock" class.over={clocks.has_passed(limit, state.household.limits, state.log_now)}>
     <span>{words.limit_name(limit)}</span>
     <span class="track"><span style.width="{min(100, elapsed * 100 / allowed)}%"></span></span>
     <span class="figure">

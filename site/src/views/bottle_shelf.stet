@@ -20,7 +20,9 @@ pub view BottleShelf() {
       for bottle in state.on_shelf key bottle.made.id {
         <BottleCard
           bottle={bottle}
-          first_for={Twin.all.filter(twin => state.suggestions[Int(twin)]?.made == bottle.made)}
+          first_for={Twin.all.filter(
+            twin => state.suggestions[Int(twin)]?.bottle.made == bottle.made
+          )}
         />
       }
     </ul>

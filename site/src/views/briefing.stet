@@ -7,7 +7,6 @@ import ../rules/milk
 import ../rules/minutes { since }
 import ../rules/nights { Night }
 import ../rules/rest
-import ../rules/shelf
 import ../state
 import ../words
 import ./face { Face }
@@ -68,9 +67,9 @@ fn last_feed(baby: babies.BabyNight) -> Text {
 }
 
 fn next_bottle(twin: Twin) -> Text {
-  bottle = state.suggestions[Int(twin)] else return "The next bottle needs making."
-  left = shelf.minutes_left(bottle, state.household.limits, state.now)
-  "Use bottle {bottle.number} next, before {words.deadline(state.now, left)}."
+  if state.is_clock_behind { return "Check the clock before you choose a bottle." }
+  next = state.suggestions[Int(twin)] else return "The next bottle needs making."
+  "Use bottle {next.bottle.number} next, before {words.deadline(state.now, next.minutes_left)}."
 }
 
 pub view Notes(night: Night) {
@@ -101,7 +100,7 @@ pub view Chances(night: Night) {
 
 pub view Warnings() {
   for bottle in state.on_shelf key bottle.made.id {
-    if bottle.is_past(state.household.limits, state.now) {
+    if state.verdict(bottle) == :past {
       <p class="panel note past">
         <Icon name={icons.triangle_alert}/>
         "Bottle {bottle.number} is past a limit. Pour it away."

@@ -1,7 +1,7 @@
 // The large button on a twin's card. It offers whichever step of a feed comes next.
+import ../rules/advice { Suggestion }
 import ../rules/family { Twin }
 import ../rules/feeds { Feed }
-import ../rules/shelf
 import ../state
 import ../words
 import ./controls { TapButton }
@@ -15,20 +15,21 @@ pub view FeedButton(twin: Twin) {
   <div class="feed">
     if state.feed_under_way(twin) is some(feed) {
       <FinishButton key={feed.stamp} feed={feed}/>
-    } else if state.suggestions[Int(twin)] is some(bottle) {
-      left = shelf.minutes_left(bottle, state.household.limits, state.now)
+    } else if state.suggestions[Int(twin)] is some(Suggestion { bottle, minutes_left }) {
       <TapButton
         class="start"
         aria-label="{@name}: Start bottle {bottle.number}"
         on.tap={feed_sheets.start_feed(bottle, twin)}
       >
         "Start bottle {bottle.number}"
-        <small>"{bottle.remaining_ml} ml, good for {words.length(left)}"</small>
+        <small>"{bottle.remaining_ml} ml, good for {words.length(minutes_left)}"</small>
       </TapButton>
     } else {
       <TapButton aria-label="{@name}: Make a bottle" on.tap={@is_making = true}>
         "Make a bottle"
-        <small>"None is ready"</small>
+        <small>
+          if state.is_clock_behind { "Check the clock" } else { "None is ready" }
+        </small>
       </TapButton>
     }
   </div>
@@ -39,16 +40,20 @@ view FinishButton(feed: Feed) {
   var is_finishing = false
 
   bottle = state.journal.bottle(feed.bottle_id) else return
-  left = shelf.minutes_left(bottle, state.household.limits, state.now)
+  verdict = state.verdict(bottle)
 
   <TapButton
-    class={if left == 0 { "stop" } else { "finish" }}
+    class={if verdict == :past { "stop" } else { "finish" }}
     aria-label="{state.household.twin(feed.twin)}: Finish bottle {bottle.number}"
     on.tap={@is_finishing = true}
   >
     "Finish bottle {bottle.number}"
     <small>
-      if left == 0 { "It's past its limit" } else { "Good for {words.length(left)} more" }
+      match verdict {
+        :past => "It's past its limit"
+        :unknown => "Check the clock"
+        :good_for(left) => "Good for {words.length(left)} more"
+      }
     </small>
   </TapButton>
   if @is_finishing {

@@ -18,7 +18,7 @@ pub action start_feed(drawn: Bottle, twin: Twin) {
   // The screen may be out of date. If the bottle has gone since, the move is refused below.
   state.refresh()
   bottle = state.journal.bottle(drawn.made.id) else drawn
-  if bottle.is_past(state.household.limits, state.now) {
+  if state.verdict(bottle) == :past {
     is_sure = await dialog.confirm(
       "Bottle {bottle.number} is past its limit",
       detail: "Don't give it to {state.household.twin(twin)}. Log this only if the feed has already happened.",

@@ -18,10 +18,10 @@ pub view Trouble() {
       "The saved log couldn't be read, so this one starts empty. Don't trust any bottle that isn't listed."
     </p>
   }
-  if state.log_now > state.now {
+  if state.is_clock_behind {
     <p class="panel" role="alert">
       "This device's clock is behind the log, whose latest entry is at {words.time(state.log_now)} on {words.day(state.log_now)}. "
-      "Set the clock right, or correct that entry."
+      "No bottle is suggested until you set the clock right, or correct that entry."
     </p>
   }
   if state.tonight is some(night) and state.now - night.began.at > longest_night {

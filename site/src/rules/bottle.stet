@@ -1,8 +1,11 @@
 // One bottle, from being made to being empty. Only this file can change one.
 import json { Json }
-import ./clocks { Clocks, Handling, Limits }
+import ./ages
+import ./clocks { Clocks, Handling, Limit, Limits }
 import ./family { Twin }
 import ./minutes { Minute, Stamp }
+
+part proofs/bottle
 
 pub const max_ml = 360
 
@@ -73,6 +76,21 @@ spec fn replayed(made_at: Minute, marks: [Mark]) -> Clocks {
 // The clocks are worked out from the marks, so they follow any time that's corrected.
 pub fn Bottle.clocks(self) -> Clocks {
   claim result == replayed(@made.at, @marks)
+  claim every now: Minute {
+    (result.handled_at <= now) == ages.is_logged_by(@made.at, @marks, now)
+  } by {
+    replay_ends_at_latest_mark(@made.at, @marks)
+  }
+
+  claim every limit: Limit {
+    every now: Minute {
+      if ages.is_logged_by(@made.at, @marks, now) {
+        result.elapsed(limit, now) == ages.age(@made.at, @marks, limit, now)
+      }
+    }
+  } by {
+    replay_gives_age(@made.at, @marks, limit, now)
+  }
 
   var running = Clocks(@made.at)
   for mark in @marks { running = running.after(handling(mark.step), mark.stamp.at) }
@@ -80,7 +98,13 @@ pub fn Bottle.clocks(self) -> Clocks {
   running
 }
 
-pub fn Bottle.is_past(self, limits: Limits, now: Minute) -> Bool { @clocks().is_past(limits, now) }
+pub fn Bottle.is_past(self, limits: Limits, now: Minute) -> Bool {
+  claim if ages.is_logged_by(@made.at, @marks, now) {
+    result == ages.has_expired(self, limits, now)
+  }
+
+  @clocks().is_past(limits, now)
+}
 
 // Moves the bottle into the fridge or out of it.
 pub fn Bottle.set_chilled(edit self, is_chilled: Bool, stamp: Stamp) {

@@ -36,3 +36,21 @@ pub spec fn has_expired(bottle: Bottle, limits: Limits, now: Int) -> Bool {
 pub spec fn is_logged_by(made_at: Int, marks: [Mark], now: Int) -> Bool {
   made_at <= now and every mark in marks { mark.stamp.at <= now }
 }
+
+pub proof fn expiry_is_for_good(bottle: Bottle, limits: Limits, earlier: Int, later: Int) {
+  claim if earlier <= later and has_expired(bottle, limits, earlier) {
+    has_expired(bottle, limits, later)
+  }
+
+  if earlier <= later {
+    minutes_out_never_fall(bottle.marks, bottle.made.at, earlier, later)
+  }
+}
+
+proof fn minutes_out_never_fall(marks: [Mark], from: Int, earlier: Int, later: Int) {
+  require earlier <= later
+  decreases later - earlier
+  claim minutes_out(marks, from, earlier) <= minutes_out(marks, from, later)
+
+  if earlier < later { minutes_out_never_fall(marks, from, earlier, later - 1) }
+}

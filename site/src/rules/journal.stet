@@ -1,5 +1,6 @@
 // Everything that the parents have logged. All that the page shows is worked out from this.
 import json { Json }
+import ./ages
 import ./bottle { Bottle, Ml }
 import ./family { Parent, Twin }
 import ./minutes { Minute, Stamp }
@@ -33,9 +34,17 @@ pub Journal is Json
 // Another tab may have removed an entry while it was on this one's screen.
 pub data NoSuchEntry {}
 
+// Whether no entry at all is later than this.
+pub spec fn Journal.is_logged_by(self, now: Int) -> Bool {
+  (every tap in @taps { tap.stamp.at <= now })
+    and every bottle in @bottles { ages.is_logged_by(bottle.made.at, bottle.marks, now) }
+}
+
 pub fn Journal.latest_minute(self) -> Minute {
+  claim every now: Minute { (result <= now) == @is_logged_by(now) }
+
   handled_at = @bottles.map(bottle => bottle.clocks().handled_at).max() else 0
-  max(handled_at, @taps.last()?.stamp.at else 0)
+  max(handled_at, @taps.map(tap => tap.stamp.at).max() else 0)
 }
 
 // A new entry goes after all the others, even if the device's clock has been put back.

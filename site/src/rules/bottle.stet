@@ -34,6 +34,11 @@ pub type Bottle {
   pub readonly marks: List<Mark>,
 }
   claim @marks.sum(mark => mark.drunk_ml()) + @discarded_ml + @remaining_ml == @made_ml
+  claim every method { @made_ml == old @made_ml and @made.id == old @made.id }
+  // Only saying that a step happened at another time, or not at all, can set a clock back.
+  claim every method except [correct_time, take_back] {
+    @clocks().carries_on_from(old @clocks(), @clocks().handled_at)
+  }
 
 pub Bottle is Json
 
@@ -142,10 +147,13 @@ pub fn Bottle.start(edit self, twin: Twin, stamp: Stamp) {
 pub fn Bottle.finish(edit self, drunk_ml: Ml, stamp: Stamp) {
   claim if succeeds { @remaining_ml == old @remaining_ml - drunk_ml }
   claim @discarded_ml == old @discarded_ml and @made_ml == old @made_ml
+  claim if succeeds { @clocks() == (old @clocks()).after(:other, stamp.at) }
+  claim @clocks().runs_like(old @clocks(), stamp.at)
 
   some(:started(twin, 0)) = @last_step() else fail Refusal.not_being_fed
   if drunk_ml > @remaining_ml { fail Refusal.too_much }
   @marks[@marks.size - 1].step = :started(twin, drunk_ml)
+  proof replay_ignores_feed_details(@made.at, old @marks, @marks)
   @remaining_ml -= drunk_ml
   @marks.push(Mark { stamp, step: :finished })
 }
@@ -168,8 +176,10 @@ pub fn Bottle.reassign(edit self, index: Size, to: Twin) {
   require index < @marks.size
   claim @made_ml == old @made_ml and @remaining_ml == old @remaining_ml
   claim @drunk_ml() == old @drunk_ml()
+  claim @clocks() == old @clocks()
 
   if @marks[index].step is :started(_, ml) { @marks[index].step = :started(to, ml) }
+  proof replay_ignores_feed_details(@made.at, old @marks, @marks)
 }
 
 // The most that the finished feed at this position could have been.
@@ -183,12 +193,14 @@ pub fn Bottle.correct_amount(edit self, index: Size, drunk_ml: Ml) {
   claim if succeeds { @marks[index].drunk_ml() == drunk_ml }
   claim if (old self).is_empty() { @is_empty() }
   claim @made_ml == old @made_ml
+  claim @clocks() == old @clocks()
 
   :started(twin, _) = @marks[index].step else fail Refusal.not_being_fed
   if index == @marks.size - 1 { fail Refusal.being_fed }
   left = Ml.of(@most_for_feed(index) - drunk_ml) else fail Refusal.too_much
   (@remaining_ml, @discarded_ml) = if @is_empty() { (0, left) } else { (left, 0) }
   @marks[index].step = :started(twin, drunk_ml)
+  proof replay_ignores_feed_details(@made.at, old @marks, @marks)
 }
 
 // Corrects the time of the bottle's making or of one of its marks.

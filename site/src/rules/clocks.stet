@@ -109,6 +109,26 @@ pub fn Clocks.minutes_left(self, limits: Limits, now: Minute) -> Int {
   least
 }
 
+// Each clock that had begun reads at this minute just what it did before, and never less afterward.
+pub spec fn Clocks.carries_on_from(self, before: Clocks, at: Minute) -> Bool {
+  every limit: Limit {
+    every later: Minute {
+      if at <= later and before.elapsed(limit, at) is some(minutes) {
+        @elapsed(limit, at) == minutes and (@elapsed(limit, later) else -1) >= minutes
+      }
+    }
+  }
+}
+
+// From this minute on, no clock can be told from the other bottle's.
+pub spec fn Clocks.runs_like(self, other: Clocks, from: Minute) -> Bool {
+  every limit: Limit {
+    every later: Minute {
+      if from <= later { @elapsed(limit, later) == other.elapsed(limit, later) }
+    }
+  }
+}
+
 // Whatever is done to a bottle, and that includes chilling it again, each clock reads just what it
 // did a moment before, and never less afterward.
 pub proof fn no_clock_restarts(clocks: Clocks, handling: Handling, at: Minute, later: Minute) {

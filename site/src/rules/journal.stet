@@ -1,7 +1,8 @@
 // Everything that the parents have logged. All that the page shows is worked out from this.
 import json { Json }
 import ./ages
-import ./bottle { Bottle, Ml }
+import ./bottle { Bottle, Mark, Ml, Step }
+import ./clocks { Limits }
 import ./family { Parent, Twin }
 import ./minutes { Minute, Stamp }
 import ./shelf
@@ -74,7 +75,74 @@ pub fn Journal.make_bottle(edit self, ml: Ml, made_at: Minute, is_chilled: Bool)
 // What a parent can do with a bottle.
 pub type Move = chill | take_out | warm | start(Twin) | finish(drunk_ml: Ml) | pour_away
 
+spec fn allows(bottle: Bottle, move: Move) -> Bool {
+  last = bottle.marks.last()?.step
+  is_idle = bottle.remaining_ml > 0 and last is not some(:started(_, _))
+  match move {
+    :chill => is_idle and last is not some(:chilled)
+    :take_out => is_idle and last is some(:chilled)
+    :warm | :start(_) | :pour_away => is_idle
+    :finish(drunk_ml) => last is some(:started(_, 0)) and drunk_ml <= bottle.remaining_ml
+  }
+}
+
+// Whether `after` is `before` with this move added to its marks, and the milk moved to match.
+spec fn shows_move(before: Bottle, after: Bottle, move: Move, stamp: Stamp) -> Bool {
+  (step, drunk, poured): (Step, Int, Int) = match move {
+    :chill => (:chilled, 0, 0)
+    :take_out => (:taken_out, 0, 0)
+    :warm => (:warmed, 0, 0)
+    :start(twin) => (:started(twin, 0), 0, 0)
+    :finish(drunk_ml) => (:finished, drunk_ml, 0)
+    :pour_away => (:poured_away, 0, before.remaining_ml)
+  }
+
+  count = before.marks.size
+  after.made == before.made
+    and after.remaining_ml == before.remaining_ml - drunk - poured
+    and after.discarded_ml == before.discarded_ml + poured
+    and after.marks.size == count + 1
+    and after.marks[count] == Mark { stamp, step }
+    and every index, mark in before.marks {
+      if index == count - 1 and move is :finish(ml) and mark.step is :started(twin, _) {
+        after.marks[index] == Mark { stamp: mark.stamp, step: :started(twin, ml) }
+      } else {
+        after.marks[index] == mark
+      }
+    }
+}
+
 pub fn Journal.move_bottle(edit self, id: Int, move: Move, now: Minute) {
+  spec before = old @bottles
+  spec found = before.find_where(bottle => bottle.made.id == id)
+  spec at = max(now, (old self).latest_minute())
+  claim succeeds == (found is some(index) and allows(before[index], move))
+  claim identical(@taps, old @taps) and @bottles.size == before.size
+  claim every index, bottle in before {
+    if fails or found != index { identical(@bottles[index], bottle) }
+  }
+
+  claim if succeeds and found is some(index) {
+    shows_move(before[index], @bottles[index], move, Stamp { at, id: old @next_id })
+  }
+
+  claim every index, bottle in before {
+    @bottles[index].clocks().carries_on_from(bottle.clocks(), at)
+  }
+
+  claim if move is :finish(_) {
+    every index, bottle in before { @bottles[index].clocks().runs_like(bottle.clocks(), at) }
+  }
+
+  // Nothing that a parent does with a bottle makes milk that has run out good again.
+  claim every index, bottle in before {
+    every limits: Limits {
+      every later: Minute {
+        if at <= later and bottle.is_past(limits, at) { @bottles[index].is_past(limits, later) }
+      }
+    }
+  }
+
   position = @bottles.find_where(bottle => bottle.made.id == id) else fail NoSuchEntry {}
   stamp = @next_stamp(now)
   edit moved = @bottles[position]

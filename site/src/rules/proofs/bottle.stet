@@ -66,3 +66,17 @@ proof fn replay_gives_age(made_at: Minute, marks: [Mark], limit: Limit, now: Min
     }
   }
 }
+
+// The clocks don't depend on who drank, or how much.
+proof fn replay_ignores_feed_details(made_at: Minute, marks: [Mark], others: [Mark]) {
+  require marks.size == others.size
+  require every index, mark in marks {
+    mark.stamp == others[index].stamp and handling(mark.step) == handling(others[index].step)
+  }
+
+  claim replayed(made_at, marks) == replayed(made_at, others)
+
+  if marks.size > 0 {
+    replay_ignores_feed_details(made_at, marks[..marks.size - 1], others[..marks.size - 1])
+  }
+}

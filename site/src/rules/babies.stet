@@ -63,6 +63,8 @@ pub data BabyNight {
 }
 
 pub fn night_of(journal: Journal, night: Night, twin: Twin, now: Minute) -> BabyNight {
+  claim result.drunk_ml == feeds.drunk_by(journal.bottles, twin, night)
+
   happened = happenings(journal, night)
   parts = stretches(happened, twin, night.window(now))
   BabyNight {

@@ -1,6 +1,6 @@
 // Putting the log right afterward: the wrong twin, the wrong time, the wrong amount, or a stray
 // tap.
-import ./bottle { Ml }
+import ./bottle { Mark, Ml }
 import ./family { Twin }
 import ./feeds
 import ./journal { Event, Journal, NoSuchEntry, Tap }
@@ -10,6 +10,40 @@ import ./spans { Span }
 
 // A parent has said whose entry this is, so it isn't doubted again.
 pub fn give_to(edit journal: Journal, id: Int, twin: Twin) {
+  spec before = old journal
+  spec tapped = before.taps.find_where(tap => tap.stamp.id == id)
+  spec marked = feeds.find_mark(before, id)
+  claim succeeds
+    == if tapped is some(index) {
+      before.taps[index].event is :cared(_, _)
+    } else {
+      marked is not none
+    }
+
+  claim if fails { identical(journal, before) } else { journal.settled.has(id) }
+  claim if tapped is none and marked is some(place) {
+    feeds.has_moved(
+      before.bottles[place.bottle].marks[place.mark],
+      twin,
+      before.bottles,
+      journal.bottles,
+    ) and identical(journal.taps, before.taps)
+  }
+
+  claim if tapped is some(index) and before.taps[index] is Tap { stamp, event: :cared(_, care) } {
+    journal.taps == before.taps.with_item_at(index, Tap { stamp, event: :cared(twin, care) })
+      and identical(journal.bottles, before.bottles)
+  }
+
+  // Whose feed it was makes no difference to any bottle's milk or clocks.
+  claim journal.bottles.size == before.bottles.size and every index, was in before.bottles {
+    bottle = journal.bottles[index]
+    bottle.clocks() == was.clocks()
+      and bottle.made_ml == was.made_ml
+      and bottle.remaining_ml == was.remaining_ml
+      and bottle.discarded_ml == was.discarded_ml
+  }
+
   if journal.taps.find_where(tap => tap.stamp.id == id) is some(index) {
     :cared(_, care) = journal.taps[index].event else fail NoSuchEntry {}
     journal.taps[index].event = :cared(twin, care)
@@ -21,6 +55,28 @@ pub fn give_to(edit journal: Journal, id: Int, twin: Twin) {
 }
 
 pub fn set_amount(edit journal: Journal, id: Int, drunk_ml: Ml) {
+  spec before = old journal.bottles
+  spec marked = feeds.find_mark(old journal, id)
+  claim if fails { identical(journal, old journal) }
+  claim if succeeds and marked is some(place) {
+    was = before[place.bottle].marks[place.mark]
+    was.step is :started(twin, _)
+      and journal.bottles[place.bottle].marks
+        == before[place.bottle].marks.with_item_at(place.mark, Mark {
+          stamp: was.stamp,
+          step: :started(twin, drunk_ml),
+        })
+  }
+
+  claim journal.bottles.size == before.size and every index, was in before {
+    bottle = journal.bottles[index]
+    if marked?.bottle == index {
+      bottle.clocks() == was.clocks() and bottle.made_ml == was.made_ml
+    } else {
+      identical(bottle, was)
+    }
+  }
+
   place = feeds.find_mark(journal, id) else fail NoSuchEntry {}
   journal.bottles[place.bottle].correct_amount(place.mark, drunk_ml)
 }

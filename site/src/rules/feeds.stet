@@ -46,8 +46,52 @@ fn share_of(mark: Mark, twin: Twin, night: Night) -> Int {
   if mark.step is :started(fed, ml) and fed == twin and night.has(mark.stamp) { ml } else { 0 }
 }
 
+// The claims judge the totals by these three, so they mustn't call `share_of` or `Night.has`.
+pub spec fn falls_in(stamp: Stamp, night: Night) -> Bool {
+  (night.began.at, night.began.id) <= (stamp.at, stamp.id)
+    and if night.ended is some(ended) { (stamp.at, stamp.id) <= (ended.at, ended.id) } else { true }
+}
+
+spec fn drunk_at(mark: Mark, twin: Twin, night: Night) -> Int {
+  match mark.step {
+    :started(fed, ml) if fed == twin and falls_in(mark.stamp, night) => ml
+    else => 0
+  }
+}
+
+pub spec fn drunk_by(bottles: [Bottle], twin: Twin, night: Night) -> Int {
+  bottles.sum(bottle => bottle.marks.sum(mark => drunk_at(mark, twin, night)))
+}
+
 pub fn total_ml(journal: Journal, twin: Twin, night: Night) -> Int {
+  claim result == drunk_by(journal.bottles, twin, night)
+
   journal.bottles.sum(bottle => bottle.marks.sum(mark => share_of(mark, twin, night)))
+}
+
+// If every feed was in one night, the twins' totals are all the milk that's gone and wasn't poured
+// away.
+pub proof fn totals_account_for_the_milk(bottles: [Bottle], night: Night) {
+  require every bottle in bottles {
+    every mark in bottle.marks {
+      if mark.step is :started(_, _) { falls_in(mark.stamp, night) }
+    }
+  }
+
+  claim drunk_by(bottles, :first, night) + drunk_by(bottles, :second, night)
+    == bottles.sum(bottle => bottle.made_ml - bottle.discarded_ml - bottle.remaining_ml)
+}
+
+// Whether this feed's whole amount has left the other twin's total for this twin's, in its own
+// night alone. If it was this twin's already, no total has changed.
+pub spec fn has_moved(feed: Mark, to: Twin, before: [Bottle], after: [Bottle]) -> Bool {
+  every night: Night {
+    moved = drunk_at(feed, if to == :first { :second } else { :first }, night)
+    every twin: Twin {
+      drunk_by(after, twin, night)
+        == drunk_by(before, twin, night) + if twin == to { moved } else { -moved }
+    }
+  }
 }
 
 // Where a mark is: the position of its bottle, and its position among that bottle's marks.
@@ -81,17 +125,19 @@ pub fn reassign(edit journal: Journal, id: Int, to: Twin) {
   claim fails == (find_mark(old journal, id) is none)
   claim if fails { identical(journal, old journal) }
   claim if find_mark(old journal, id) is some(place) {
-    every night: Night {
-      moved = share_of((old journal).bottles[place.bottle].marks[place.mark], to.other(), night)
-      total_ml(journal, to, night) == total_ml(old journal, to, night) + moved
-        and total_ml(journal, to.other(), night) == total_ml(old journal, to.other(), night) - moved
-    }
+    has_moved(
+      (old journal).bottles[place.bottle].marks[place.mark],
+      to,
+      old journal.bottles,
+      journal.bottles,
+    )
   }
 
   // No milk is counted twice, or goes missing.
   claim every night: Night {
-    total_ml(journal, :first, night) + total_ml(journal, :second, night)
-      == total_ml(old journal, :first, night) + total_ml(old journal, :second, night)
+    drunk_by(journal.bottles, :first, night) + drunk_by(journal.bottles, :second, night)
+      == drunk_by(old journal.bottles, :first, night)
+        + drunk_by(old journal.bottles, :second, night)
   }
 
   place = find_mark(journal, id) else fail NoSuchEntry {}

@@ -77,3 +77,20 @@ test "a feed isn't logged if another tab ends the night while the warning is ope
   expect tab.is_visible("That has changed in the meantime, so nothing was logged.")
   expect tab.texts(css(".where")) == ["120 ml, out"]
 }
+
+test "a feed from the shelf goes to the twin who's chosen, with a warning if the other has had it" {
+  (first, second, totals) = each(("Ada", "Ben", "50 ml, 70 ml"), ("Ben", "Ada", "70 ml, 50 ml"))
+  tab = open_night()
+  make_bottles(tab, 1)
+  feed(tab, first, 1, 50, "Keep 70 ml")
+  wait(1s)
+  tab.click("Bottle 1: Feed")
+  expect tab.texts(css(".twins .warning")) == ["{first} has drunk from it"]
+  wait(1s)
+  tab.click("Feed {second}")
+  wait(1m)
+  tab.click("Bottle 1: Finish")
+  wait(1s)
+  tab.click("All gone")
+  expect tab.texts(css(".total")).join(", ") == totals
+}

@@ -76,3 +76,56 @@ test "a stray tap is removed, and a night that was ended too soon is reopened" {
   tab.click("Tonight")
   expect tab.texts(css(".status-line")) == ["Awake 1h", "Awake 1h"]
 }
+
+test "a feed goes to the twin who's chosen, from either of its entries, and no other feed moves" {
+  (line, choice, totals) = each(
+    ("Ada started bottle 1", "It was Ben", "30 ml, 130 ml"),
+    ("Ben started bottle 2", "It was Ada", "160 ml, 0 ml"),
+    ("Ben drank 50 ml from bottle 2", "It was Ada", "160 ml, 0 ml"),
+    ("Ada drank 30 ml from bottle 3", "It was Ben", "80 ml, 80 ml"),
+    ("Ada drank 80 ml from bottle 1", "It was Ada", "110 ml, 50 ml"),
+  )
+  tab = open_night()
+  make_bottles(tab, 3)
+  feed(tab, "Ada", 1, 80, "Pour away 40 ml")
+  feed(tab, "Ben", 2, 50, "Pour away 70 ml")
+  wait(1s)
+  feed(tab, "Ada", 3, 30, "Pour away 90 ml")
+  correct(tab, line, [choice, "Save"])
+  tab.reload()
+  expect tab.texts(css(".total")).join(", ") == totals
+  tab.click("Handover")
+  expect tab.texts(css(".baby dl > div:nth-child(2) strong")).join(", ") == totals
+  expect tab.texts(css(".equation")) == ["160 drunk + 200 discarded + 0 left = 360 made"]
+}
+
+test "a tap goes to the twin who's chosen, and keeps its time" {
+  (from, to) = each(("Ada", "Ben"), ("Ben", "Ada"))
+  tab = open_night()
+  tab.click("{from}: Dirty")
+  wait(3m)
+  correct(tab, "{from} had a dirty diaper", ["It was {to}", "Save"])
+  expect lines(tab) == ["9:00 AM {to} had a dirty diaper", "9:00 AM Maya began the night"]
+}
+
+test "what's left of a corrected feed follows its twin, and its clocks run on" {
+  tab = open_night()
+  make_bottles(tab, 1)
+  feed(tab, "Ben", 1, 50, "Keep 70 ml")
+  wait(20m)
+  correct(tab, "Ben drank 50 ml from bottle 1", ["It was Ada", "Drunk: more", "Save"])
+  tab.click("Tonight")
+  expect tab.texts(css(".feed small")) == ["65 ml, good for 30m", "None is ready"]
+  expect tab.texts(css(".figure")) == ["30m of 24h", "30m of 2h", "30m of 1h"]
+}
+
+test "moving the end of a feed leaves its start, and so the bottle's clocks, where they were" {
+  tab = open_night()
+  make_bottles(tab, 1)
+  feed(tab, "Ben", 1, 50, "Keep 70 ml")
+  correct(tab, "Ben drank 50 ml from bottle 1", ["−5m", "Save"])
+  expect lines(tab)[..2]
+    == ["9:05 AM Ben drank 50 ml from bottle 1", "9:00 AM Ben started bottle 1"]
+  tab.click("Tonight")
+  expect tab.texts(css(".verdict")) == ["Good for 50m, until 10:00 AM"]
+}

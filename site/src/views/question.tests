@@ -52,3 +52,15 @@ test "a tap that a parent vouches for isn't asked about again" {
   tab.reload()
   expect tab.is_visible("Was that Ada?") and tab.has_text(css(".question"), "9:04 AM")
 }
+
+test "a doubted feed of the second twin's goes to the first after a yes, and stays after a no" {
+  (answer, totals) = each(("Yes, it was Ada", "90 ml, 0 ml"), ("No, it was Ben", "0 ml, 90 ml"))
+  tab = open_night()
+  make_bottles(tab, 1)
+  tab.click("Ben: Asleep")
+  wait(5m)
+  feed(tab, "Ben", 1, 90, "Pour away 30 ml")
+  wait(1s)
+  tab.click(answer)
+  expect tab.texts(css(".total")).join(", ") == totals and tab.count(css(".question")) == 0
+}

@@ -4,7 +4,12 @@ import widgets/dialog
 import widgets/tabs
 import widgets/toasts
 import ./device { BrowserClock, DeviceClock }
+import ./rules/advice
+import ./rules/bottle { Bottle }
+import ./rules/journal { Journal }
+import ./rules/shelf
 import ./state
+import ./views/feed_sheets
 import ./views/handover { Handover }
 import ./views/log { History }
 import ./views/settings { Settings }
@@ -18,6 +23,24 @@ const config = site.Config { offline: site.Offline { files: ["icon.svg"] } }
 with DeviceClock = BrowserClock {}
 
 claim before state.erase_journal() { dialog.confirm returned true }
+
+// A feed is logged only if the same tap found that bottle not to be past a limit, or got a yes.
+claim before state.move_bottle(bottle, move) {
+  move is not :start(_)
+    or (any state.verdict(judged) returned verdict { judged == bottle and verdict != :past })
+    or dialog.confirm returned true
+}
+
+// Nothing goes around that, but for finishing a feed and the example's script.
+claim never uses Journal.move_bottle except [
+  state.move_bottle,
+  feed_sheets.FinishSheet,
+  state.open_example,
+]
+
+// These two know nothing of the rest of the log, so a screen has to ask `advice`, which does.
+claim never uses shelf.suggest except [advice.suggestion]
+claim never uses Bottle.is_past except [advice.suggestion, advice.verdict]
 
 table Screen | label: Str | icon: icons.Drawing {
   tonight    | "Tonight"  | icons.moon_star

@@ -61,6 +61,22 @@ pub fn Journal.record(edit self, take event: Event, now: Minute) {
 
 // A bottle may have been made some time before it's logged. Returns its number.
 pub fn Journal.make_bottle(edit self, ml: Ml, made_at: Minute, is_chilled: Bool) -> Int {
+  spec before = old @bottles
+  claim succeeds == (ml > 0 or not is_chilled)
+  claim if succeeds {
+    @bottles.size == before.size + 1 and @bottles[..before.size] == before
+  }
+
+  claim if succeeds and @bottles.last() is some(new) {
+    (new.made.at, new.made_ml, new.remaining_ml, new.number) == (made_at, ml, ml, result)
+      and new.marks.size == Int(is_chilled)
+      and every mark in new.marks { mark.step == :chilled and mark.stamp.at == made_at }
+  }
+
+  claim if succeeds {
+    every other in before { other.remaining_ml == 0 or other.number != result }
+  }
+
   number = shelf.free_number(@bottles, made_at)
   var made = Bottle(Stamp { at: made_at, id: @next_id }, number, ml)
   if is_chilled {

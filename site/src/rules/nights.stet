@@ -58,6 +58,13 @@ pub fn duty(journal: Journal) -> Duty? {
 
 // Does nothing if a night is running already.
 pub fn begin(edit journal: Journal, parent: Parent, now: Minute) {
+  // However old a bottle is, it isn't forgotten while there's milk in it.
+  claim every bottle in old journal.bottles {
+    bottle.remaining_ml == 0 or journal.bottles.has(bottle)
+  }
+
+  claim every bottle in journal.bottles { (old journal.bottles).has(bottle) }
+
   if running(journal) is not none { return }
   journal.record(:began(parent), now)
   forget_old_nights(edit journal)

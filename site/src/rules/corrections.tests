@@ -1,4 +1,6 @@
 import ./babies
+import ./entries
+import ./example
 import ./helpers { feed }
 import ./journal { Care, Move }
 
@@ -118,5 +120,105 @@ test "after any corrections, the log is in order and the nights account for all 
     forgotten = feeds.all(journal).filter(it => it.stamp < oldest).sum(it => it.drunk_ml)
     expect forgotten == 0 or nights.all(journal).size == nights.nights_kept
     expect in_nights + forgotten == journal.bottles.sum(it => it.drunk_ml()) and listed == in_nights
+  }
+}
+
+// The example's night, and a second one that's still running, with a handover and help in it.
+fn two_nights() -> Journal {
+  var journal = example.night_until(1000)
+  nights.end(edit journal, 1000)
+  nights.begin(edit journal, :second, 1100)
+  _ = feed(edit journal, :second, 60, 1110)
+  journal.record(:got_up, 1130)
+  journal.record(:cared(:first, :wet), 1135)
+  journal.record(:lay_down, 1140)
+  nights.hand_over(edit journal, :first, 1150)
+  journal.move_bottle(journal.bottles[6].made.id, :start(:first), 1160)
+  journal
+}
+
+fn ids_by_time(stamps: [Stamp]) -> List<Int> { stamps.sorted().map(stamp => stamp.id) }
+
+// What no change of time may alter: each night's taps, feeds and totals, the order of the shifts,
+// and each bottle's milk and the order of its steps.
+fn outline(journal: Journal) -> List<List<Int>> {
+  var found = List<List<Int>>()
+  for night in nights.all(journal) {
+    taps = nights.taps_in(journal, night)
+    shifts = taps.filter(tap => tap.event is not :cared(_, _) | :noted(_))
+    found.push(taps.map(tap => tap.stamp.id).sorted())
+    found.push(ids_by_time(shifts.map(tap => tap.stamp)))
+    found.push(feeds.in_night(journal, night).map(it => it.stamp.id).sorted())
+    found.push([feeds.total_ml(journal, :first, night), feeds.total_ml(journal, :second, night)])
+  }
+
+  for it in journal.bottles {
+    found.push(ids_by_time([it.made] + it.marks.map(mark => mark.stamp)))
+    found.push([it.drunk_ml(), it.discarded_ml, it.remaining_ml])
+  }
+
+  found
+}
+
+fn all_stamps(journal: Journal) -> List<Stamp> {
+  entries.newest_first(journal).map(entry => entry.stamp).sorted_by(stamp => stamp.id)
+}
+
+test "every entry can be moved to either end of its range, and nothing else changes" {
+  before = two_nights()
+  for index, stamp in all_stamps(before) {
+    range = time_range(before, stamp.id, 1200) else panic("every entry has a range")
+    expect range.from <= stamp.at <= range.to <= 1200
+    for (wanted, expected) in [(0, range.from), (stamp.at, stamp.at), (5000, range.to)] {
+      var journal = copy before, stamps = all_stamps(before)
+      set_time(edit journal, stamp.id, wanted, 1200)
+      stamps[index].at = expected
+      expect all_stamps(journal) == stamps and outline(journal) == outline(before)
+    }
+  }
+}
+
+test "many changes of time move nothing into another night, even with the clock put back" (
+  changes: List<(u8, u16)>,
+  is_clock_behind: Bool,
+) {
+  var journal = two_nights()
+  (expected, stamps) = (outline(journal), all_stamps(journal))
+  for (pick, wanted) in changes {
+    id = stamps[pick % stamps.size].id
+    set_time(edit journal, id, wanted % 1300, if is_clock_behind { 900 } else { 1200 })
+    expect outline(journal) == expected and journal.latest_minute() <= 1200
+    expect journal.taps == journal.taps.sorted_by(tap => tap.stamp)
+  }
+}
+
+test "a shift can move past a diaper, but not past the shifts on either side" {
+  journal = two_nights()
+  lay_down = journal.taps.last_where(tap => tap.event == :lay_down) else panic("it's logged above")
+  expect time_range(journal, lay_down.stamp.id, 1200) == spans.between(1130, 1150)
+}
+
+test "removing an entry removes no other, but for the steps of a bottle that never was" {
+  before = two_nights()
+  var removed = 0
+  for stamp in all_stamps(before).filter(it => can_remove(before, it.id)) {
+    var journal = copy before
+    remove(edit journal, stamp.id)
+    gone = [stamp] + (before.bottle(stamp.id)?.marks.map(mark => mark.stamp) else [])
+    expect all_stamps(journal) == all_stamps(before).filter(it => not gone.has(it))
+    removed += 1
+  }
+
+  // That's 20 taps, the latest step of each of the 8 bottles, and bottle 6, which fed nobody.
+  expect removed == 20 + 8 + 1
+}
+
+// Corrections find their entry by its id, and what's proved of them is about the first that has it.
+test "no two entries ever share an id" (acts: List<Act>) {
+  var journal = two_nights()
+  for act in acts {
+    _ = perform(edit journal, act, 1200) catch _ {}
+    ids = all_stamps(journal).map(stamp => stamp.id)
+    expect Set.of(ids).size == ids.size and ids.all(id => id < journal.next_id)
   }
 }

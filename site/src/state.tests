@@ -91,6 +91,22 @@ test "a tap on a bottle gets the warning, even if this tab hadn't heard why it's
   expect tab.is_visible("Bottle 1 is past its limit")
 }
 
+test "a tap isn't logged if this tab hadn't heard that its night is over, or its bottle gone" {
+  tab = open_with_bottle_out()
+  button = each("Ada: Wet", "Ada: Start bottle 1", "Bottle 1: Chill")
+  var saved = json.decode<Journal>(tab.stored(:unsent, "journal") else "")
+  if button == "Ada: Wet" {
+    nights.end(edit saved, minute_of(Clock.now()))
+  } else {
+    saved.move_bottle(saved.bottles[0].made.id, :pour_away, minute_of(Clock.now()))
+  }
+
+  tab.store(:unsent, "journal", json.encode(saved), is_heard: false)
+  tab.click(button)
+  expect tab.is_visible("That has changed in the meantime, so nothing was logged.")
+  expect tab.stored(:unsent, "journal") == json.encode(saved)
+}
+
 test "waking doesn't lose a tap that couldn't be saved" {
   tab = open_with_bottle_out()
   tab.set_storage_full(true)

@@ -81,3 +81,42 @@ test "the twins are judged alike" (taps: List<(Twin, Care)>) {
   swapped = taps.map(((twin, care)) => (twin.other(), care))
   expect reasons(night_with(taps)) == reasons(night_with(swapped))
 }
+
+test "a second bottle is doubted only once the other twin has gone over 90 minutes unfed" {
+  for (second_at, expected) in [(101, [Reason.just_fed(21)][..]), (100, [])] {
+    var journal = night_with([])
+    _ = feed(edit journal, :second, 90, 10)
+    _ = feed(edit journal, :first, 90, 80)
+    _ = feed(edit journal, :first, 90, second_at)
+    expect reasons(journal) == expected
+  }
+}
+
+test "the same diaper is doubted for 10 minutes, once the other twin has gone over 30 unchanged" {
+  for (first_at, second_at, expected) in [
+    (50, 60, [Reason.just_changed(10)][..]),
+    (50, 61, []),
+    (30, 31, []),
+    (30, 32, [Reason.just_changed(2)][..]),
+  ] {
+    var journal = night_with([(:second, :wet)])
+    for at in [first_at, second_at] { journal.record(:cared(:first, :dirty), at) }
+    expect reasons(journal) == expected
+  }
+}
+
+test "a waking that's tapped over five minutes after a change is doubted" {
+  var journal = both_asleep()
+  journal.record(:cared(:second, :wet), 100)
+  journal.record(:cared(:second, :woke), 106)
+  expect reasons(journal) == [:already_awake]
+}
+
+test "a tap that would be just as odd for the other twin isn't doubted" {
+  expect reasons(night_with([(:first, :woke)])).is_empty()
+  for care in Care.all {
+    var journal = both_asleep()
+    journal.record(:cared(:first, care), 100)
+    expect reasons(journal).is_empty()
+  }
+}

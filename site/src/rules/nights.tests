@@ -1,3 +1,5 @@
+import ./feeds
+
 test "duty passes from one parent to the other, and ends with the night" {
   var journal = Journal {}
   expect duty(journal) is none
@@ -38,4 +40,21 @@ test "thirty nights are kept, and so is any bottle that still has milk in it" {
 
   expect all(journal).size == 30 and all(journal)[0].began.at == 2 * 1440
   expect journal.bottles.size == 31 and journal.bottles[0].remaining_ml == 120
+}
+
+test "the oldest night that's kept still has its feeds and its answers" {
+  var journal = Journal {}
+  for day in 0..31 {
+    // Each night's bottle is made before it begins, and is empty by its end.
+    _ = journal.make_bottle(90, day * 1440, true)
+    id = journal.bottles[journal.bottles.size - 1].made.id
+    begin(edit journal, :first, day * 1440 + 60)
+    journal.settled.push(journal.next_id)
+    journal.move_bottle(id, :start(:second), day * 1440 + 70)
+    journal.move_bottle(id, :finish(90), day * 1440 + 80)
+    end(edit journal, day * 1440 + 600)
+  }
+
+  expect all(journal).map(night => feeds.total_ml(journal, :second, night)) == List.filled(30, 90)
+  expect journal.settled == feeds.all(journal).map(feed => feed.stamp.id)
 }

@@ -78,3 +78,16 @@ test "a parent is up until the feed is finished, even if the baby nods off over 
   journal.move_bottle(2, :finish(60), 40)
   expect longest_chance(journal, night, :first, 50) == spans.between(40, 50)
 }
+
+test "making a bottle or handling one wakes the parent on duty, and not the other" {
+  var journal = Journal {}
+  nights.begin(edit journal, :first, 0)
+  for twin in Twin.all { journal.record(:cared(twin, :fell_asleep), 0) }
+  night = nights.all(journal)[0]
+  _ = journal.make_bottle(120, 30, false)
+  expect longest_chance(journal, night, :first, 100) == spans.between(30, 100)
+
+  journal.move_bottle(journal.bottles[0].made.id, :chill, 80)
+  expect longest_chance(journal, night, :first, 100) == spans.between(30, 80)
+  expect longest_chance(journal, night, :second, 100) == spans.between(0, 100)
+}

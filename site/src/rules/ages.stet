@@ -41,16 +41,4 @@ pub proof fn expiry_is_for_good(bottle: Bottle, limits: Limits, earlier: Int, la
   claim if earlier <= later and has_expired(bottle, limits, earlier) {
     has_expired(bottle, limits, later)
   }
-
-  if earlier <= later {
-    minutes_out_never_fall(bottle.marks, bottle.made.at, earlier, later)
-  }
-}
-
-proof fn minutes_out_never_fall(marks: [Mark], from: Int, earlier: Int, later: Int) {
-  require earlier <= later
-  decreases later - earlier
-  claim minutes_out(marks, from, earlier) <= minutes_out(marks, from, later)
-
-  if earlier < later { minutes_out_never_fall(marks, from, earlier, later - 1) }
 }

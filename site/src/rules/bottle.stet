@@ -83,8 +83,6 @@ pub fn Bottle.clocks(self) -> Clocks {
   claim result == replayed(@made.at, @marks)
   claim every now: Minute {
     (result.handled_at <= now) == ages.is_logged_by(@made.at, @marks, now)
-  } by {
-    replay_ends_at_latest_mark(@made.at, @marks)
   }
 
   claim every limit: Limit {
@@ -153,7 +151,6 @@ pub fn Bottle.finish(edit self, drunk_ml: Ml, stamp: Stamp) {
   some(:started(twin, 0)) = @last_step() else fail Refusal.not_being_fed
   if drunk_ml > @remaining_ml { fail Refusal.too_much }
   @marks[@marks.size - 1].step = :started(twin, drunk_ml)
-  proof replay_ignores_feed_details(@made.at, old @marks, @marks)
   @remaining_ml -= drunk_ml
   @marks.push(Mark { stamp, step: :finished })
 }

@@ -9,15 +9,6 @@ proof fn replay_ends_at_latest_mark(made_at: Minute, marks: [Mark]) {
   if marks.size > 0 { replay_ends_at_latest_mark(made_at, marks[..marks.size - 1]) }
 }
 
-proof fn replay_finds_first_steps(made_at: Minute, marks: [Mark], limit: Limit, now: Minute) {
-  require ages.is_logged_by(made_at, marks, now) and limit != :out_of_fridge
-  claim replayed(made_at, marks).elapsed(limit, now) == ages.age(made_at, marks, limit, now)
-
-  if marks.size > 0 {
-    replay_finds_first_steps(made_at, marks[..marks.size - 1], limit, now)
-  }
-}
-
 // After its last step, a bottle stays where that step left it.
 proof fn stays_put(marks: [Mark], made_at: Minute, from: Minute, to: Minute) {
   require ages.is_logged_by(made_at, marks, from) and from <= to
@@ -58,13 +49,8 @@ proof fn replay_gives_age(made_at: Minute, marks: [Mark], limit: Limit, now: Min
     replayed(made_at, marks).elapsed(limit, now) == ages.age(made_at, marks, limit, now)
   }
 
-  if ages.is_logged_by(made_at, marks, now) {
-    if limit == :out_of_fridge {
-      replay_counts_minutes_out(made_at, marks, now)
-    } else {
-      replay_finds_first_steps(made_at, marks, limit, now)
-    }
-  }
+  // The other three clocks each run from one mark, which the prover follows by itself.
+  if ages.is_logged_by(made_at, marks, now) { replay_counts_minutes_out(made_at, marks, now) }
 }
 
 // The clocks don't depend on who drank, or how much.

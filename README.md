@@ -22,15 +22,25 @@ The limits that it starts with are only examples. It isn't medical advice, and i
 
 A bottle has four clocks: since it was made, its total time out of the fridge, since it was first warmed, and since its first sip.
 
+The claims judge those clocks by a separate definition, in site/src/rules/ages.stet, which reads them straight from a bottle's logged steps and counts the fridge a minute at a time. The twins' totals have a separate definition too.
+
 | Rule | Proved | Only tested |
 |-|-|-|
-| A bottle past any limit is never suggested. | The suggested bottle has every clock under its limit. One is suggested whenever any is fit, and no fit one runs out sooner. The time that a bottle is said to have left is exactly how long until it's past a limit, if it stays where it is. | That each clock reads the right number of minutes, against a minute-by-minute model. What else makes a bottle unfit, such as being in use. That the page passes in the parents' limits and the current time. |
-| Chilling a bottle again never restarts its clock. | Chilling, taking out, warming and starting a bottle set no clock back. Chilling makes no difference to three of the clocks. A bottle that's past a limit is still past it after going into the fridge or out of it. | That the fridge pauses the fourth, and that it carries on from there. |
-| Drunk, discarded and remaining equal the amount made. | It holds for every bottle, after every step and correction, and for the totals of any list of bottles. | Which bottles count toward a night. That saved amounts which don't add up are refused. |
-| Reassigning a feed updates both twins' totals together. | The feed's whole amount leaves one twin's total and joins the other's, and the two add up to the same as before in every night. | That a total counts the right feeds. That the page's buttons reassign the right one, and show those totals. |
+| A bottle past any limit is never suggested. | The suggested bottle has reached no limit by the device's time, or by the time of any entry in the log. It has milk in it, isn't being drunk, and wasn't started by the other twin. One is suggested whenever there's such a bottle and the clock isn't behind the log, and no other such bottle runs out sooner. A bottle is called past a limit exactly when it has reached one by the later of those times, and the time that it's said to have left is exact, if it stays where it is. | That the limits typed in the form are the ones passed in. That the page reads the clock and the saved log again when it wakes and before a feed, and the clock within 15 seconds otherwise. That each screen shows the answer that it's given. |
+| Chilling a bottle again never restarts its clock. | Chilling, taking out, warming, starting, finishing and pouring away each add just that step to just that bottle, and are refused only when they make no sense. None sets a clock back, or brings back a bottle that's past a limit. The fridge pauses one clock and makes no difference to the other three. Finishing a feed, reassigning it and correcting its amount leave all four running as they were. | That each button logs its own step, at the current time. Changing a step's time, removing one and Undo, which may set a clock back. |
+| Drunk, discarded and remaining equal the amount made. | It holds for every bottle, after every step and correction, and for the totals of any list of bottles. Finishing and pouring away move just the amount that they should, and a corrected feed has the amount that was given. | Which bottles count toward a night. Which corrections are accepted, and where their milk goes. |
+| Reassigning a feed updates both twins' totals together. | The feed's whole amount leaves one twin's total and joins the other's, no other night's totals change, and no bottle's milk does. A twin's total is exactly that twin's feeds that started in the night. | That the buttons pass the feed and the twin that were chosen, and show those totals. That no two entries share an id. Finding where nights begin and end, and that changing a time keeps a feed in its night. |
 | A parent's longest chance to sleep is the longest. | Given the times when a parent was busy, the answer overlaps none of them, and no free stretch is longer. | Finding those times. |
 
-It's also proved that a new bottle's number isn't that of one with milk in it, and that the Erase button's code runs only after a yes. Everything else is only tested: the sleep figures, the wrong-twin questions, corrections, saving, and what's drawn. The page is set up to open offline once it has been loaded, which isn't tested.
+These are proved too:
+- A new bottle starts with the time and the amount that it's given, and with a number that no bottle with milk in it has. A correction that refills a bottle over 12 hours after it was emptied can still leave two with one number.
+- Forgetting old nights never drops a bottle with milk in it.
+- A button starts a feed only if the same tap found that bottle not to be past a limit, or got a yes. That leaves out the example's script and the sheet that finishes a feed, which log their steps directly.
+- The Erase button's code runs only after a yes.
+
+The last two rely on Stet's experimental model of a page. No proof covers a call that panics, or what a view draws.
+
+Saved amounts are checked each time that they're loaded, and a log in which they don't add up is refused. Everything else is only tested: the sleep figures, the wrong-twin questions, saving, and two tabs at once. The page is set up to open offline once it has been loaded, which isn't tested.
 
 ## What was decided where the brief is silent
 
@@ -42,12 +52,13 @@ It's also proved that a new bottle's number isn't that of one with milk in it, a
 - **A chance to sleep** is time off duty and not helping, or on duty with both twins asleep, no feed under way and nothing logged. A handover wakes both parents.
 - **A tap is questioned** only if it's odd for that twin and would suit the other: asleep or awake twice, fed or changed while asleep, a second bottle within 45 minutes, or the same diaper within 10.
 - **A night's milk** is every bottle handled in it, as that bottle stands now, and for the current night those on the shelf too.
-- **Times are whole minutes, and amounts are milliliters.** A limit is passed from the minute that its clock reaches it. If the device's clock is behind the log, the page says so, and suggests no bottle that was handled "in the future".
+- **Times are whole minutes, and amounts are milliliters.** A limit is passed from the minute that its clock reaches it.
+- **If the device's clock is behind the log,** the page says so, and suggests no bottle and calls none good until that's put right or the clock catches up. The real time could be any amount later than the latest entry. A bottle that had reached a limit by that entry is shown as past it, even if it's the entry that's wrong. A clock that's put back to no earlier than the latest entry goes unnoticed.
 - **The last 30 nights are kept,** along with any bottle that still has milk in it.
 
 ## The code
 
-site/src/rules/ has the rules and their claims, with no vars or views. site/src/state.stet holds the saved journal and the clock, site/src/words.stet has the shared wording, and site/src/views/ draws the screens.
+site/src/rules/ has the rules and their claims, with no vars or views. Screens get every verdict on a bottle from advice.stet there. site/src/state.stet holds the saved journal and the time, site/src/device.stet has the clock that tests can turn, site/src/words.stet has the shared wording, and site/src/views/ draws the screens.
 
 It uses Stet's look, icons, tabs, dialogs, toasts and data table. Three parts were left:
 - extra/data_table, for the Log, which is a list of large buttons under day headings and has no columns to sort.

@@ -163,3 +163,43 @@ test "no bottle is called good while the clock is behind the log, and setting it
   wait(15s)
   expect tab.texts(css(".stop small, .finish small")) == ["Check the clock"]
 }
+
+// Lets time pass in the dark, or sets the clock, and then wakes the tablet.
+fn turn_and_wake(tab: BrowserTab, by: Duration) {
+  tab.hide()
+  ClockDial.turn(by)
+  tab.show()
+}
+
+test "a bottle that ran out isn't offered again when the clock is put back, with nothing logged" {
+  first = open_with_bottle_out()
+  turn_and_wake(first, 125m)
+  expect first.texts(css(".verdict")) == ["Past its limit. Don't use it."]
+
+  // The page may be closed while the clock is set.
+  is_reopened = each(false, true)
+  if is_reopened { first.close() }
+  ClockDial.turn(-1h)
+  if not is_reopened { wait(15s) }
+  tab = if is_reopened { open_tab("/") } else { first }
+  expect tab.texts(css(".feed small")) == ["None is ready", "None is ready"]
+}
+
+test "a bottle that ran out while the clock was catching up with the log isn't offered" {
+  tab = open_with_bottle_out()
+  log_diaper_and_put_clock_back(tab, 115m)
+
+  // It's been out for 170 minutes, of which the clock has counted 55 twice.
+  turn_and_wake(tab, 55m)
+  expect tab.texts(css(".feed small")) == ["None is ready", "None is ready"]
+}
+
+test "a bottle that's warmed while the clock is behind the log isn't fresh two hours later" {
+  tab = open_night()
+  log_diaper_and_put_clock_back(tab, 3h)
+  make_bottles(tab, 1)
+  wait(1s)
+  tab.click("Bottle 1: Warm")
+  turn_and_wake(tab, 2h)
+  expect tab.texts(css(".feed small")) == ["None is ready", "None is ready"]
+}

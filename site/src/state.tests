@@ -1,6 +1,6 @@
 import json
 import test_tabs { BrowserTab, css, open_tab, wait }
-import ./helpers { make_bottles, open_night }
+import ./helpers { make_bottles, open_night, open_set_up }
 
 port ClockDial {
   turn(by: Duration)
@@ -202,4 +202,57 @@ test "a bottle that's warmed while the clock is behind the log isn't fresh two h
   tab.click("Bottle 1: Warm")
   turn_and_wake(tab, 2h)
   expect tab.texts(css(".feed small")) == ["None is ready", "None is ready"]
+}
+
+type Stride = Int where 1 <= it <= 8
+type Happening = pass(Stride) | put_back(Stride) | put_forward(Stride) | chill | take_out | warm
+
+// One bottle's age in real minutes, whatever the device's clock says.
+data TrueAge { made: Int = 0, out: Int = 0, warmed: Int? = none, is_chilled: Bool = true }
+
+fn TrueAge.after(self, happening: Happening) -> TrueAge {
+  match happening {
+    :pass(stride) => TrueAge {
+      made: @made + stride * 15,
+      out: if @is_chilled { @out } else { @out + stride * 15 },
+      warmed: @warmed.map(minutes => minutes + stride * 15),
+      is_chilled: @is_chilled,
+    }
+    :put_back(_) | :put_forward(_) => self
+    :chill | :take_out => TrueAge { ..self, is_chilled: happening == :chill }
+    :warm => TrueAge { ..self, warmed: @warmed else 0, is_chilled: false }
+  }
+}
+
+// This logs as another tab would, since a tap needs Chromium, which is too slow for so many runs.
+fn log_move(tab: BrowserTab, move: Move) {
+  var saved = json.decode<Journal>(tab.stored(:unsent, "journal") else "")
+  _ = saved.move_bottle(saved.bottles[0].made.id, move, minute_of(DeviceClock.now())) catch _ {}
+  tab.store(:unsent, "journal", json.encode(saved))
+}
+
+test "however the clock is set, a bottle is called good only if it really is" (
+  happenings: List<Happening>,
+) {
+  set_time_limit(2m)
+  tab = open_set_up()
+  var saved = Journal {}, age = TrueAge {}, is_clock_true = true
+  _ = saved.make_bottle(120, minute_of(DeviceClock.now()), true)
+  tab.store(:unsent, "journal", json.encode(saved))
+  for happening in happenings[..min(12, happenings.size)] {
+    match happening {
+      :pass(stride) | :put_forward(stride) => turn_and_wake(tab, 15m * stride)
+      :put_back(stride) => turn_and_wake(tab, -15m * stride)
+      :chill => log_move(tab, :chill)
+      :take_out => log_move(tab, :take_out)
+      :warm => log_move(tab, :warm)
+    }
+
+    age = age.after(happening)
+    if happening is :put_back(_) | :put_forward(_) { is_clock_true = false }
+    is_good = age.made < 24 * 60 and age.out < 120 and (age.warmed else 0) < 60
+    is_called_good = tab.texts(css(".verdict"))[0].starts_with("Good for")
+    expect (tab.count(css(".use-first")) == 1) == is_called_good
+    expect if is_clock_true { is_called_good == is_good } else { is_good or not is_called_good }
+  }
 }

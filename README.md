@@ -26,7 +26,7 @@ The claims judge those clocks by a separate definition, in site/src/rules/ages.s
 
 | Rule | Proved | Only tested |
 |-|-|-|
-| A bottle past any limit is never suggested. | The suggested bottle has reached no limit by the device's time, or by the time of any entry in the log. It has milk in it, isn't being drunk, and wasn't started by the other twin. One is suggested whenever there's such a bottle and the clock isn't behind the log, and no other such bottle runs out sooner. A bottle is called past a limit exactly when it has reached one by the later of those times, and the time that it's said to have left is exact, if it stays where it is. | That the limits typed in the form are the ones passed in. That the page reads the clock and the saved log again when it wakes and before a feed, and the clock within 15 seconds otherwise. That each screen shows the answer that it's given. |
+| A bottle past any limit is never suggested. | The suggested bottle has reached no limit by the device's time, or by the time of any entry in the log. It has milk in it, isn't being drunk, wasn't started by the other twin, and isn't marked as of unknown age. A bottle gets that mark if a step of it is stamped later than it was tapped, and no step or correction clears it. One is suggested whenever there's such a bottle and the clock isn't behind the log, and no other such bottle runs out sooner. A bottle is called past a limit exactly when it has reached one by the later of those times, and the time that it's said to have left is exact, if it stays where it is. | That the limits typed in the form are the ones passed in. That the page reads the clock and the saved log again when it wakes and before a feed, and the clock within 15 seconds otherwise. That it notices the clock going back, and marks every bottle then. That each screen shows the answer that it's given. |
 | Chilling a bottle again never restarts its clock. | Chilling, taking out, warming, starting, finishing and pouring away each add just that step to just that bottle, and are refused only when they make no sense. None sets a clock back, or brings back a bottle that's past a limit. The fridge pauses one clock and makes no difference to the other three. Finishing a feed, reassigning it and correcting its amount leave all four running as they were. | That each button logs its own step, at the current time. Changing a step's time, removing one and Undo, which may set a clock back. |
 | Drunk, discarded and remaining equal the amount made. | It holds for every bottle, after every step and correction, and for the totals of any list of bottles. Finishing and pouring away move just the amount that they should, and a corrected feed has the amount that was given. | Which bottles count toward a night. Which corrections are accepted, and where their milk goes. |
 | Reassigning a feed updates both twins' totals together. | The feed's whole amount leaves one twin's total and joins the other's, no other night's totals change, and no bottle's milk does. A twin's total is exactly that twin's feeds that started in the night. | That the buttons pass the feed and the twin that were chosen, and show those totals. That no two entries share an id. Finding where nights begin and end, and that changing a time keeps a feed in its night. |
@@ -53,7 +53,8 @@ Saved amounts are checked each time that they're loaded, and a log in which they
 - **A tap is questioned** only if it's odd for that twin and would suit the other: asleep or awake twice, fed or changed while asleep, a second bottle within 45 minutes, or the same diaper within 10.
 - **A night's milk** is every bottle handled in it, as that bottle stands now, and for the current night those on the shelf too.
 - **Times are whole minutes, and amounts are milliliters.** A limit is passed from the minute that its clock reaches it.
-- **If the device's clock is behind the log,** the page says so, and suggests no bottle and calls none good until that's put right or the clock catches up. The real time could be any amount later than the latest entry. A bottle that had reached a limit by that entry is shown as past it, even if it's the entry that's wrong. A clock that's put back to no earlier than the latest entry goes unnoticed.
+- **If the device's clock is behind the log,** the page says so, and suggests no bottle and calls none good until that's put right or the clock catches up. The real time could be any amount later than the latest entry. A bottle that had reached a limit by that entry is shown as past it, even if it's the entry that's wrong.
+- **If the device's clock goes back,** every bottle logged by then is of unknown age for good, and so is one that's handled while the clock is behind the log. Those aren't suggested or called good again, even if the clock is set right, since the page can't tell that from time passing. Bottles made afterward are judged as usual. A slip into the minute before is waited out, and summer time doesn't count. A clock that's put back while the page is closed or dark, to no earlier than the page last saw, can't be noticed.
 - **The last 30 nights are kept,** along with any bottle that still has milk in it.
 
 ## The code

@@ -29,6 +29,9 @@ const example_time = time.TimeOfDay { hour: 2, minute: 40, second: 0, ms: 0 }
 live saved_household = storage.slot("household", nobody, area: :unsent)
 live saved_journal = storage.slot("journal", Journal {}, area: :unsent, shows_notice: false)
 
+// The latest reading of the device's clock, by any tab, for noticing that it has gone back.
+live last_reading = storage.slot("clock", 0, shows_notice: false)
+
 // The example night is kept in memory alone. `clock_shift` makes it the small hours there.
 data Example { household: Household, journal: Journal, clock_shift: Int }
 
@@ -61,9 +64,9 @@ pub live is_clock_behind = @now < @log_now
 // This wakes as each minute turns, and in between too, in case the clock has jumped.
 task keep_time {
   loop {
+    read_clock()
     moment = DeviceClock.now()
     await sleep(min(15s, moment.round_down(1m) + 1m - moment))
-    read_clock()
   }
 }
 
@@ -79,11 +82,21 @@ task catch_up {
 pub fn refresh() {
   @saved_household.read_again()
   @saved_journal.read_again()
+  @last_reading.read_again()
   read_clock()
 }
 
 fn read_clock() {
-  @now = minute_of(DeviceClock.now()) + (@example?.clock_shift else 0)
+  (last, reading) = (@last_reading.value, minute_of(DeviceClock.now()))
+
+  // A clock that trims itself by a second can cross back into the minute before. That's waited out.
+  minute = if reading == last - 1 { last } else { reading }
+  if minute < last and not @saved_journal.value.bottles.is_empty() {
+    @saved_journal.change(journal => journal.doubt_ages())
+  }
+
+  if minute != last { @last_reading.set(minute) }
+  @now = minute + (@example?.clock_shift else 0)
 }
 
 pub fn verdict(bottle: Bottle) -> Verdict {

@@ -149,7 +149,7 @@ test "putting the clock back doesn't bring back a bottle that the log shows to b
   expect tab.texts(css(".feed small"))[0] == "It's past its limit"
 }
 
-test "no bottle is called good while the clock is behind the log, and setting it right ends that" {
+test "no bottle is called good while the clock is behind the log, and a new one is afterward" {
   tab = open_with_bottle_out()
   log_diaper_and_put_clock_back(tab, 115m)
   expect tab.texts(css(".verdict")) == ["Its age is unknown. Check the clock."]
@@ -157,11 +157,20 @@ test "no bottle is called good while the clock is behind the log, and setting it
 
   ClockDial.turn(55m)
   wait(15s)
-  expect tab.texts(css(".feed small"))[0] == "120 ml, good for 5m"
-  tab.click("Ada: Start bottle 1")
+  make_bottles(tab, 1, place: "Left out")
+  expect tab.texts(css(".verdict"))
+    == ["Its age is unknown, since the clock went back.", "Good for 2h, until 12:55 PM"]
+  tab.click("Handover")
+  expect tab.texts(css(".past")) == ["Bottle 1's age is unknown, since the clock went back."]
+
+  tab.click("Tonight")
+  tab.click("Ada: Start bottle 2")
   ClockDial.turn(-55m)
   wait(15s)
   expect tab.texts(css(".stop small, .finish small")) == ["Check the clock"]
+  ClockDial.turn(55m)
+  wait(15s)
+  expect tab.texts(css(".stop small, .finish small")) == ["Its age is unknown"]
 }
 
 // Lets time pass in the dark, or sets the clock, and then wakes the tablet.
@@ -176,9 +185,10 @@ test "a bottle that ran out isn't offered again when the clock is put back, with
   turn_and_wake(first, 125m)
   expect first.texts(css(".verdict")) == ["Past its limit. Don't use it."]
 
-  // The page may be closed while the clock is set.
+  // The page may be closed while the clock is set. A hidden tab that gets no time to look stands
+  // for that, since one that's unloading can't reach the test's clock.
   is_reopened = each(false, true)
-  if is_reopened { first.close() }
+  if is_reopened { first.hide() }
   ClockDial.turn(-1h)
   if not is_reopened { wait(15s) }
   tab = if is_reopened { open_tab("/") } else { first }
@@ -204,8 +214,22 @@ test "a bottle that's warmed while the clock is behind the log isn't fresh two h
   expect tab.texts(css(".feed small")) == ["None is ready", "None is ready"]
 }
 
+test "a clock that slips back into the minute before holds still, and spoils no bottle" {
+  tab = open_with_bottle_out()
+  turn_and_wake(tab, 119m)
+  for (by, offer) in [
+    (-1m, "120 ml, good for 1m"),
+    (1m, "120 ml, good for 1m"),
+    (-2m, "None is ready"),
+  ] {
+    turn_and_wake(tab, by)
+    expect tab.texts(css(".feed small")) == [offer, offer]
+  }
+}
+
 type Stride = Int where 1 <= it <= 8
 type Happening = pass(Stride) | put_back(Stride) | put_forward(Stride) | chill | take_out | warm
+type Happenings = List<Happening> where it.size <= 12
 
 // One bottle's age in real minutes, whatever the device's clock says.
 data TrueAge { made: Int = 0, out: Int = 0, warmed: Int? = none, is_chilled: Bool = true }
@@ -232,14 +256,14 @@ fn log_move(tab: BrowserTab, move: Move) {
 }
 
 test "however the clock is set, a bottle is called good only if it really is" (
-  happenings: List<Happening>,
+  happenings: Happenings,
 ) {
   set_time_limit(2m)
   tab = open_set_up()
   var saved = Journal {}, age = TrueAge {}, is_clock_true = true
   _ = saved.make_bottle(120, minute_of(DeviceClock.now()), true)
   tab.store(:unsent, "journal", json.encode(saved))
-  for happening in happenings[..min(12, happenings.size)] {
+  for happening in happenings {
     match happening {
       :pass(stride) | :put_forward(stride) => turn_and_wake(tab, 15m * stride)
       :put_back(stride) => turn_and_wake(tab, -15m * stride)

@@ -18,31 +18,37 @@ spec fn runs_out_in(minutes: Int, bottle: Bottle, limits: Limits, now: Minute) -
   }
 }
 
-// It has milk in it, nobody's drinking it, the other twin never has, and it's within every limit.
+// It has milk in it, nobody's drinking it, the other twin never has, and it's known to be within
+// every limit.
 spec fn is_usable(bottle: Bottle, twin: Twin, limits: Limits, now: Minute) -> Bool {
   bottle.remaining_ml > 0
     and bottle.marks.last()?.step is not some(:started(_, _))
     and (every mark in bottle.marks {
       if mark.step is :started(fed, _) { fed == twin }
     })
+    and bottle.is_age_known
     and not has_expired(bottle, limits, now)
 }
 
 // An entry that's later than now means that the device's clock can't be trusted. It may be as late
 // as that entry, or any amount later, so a bottle can be known to be past a limit but not to be
-// good.
+// good. The same goes for a bottle that was there when the clock went back.
 pub fn verdict(journal: Journal, bottle: Bottle, limits: Limits, now: Minute) -> Verdict {
   spec is_listed = journal.bottles.has(bottle)
   claim if is_listed {
     (result == :past) == has_expired(bottle, limits, max(now, journal.latest_minute()))
   }
 
-  claim if result != :past { (result == :unknown) == not journal.is_logged_by(now) }
+  claim if result != :past {
+    (result == :unknown) == not (bottle.is_age_known and journal.is_logged_by(now))
+  }
+
   claim if is_listed and result is :good_for(minutes) { runs_out_in(minutes, bottle, limits, now) }
 
   latest = journal.latest_minute()
   if bottle.is_past(limits, max(now, latest)) { return :past }
-  if now < latest { :unknown } else { :good_for(shelf.minutes_left(bottle, limits, now)) }
+  if now < latest or not bottle.is_age_known { return :unknown }
+  :good_for(shelf.minutes_left(bottle, limits, now))
 }
 
 pub data Suggestion { bottle: Bottle, minutes_left: Int }

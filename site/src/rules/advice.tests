@@ -42,3 +42,10 @@ test "a step of another bottle shows the time too, even once that one is empty" 
 test "an empty log has nothing to suggest" {
   expect suggestion(Journal {}, :first, starting_limits, 0) is none
 }
+
+test "a bottle that's handled while the clock is behind the log is never called good again" {
+  var journal = with_diaper_at(9 * 60)
+  journal.move_bottle(journal.bottles[1].made.id, :warm, 8 * 60)
+  expect verdicts(journal, 9 * 60) == [:good_for(60), :unknown]
+  expect suggestion(journal, :first, starting_limits, 9 * 60 + 30)?.bottle.number == 1
+}

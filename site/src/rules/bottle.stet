@@ -32,9 +32,12 @@ pub type Bottle {
   pub readonly discarded_ml: Ml,
   pub readonly remaining_ml: Ml,
   pub readonly marks: List<Mark>,
+  // Once the device's clock has gone back, the bottle may be any amount older than its marks say.
+  pub readonly is_age_known: Bool = true,
 }
   claim @marks.sum(mark => mark.drunk_ml()) + @discarded_ml + @remaining_ml == @made_ml
   claim every method { @made_ml == old @made_ml and @made.id == old @made.id }
+  claim every method { old @is_age_known or not @is_age_known }
   // Only saying that a step happened at another time, or not at all, can set a clock back.
   claim every method except [correct_time, take_back] {
     @clocks().carries_on_from(old @clocks(), @clocks().handled_at)
@@ -108,6 +111,8 @@ pub fn Bottle.is_past(self, limits: Limits, now: Minute) -> Bool {
 
   @clocks().is_past(limits, now)
 }
+
+pub fn Bottle.doubt_age(edit self) { @is_age_known = false }
 
 // Moves the bottle into the fridge or out of it.
 pub fn Bottle.set_chilled(edit self, is_chilled: Bool, stamp: Stamp) {

@@ -38,6 +38,12 @@ test "a bottle that was left out too long stays past its limit in the fridge" {
   expect bottle.set_chilled(true, at(121)) fails :no_change
 }
 
+test "a bottle that was saved with no word on its age has a known one" {
+  saved =
+    `{"made":{"at":0,"id":0},"number":1,"made_ml":90,"discarded_ml":0,"remaining_ml":90,"marks":[]}`
+  expect json.try_decode<Bottle>(saved) == Bottle(at(0), 1, 90)
+}
+
 test "saved amounts that don't add up aren't loaded" {
   saved = json.encode(Bottle(at(0), 1, 120))
   expect json.try_decode<Bottle>(saved) is not none

@@ -54,6 +54,14 @@ fn Journal.next_stamp(edit self, now: Minute) -> Stamp {
   Stamp { at: max(now, @latest_minute()), id: @next_id - 1 }
 }
 
+// For when the device's clock has gone back. Nobody can say by how much, since it may have run on
+// in the dark first, nor whether it's been set right since.
+pub fn Journal.doubt_ages(edit self) {
+  claim @bottles.size == old @bottles.size and every bottle in @bottles { not bottle.is_age_known }
+
+  for edit bottle in @bottles { bottle.doubt_age() }
+}
+
 pub fn Journal.record(edit self, take event: Event, now: Minute) {
   stamp = @next_stamp(now)
   @taps.push(Tap { stamp, event })
@@ -69,6 +77,7 @@ pub fn Journal.make_bottle(edit self, ml: Ml, made_at: Minute, is_chilled: Bool)
 
   claim if succeeds and @bottles.last() is some(new) {
     (new.made.at, new.made_ml, new.remaining_ml, new.number) == (made_at, ml, ml, result)
+      and new.is_age_known
       and new.marks.size == Int(is_chilled)
       and every mark in new.marks { mark.step == :chilled and mark.stamp.at == made_at }
   }
@@ -142,6 +151,11 @@ pub fn Journal.move_bottle(edit self, id: Int, move: Move, now: Minute) {
     shows_move(before[index], @bottles[index], move, Stamp { at, id: old @next_id })
   }
 
+  // A step that's stamped later than it was tapped would make the bottle look fresher than it is.
+  claim if succeeds and found is some(index) {
+    @bottles[index].is_age_known == (before[index].is_age_known and at == now)
+  }
+
   claim every index, bottle in before {
     @bottles[index].clocks().carries_on_from(bottle.clocks(), at)
   }
@@ -170,6 +184,8 @@ pub fn Journal.move_bottle(edit self, id: Int, move: Move, now: Minute) {
     :finish(drunk_ml) => moved.finish(drunk_ml, stamp)
     :pour_away => moved.pour_away(stamp)
   }
+
+  if stamp.at > now { moved.doubt_age() }
 }
 
 pub fn Journal.tap(self, id: Int) -> Tap? { @taps.first_where(tap => tap.stamp.id == id) }

@@ -13,6 +13,7 @@ pub fn is_fit_for(bottle: Bottle, twin: Twin, limits: Limits, now: Minute) -> Bo
   not bottle.is_empty()
     and not bottle.is_being_fed()
     and not bottle.was_started_by(twin.other())
+    and bottle.is_age_known
     and bottle.clocks().handled_at <= now
     and not bottle.is_past(limits, now)
 }

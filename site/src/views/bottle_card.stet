@@ -39,7 +39,8 @@ pub view BottleCard(bottle: Bottle, first_for: List<Twin>) {
       <p class="verdict" class.soon={@is_short_of_time}>
         match @verdict {
           :past => "Past its limit. Don't use it."
-          :unknown => "Its age is unknown. Check the clock."
+          :unknown if state.is_clock_behind => "Its age is unknown. Check the clock."
+          :unknown => "Its age is unknown, since the clock went back."
           :good_for(
             left
           ) => "Good for {words.length(left)}, until {words.deadline(state.now, left)}"

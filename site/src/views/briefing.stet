@@ -105,6 +105,11 @@ pub view Warnings() {
         <Icon name={icons.triangle_alert}/>
         "Bottle {bottle.number} is past a limit. Pour it away."
       </p>
+    } else if not bottle.is_age_known {
+      <p class="panel note past">
+        <Icon name={icons.triangle_alert}/>
+        "Bottle {bottle.number}'s age is unknown, since the clock went back."
+      </p>
     }
   }
 }

@@ -51,7 +51,8 @@ view FinishButton(feed: Feed) {
     <small>
       match verdict {
         :past => "It's past its limit"
-        :unknown => "Check the clock"
+        :unknown if state.is_clock_behind => "Check the clock"
+        :unknown => "Its age is unknown"
         :good_for(left) => "Good for {words.length(left)} more"
       }
     </small>

@@ -214,6 +214,18 @@ test "a bottle that's warmed while the clock is behind the log isn't fresh two h
   expect tab.texts(css(".feed small")) == ["None is ready", "None is ready"]
 }
 
+test "a tap on a bottle gets a warning if the clock went back before the screen caught up" {
+  tab = open_with_bottle_out()
+  turn_and_wake(tab, 119m)
+  ClockDial.turn(-1h)
+  tab.click("Ada: Start bottle 1")
+  expect tab.is_visible("Bottle 1 may be past its limit")
+  expect tab.texts(css(".where")) == ["120 ml, out"]
+  wait(1s)
+  tab.click("Log it anyway")
+  expect tab.texts(css(".where")) == ["120 ml, Ada is drinking it"]
+}
+
 test "a clock that slips back into the minute before holds still, and spoils no bottle" {
   tab = open_with_bottle_out()
   turn_and_wake(tab, 119m)

@@ -24,10 +24,10 @@ with DeviceClock = BrowserClock {}
 
 claim before state.erase_journal() { dialog.confirm returned true }
 
-// A feed is logged only if the same tap found that bottle not to be past a limit, or got a yes.
+// A feed is logged only if the same tap found that bottle to be good, or got a yes.
 claim before state.move_bottle(bottle, move) {
   move is not :start(_)
-    or (any state.verdict(judged) returned verdict { judged == bottle and verdict != :past })
+    or (any state.verdict(judged) returned verdict { judged == bottle and verdict is :good_for(_) })
     or dialog.confirm returned true
 }
 

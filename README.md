@@ -35,7 +35,7 @@ The claims judge those clocks by a separate definition, in site/src/rules/ages.s
 These are proved too:
 - A new bottle starts with the time and the amount that it's given, and with a number that no bottle with milk in it has. A correction that refills a bottle over 12 hours after it was emptied can still leave two with one number.
 - Forgetting old nights never drops a bottle with milk in it.
-- A button starts a feed only if the same tap found that bottle not to be past a limit, or got a yes. That leaves out the example's script and the sheet that finishes a feed, which log their steps directly.
+- A button starts a feed only if the same tap found that bottle to be good, or got a yes. That leaves out the example's script and the sheet that finishes a feed, which log their steps directly.
 - The Erase button's code runs only after a yes.
 
 The last two rely on Stet's experimental model of a page. No proof covers a call that panics, or what a view draws.
@@ -47,7 +47,7 @@ Saved amounts are checked each time that they're loaded, and a log in which they
 - **The fridge pauses one clock,** the time out of the fridge, and resets none.
 - **Corrections change the record.** Undo, removing a step, changing its time or lengthening a limit can bring a bottle back within its limits. Limits apply to all bottles at once.
 - **The bottle to use first** is the one that runs out soonest. What one twin has started isn't suggested for the other.
-- **A feed from a bottle that's past a limit can be logged,** after a warning, so that the totals stay true.
+- **A feed from a bottle that's past a limit, or of unknown age, can be logged,** after a warning, so that the totals stay true.
 - **A feed or a change counts as waking.** Both twins are awake when a night begins.
 - **A chance to sleep** is time off duty and not helping, or on duty with both twins asleep, no feed under way and nothing logged. A handover wakes both parents.
 - **A tap is questioned** only if it's odd for that twin and would suit the other: asleep or awake twice, fed or changed while asleep, a second bottle within 45 minutes, or the same diaper within 10.

@@ -10,17 +10,18 @@ import ./face { Face }
 
 pub const ml_step = 5
 
-// The log has to be able to say what really happened, so a bottle that's past a limit can be
-// started. But it takes a second, deliberate tap.
+// The log has to be able to say what really happened, so a bottle that isn't known to be good can
+// be started. But it takes a second, deliberate tap.
 pub action start_feed(drawn: Bottle, twin: Twin) {
   skip if running
 
   // The screen may be out of date. If the bottle has gone since, the move is refused below.
   state.refresh()
   bottle = state.journal.bottle(drawn.made.id) else drawn
-  if state.verdict(bottle) == :past {
+  verdict = state.verdict(bottle)
+  if verdict is not :good_for(_) {
     is_sure = await dialog.confirm(
-      "Bottle {bottle.number} is past its limit",
+      "Bottle {bottle.number} {if verdict == :past { "is" } else { "may be" }} past its limit",
       detail: "Don't give it to {state.household.twin(twin)}. Log this only if the feed has already happened.",
       accept: "Log it anyway",
       is_destructive: true,

@@ -30,6 +30,15 @@ pub fn give_to(edit journal: Journal, id: Int, twin: Twin) {
     ) and identical(journal.taps, before.taps)
   }
 
+  // A feed that's still under way has no amount yet, so the totals can't show that it has moved.
+  claim if tapped is none and marked is some(place) {
+    marks = before.bottles[place.bottle].marks
+    if marks[place.mark] is Mark { stamp, step: :started(_, ml) } {
+      journal.bottles[place.bottle].marks
+        == marks.with_item_at(place.mark, Mark { stamp, step: :started(twin, ml) })
+    }
+  }
+
   claim if tapped is some(index) and before.taps[index] is Tap { stamp, event: :cared(_, care) } {
     journal.taps == before.taps.with_item_at(index, Tap { stamp, event: :cared(twin, care) })
       and identical(journal.bottles, before.bottles)

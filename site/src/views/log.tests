@@ -99,6 +99,18 @@ test "a feed goes to the twin who's chosen, from either of its entries, and no o
   expect tab.texts(css(".equation")) == ["160 drunk + 200 discarded + 0 left = 360 made"]
 }
 
+test "a feed that's still under way goes to the twin who's chosen, who then finishes it" {
+  tab = open_night()
+  make_bottles(tab, 1)
+  tab.click("Ada: Start bottle 1")
+  correct(tab, "Ada started bottle 1", ["It was Ben", "Save"])
+  tab.click("Tonight")
+  tab.click("Ben: Finish bottle 1")
+  wait(1s)
+  tab.click("All gone")
+  expect tab.texts(css(".total")) == ["0 ml", "120 ml"]
+}
+
 test "a tap goes to the twin who's chosen, and keeps its time" {
   (from, to) = each(("Ada", "Ben"), ("Ben", "Ada"))
   tab = open_night()

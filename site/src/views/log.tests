@@ -111,6 +111,21 @@ test "a feed that's still under way goes to the twin who's chosen, who then fini
   expect tab.texts(css(".total")) == ["0 ml", "120 ml"]
 }
 
+test "a bottle that comes back to the shelf doesn't share its number with a newer one" {
+  tab = open_night()
+  make_bottles(tab, 1, place: "Left out")
+  wait(1s)
+  tab.click("Bottle 1: Pour away")
+  wait(13h)
+  make_bottles(tab, 1)
+  correct(tab, "Bottle 1 was poured away", ["Remove"])
+  tab.click("Tonight")
+  expect tab.is_visible("Ada: Start bottle 1")
+  expect tab.texts(css(".bottle h3")) == ["Bottle 2", "Bottle 1"]
+  expect tab.texts(css(".bottle.past h3")) == ["Bottle 2"]
+  expect tab.is_visible("The older bottle 1 is now bottle 2. Change its label.")
+}
+
 test "a tap goes to the twin who's chosen, and keeps its time" {
   (from, to) = each(("Ada", "Ben"), ("Ben", "Ada"))
   tab = open_night()

@@ -37,6 +37,7 @@ claim never uses Journal.move_bottle except [
   feed_sheets.FinishSheet,
   state.open_example,
 ]
+
 claim never uses Bottle.start except [Journal.move_bottle]
 
 // These two know nothing of the rest of the log, so a screen has to ask `advice`, which does.

@@ -6,6 +6,7 @@ import ./feeds
 import ./journal { Event, Journal, NoSuchEntry, Tap }
 import ./minutes { Minute, Stamp }
 import ./nights
+import ./shelf { are_told_apart }
 import ./spans { Span }
 
 // A parent has said whose entry this is, so it isn't doubted again.
@@ -67,6 +68,7 @@ pub fn set_amount(edit journal: Journal, id: Int, drunk_ml: Ml) {
   spec before = old journal.bottles
   spec marked = feeds.find_mark(old journal, id)
   claim if fails { identical(journal, old journal) }
+  claim if are_told_apart(before) { are_told_apart(journal.bottles) }
   claim if succeeds and marked is some(place) {
     was = before[place.bottle].marks[place.mark]
     was.step is :started(twin, _)
@@ -161,6 +163,8 @@ pub fn can_remove(journal: Journal, id: Int) -> Bool {
 }
 
 pub fn remove(edit journal: Journal, id: Int) {
+  claim if are_told_apart(old journal.bottles) { are_told_apart(journal.bottles) }
+
   if not can_remove(journal, id) { fail NoSuchEntry {} }
   journal.taps.retain(tap => tap.stamp.id != id)
   journal.bottles.retain(bottle => bottle.made.id != id)

@@ -86,6 +86,8 @@ pub fn Journal.make_bottle(edit self, ml: Ml, made_at: Minute, is_chilled: Bool)
     every other in before { other.remaining_ml == 0 or other.number != result }
   }
 
+  claim if shelf.are_told_apart(before) { shelf.are_told_apart(@bottles) }
+
   number = shelf.free_number(@bottles, made_at)
   var made = Bottle(Stamp { at: made_at, id: @next_id }, number, ml)
   if is_chilled {
@@ -143,6 +145,7 @@ pub fn Journal.move_bottle(edit self, id: Int, move: Move, now: Minute) {
   spec at = max(now, (old self).latest_minute())
   claim succeeds == (found is some(index) and allows(before[index], move))
   claim identical(@taps, old @taps) and @bottles.size == before.size
+  claim if shelf.are_told_apart(before) { shelf.are_told_apart(@bottles) }
   claim every index, bottle in before {
     if fails or found != index { identical(@bottles[index], bottle) }
   }

@@ -50,6 +50,18 @@ pub fn suggest(bottles: [Bottle], twin: Twin, limits: Limits, now: Minute) -> Si
     .min_by(position => minutes_left(bottles[position], limits, now))
 }
 
+// "Start bottle 1" mustn't be able to mean two bottles.
+pub spec fn are_told_apart(bottles: [Bottle]) -> Bool {
+  every one in bottles {
+    every other in bottles {
+      one.made.id == other.made.id
+        or one.remaining_ml == 0
+        or other.remaining_ml == 0
+        or one.number != other.number
+    }
+  }
+}
+
 // The lowest number that nobody could mistake for another bottle's.
 pub fn free_number(bottles: [Bottle], now: Minute) -> Int {
   claim every bottle in bottles { bottle.is_empty() or bottle.number != result }

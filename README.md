@@ -33,7 +33,8 @@ The claims judge those clocks by a separate definition, in site/src/rules/ages.s
 | A parent's longest chance to sleep is the longest. | Given the times when a parent was busy, the answer overlaps none of them, and no free stretch is longer. | Finding those times. |
 
 These are proved too:
-- A new bottle starts with the time and the amount that it's given, and with a number that no bottle with milk in it has. A correction that refills a bottle over 12 hours after it was emptied can still leave two with one number.
+- A new bottle starts with the time and the amount that it's given, and with a number that no bottle with milk in it has.
+- Making or handling a bottle, correcting an amount and removing an entry never leave two bottles that have milk in them with one number.
 - Forgetting old nights never drops a bottle with milk in it.
 - A button starts a feed only if the same tap found that bottle to be good, or got a yes. That leaves out the example's script and the sheet that finishes a feed, which log their steps directly.
 - The Erase button's code runs only after a yes.
@@ -46,6 +47,7 @@ Saved amounts are checked each time that they're loaded, and a log in which they
 
 - **The fridge pauses one clock,** the time out of the fridge, and resets none.
 - **Corrections change the record.** Undo, removing a step, changing its time or lengthening a limit can bring a bottle back within its limits. Limits apply to all bottles at once.
+- **A bottle's number is used again** 12 hours after it's emptied. If a correction then refills the older bottle, that one gets a new number, and the page says so.
 - **The bottle to use first** is the one that runs out soonest. What one twin has started isn't suggested for the other.
 - **A feed from a bottle that's past a limit, or of unknown age, can be logged,** after a warning, so that the totals stay true.
 - **A feed or a change counts as waking.** Both twins are awake when a night begins.

@@ -177,6 +177,19 @@ pub fn change<E>(done: Str, make_change: pure fn(edit Journal, Minute) fails E) 
   }
 
   if before != after { offer_undo(done, before, after) }
+  announce_new_numbers(before, after)
+}
+
+// The number may be written on the bottle, so this stays until it's dismissed.
+fn announce_new_numbers(before: Journal, after: Journal) {
+  for bottle in after.bottles {
+    if not bottle.is_empty()
+        and before.bottle(bottle.made.id) is some(was)
+        and was.number != bottle.number {
+      text = "The older bottle {was.number} is now bottle {bottle.number}. Change its label."
+      toasts.show(text, kind: :warning, duration: 0s)
+    }
+  }
 }
 
 fn change_journal<R: Owned, E>(make_change: pure fn(edit Journal) -> R fails E) -> R {

@@ -112,6 +112,8 @@ pub fn Bottle.is_past(self, limits: Limits, now: Minute) -> Bool {
   @clocks().is_past(limits, now)
 }
 
+pub fn Bottle.renumber(edit self, number: Int) { @number = number }
+
 pub fn Bottle.doubt_age(edit self) { @is_age_known = false }
 
 // Moves the bottle into the fridge or out of it.

@@ -168,5 +168,29 @@ pub fn remove(edit journal: Journal, id: Int) {
   if not can_remove(journal, id) { fail NoSuchEntry {} }
   journal.taps.retain(tap => tap.stamp.id != id)
   journal.bottles.retain(bottle => bottle.made.id != id)
-  if feeds.find_mark(journal, id) is some(place) { journal.bottles[place.bottle].take_back() }
+  prove if are_told_apart(old journal.bottles) { are_told_apart(journal.bottles) }
+  if feeds.find_mark(journal, id) is some(place) {
+    journal.bottles[place.bottle].take_back()
+    keep_number_apart(edit journal, place.bottle)
+  }
+}
+
+// A correction can refill a bottle whose number has since gone to a newer one.
+fn keep_number_apart(edit journal: Journal, position: Size) {
+  require position < journal.bottles.size
+  spec before = old journal.bottles
+  claim journal.bottles.size == before.size
+    and every index, was in before { index == position or identical(journal.bottles[index], was) }
+
+  claim shelf.is_told_apart(journal.bottles[position], journal.bottles)
+
+  refilled = journal.bottles[position]
+  is_taken = journal.bottles.any(other => {
+    other.made.id != refilled.made.id and other.number == refilled.number and not other.is_empty()
+  })
+
+  if is_taken and not refilled.is_empty() {
+    number = shelf.free_number(journal.bottles, journal.latest_minute())
+    journal.bottles[position].renumber(number)
+  }
 }

@@ -222,3 +222,15 @@ test "no two entries ever share an id" (acts: List<Act>) {
     expect Set.of(ids).size == ids.size and ids.all(id => id < journal.next_id)
   }
 }
+
+test "a refilled bottle keeps its number unless a bottle with milk in it has taken that" {
+  (is_newer_empty, numbers) = each((true, [1, 1]), (false, [2, 1]))
+  var journal = Journal {}
+  _ = journal.make_bottle(120, 0, false)
+  poured_id = journal.next_id
+  journal.move_bottle(1, :pour_away, 0)
+  _ = journal.make_bottle(120, 720, false)
+  if is_newer_empty { journal.move_bottle(poured_id + 1, :pour_away, 720) }
+  remove(edit journal, poured_id)
+  expect journal.bottles.map(it => it.number) == numbers
+}

@@ -52,13 +52,15 @@ pub fn suggest(bottles: [Bottle], twin: Twin, limits: Limits, now: Minute) -> Si
 
 // "Start bottle 1" mustn't be able to mean two bottles.
 pub spec fn are_told_apart(bottles: [Bottle]) -> Bool {
-  every one in bottles {
-    every other in bottles {
-      one.made.id == other.made.id
-        or one.remaining_ml == 0
-        or other.remaining_ml == 0
-        or one.number != other.number
-    }
+  every one in bottles { is_told_apart(one, bottles) }
+}
+
+pub spec fn is_told_apart(one: Bottle, bottles: [Bottle]) -> Bool {
+  every other in bottles {
+    one.made.id == other.made.id
+      or one.remaining_ml == 0
+      or other.remaining_ml == 0
+      or one.number != other.number
   }
 }
 

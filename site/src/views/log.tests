@@ -126,6 +126,18 @@ test "a bottle that comes back to the shelf doesn't share its number with a newe
   expect tab.is_visible("The older bottle 1 is now bottle 2. Change its label.")
 }
 
+test "milk that nobody poured away is back on the shelf when its feed is corrected" {
+  tab = open_night()
+  make_bottles(tab, 1)
+  feed(tab, "Ada", 1, 115, "Keep 5 ml")
+  correct(tab, "Ada drank 115 ml from bottle 1", ["Drunk: more", "Save"])
+  correct(tab, "Ada drank 120 ml from bottle 1", ["Drunk: less", "Drunk: less", "Save"])
+  tab.click("Handover")
+  expect tab.texts(css(".equation")) == ["110 drunk + 0 discarded + 10 left = 120 made"]
+  tab.click("Tonight")
+  expect tab.texts(css(".verdict")) == ["Good for 50m, until 10:00 AM"]
+}
+
 test "a tap goes to the twin who's chosen, and keeps its time" {
   (from, to) = each(("Ada", "Ben"), ("Ben", "Ada"))
   tab = open_night()

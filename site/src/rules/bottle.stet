@@ -38,6 +38,10 @@ pub type Bottle {
   claim @marks.sum(mark => mark.drunk_ml()) + @discarded_ml + @remaining_ml == @made_ml
   claim every method { @made_ml == old @made_ml and @made.id == old @made.id }
   claim every method { old @is_age_known or not @is_age_known }
+  // This isn't claimed of every value, so that a log in which it's untrue can still be loaded.
+  claim every method {
+    if (old self).discards_what_was_poured() { @discards_what_was_poured() }
+  }
   // Only saying that a step happened at another time, or not at all, can set a clock back.
   claim every method except [correct_time, take_back] {
     @clocks().carries_on_from(old @clocks(), @clocks().handled_at)
@@ -45,7 +49,19 @@ pub type Bottle {
 
 pub Bottle is Json
 
+// Pouring away empties a bottle and is its last step, and nothing else discards any milk.
+spec fn Bottle.discards_what_was_poured(self) -> Bool {
+  (every index, mark in @marks { mark.step != :poured_away or index == @marks.size - 1 })
+    and if @marks.last()?.step is some(:poured_away) {
+      @remaining_ml == 0
+    } else {
+      @discarded_ml == 0
+    }
+}
+
 pub fn Bottle.new(made: Stamp, number: Int, ml: Ml) -> Bottle {
+  claim result.discards_what_was_poured()
+
   Bottle { made, number, made_ml: ml, discarded_ml: 0, remaining_ml: ml, marks: [] }
 }
 

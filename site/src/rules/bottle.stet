@@ -207,18 +207,18 @@ pub fn Bottle.most_for_feed(self, index: Size) -> Int {
   @marks[index].drunk_ml() + @remaining_ml + @discarded_ml
 }
 
-// Corrects how much was drunk. If the bottle is empty by now, the difference was poured away.
+// Corrects how much was drunk. The rest is in the bottle, unless that has been poured away.
 pub fn Bottle.correct_amount(edit self, index: Size, drunk_ml: Ml) {
   require index < @marks.size
   claim if succeeds { @marks[index].drunk_ml() == drunk_ml }
-  claim if (old self).is_empty() { @is_empty() }
   claim @made_ml == old @made_ml
   claim @clocks() == old @clocks()
 
   :started(twin, _) = @marks[index].step else fail Refusal.not_being_fed
   if index == @marks.size - 1 { fail Refusal.being_fed }
   left = Ml.of(@most_for_feed(index) - drunk_ml) else fail Refusal.too_much
-  (@remaining_ml, @discarded_ml) = if @is_empty() { (0, left) } else { (left, 0) }
+  is_poured_away = @last_step() is some(:poured_away)
+  (@remaining_ml, @discarded_ml) = if is_poured_away { (0, left) } else { (left, 0) }
   @marks[index].step = :started(twin, drunk_ml)
   proof replay_ignores_feed_details(@made.at, old @marks, @marks)
 }

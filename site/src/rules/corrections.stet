@@ -90,6 +90,7 @@ pub fn set_amount(edit journal: Journal, id: Int, drunk_ml: Ml) {
 
   place = feeds.find_mark(journal, id) else fail NoSuchEntry {}
   journal.bottles[place.bottle].correct_amount(place.mark, drunk_ml)
+  keep_number_apart(edit journal, place.bottle)
 }
 
 // Moves an entry as near to `wanted` as it may go.

@@ -1,5 +1,5 @@
 import test_tabs { open_tab, role }
-import ../helpers { fill_names }
+import ../helpers { fill_names, open_set_up }
 
 with test_tabs
 
@@ -27,4 +27,18 @@ test "the form says what's wrong, and keeps what it's given" {
   tab.click("Settings")
   expect tab.value("Twin on the right") == "Ben"
   expect (tab.value("Since warmed, hours"), tab.value("Since warmed, minutes")) == ("1", "30")
+}
+
+test "saving a name doesn't put back a limit that another tab has shortened" {
+  tab = open_set_up()
+  tab.click("Settings")
+  other = open_tab("/")
+  other.click("Settings")
+  other.type("Out of the fridge, hours", "1")
+  other.click("Save")
+  tab.type("One parent", "Noor")
+  tab.click("Save")
+  tab.reload()
+  tab.click("Settings")
+  expect (tab.value("One parent"), tab.value("Out of the fridge, hours")) == ("Noor", "1")
 }

@@ -1,4 +1,4 @@
-import test_tabs { BrowserTab, css, wait }
+import test_tabs { BrowserTab, css, open_tab, wait }
 import ../helpers { feed, make_bottles, open_example, open_night }
 
 with test_tabs
@@ -136,6 +136,18 @@ test "milk that nobody poured away is back on the shelf when its feed is correct
   expect tab.texts(css(".equation")) == ["110 drunk + 0 discarded + 10 left = 120 made"]
   tab.click("Tonight")
   expect tab.texts(css(".verdict")) == ["Good for 50m, until 10:00 AM"]
+}
+
+test "saving a sheet doesn't wipe the amount of a feed that was finished while it was open" {
+  tab = open_night()
+  make_bottles(tab, 1)
+  tab.click("Ada: Start bottle 1")
+  correct(tab, "Ada started bottle 1", ["It was Ben"])
+  other = open_tab("/")
+  other.click("Ada: Finish bottle 1")
+  other.click("All gone")
+  tab.click("Save")
+  expect other.texts(css(".total")) == ["0 ml", "120 ml"]
 }
 
 test "a tap goes to the twin who's chosen, and keeps its time" {

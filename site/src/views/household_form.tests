@@ -42,3 +42,33 @@ test "saving a name doesn't put back a limit that another tab has shortened" {
   tab.click("Settings")
   expect (tab.value("One parent"), tab.value("Out of the fridge, hours")) == ("Noor", "1")
 }
+
+// Each name, and one box of each limit.
+const fields: List<Text> = [
+  "Twin on the left", "Twin on the right", "One parent", "The other parent", "Since made, hours",
+  "Out of the fridge, minutes", "Since warmed, hours", "Since first sip, minutes",
+]
+
+test "two tabs that change different settings both get their way" {
+  index = each(0..fields.size)
+  (here, there) = (fields[index], fields[(index + 1) % fields.size])
+  tab = open_set_up()
+  tab.click("Settings")
+  expected = fields.map(field => if field == here {
+    "5"
+  } else if field == there {
+    "7"
+  } else {
+    tab.value(field)
+  })
+
+  tab.type(here, "5")
+  other = open_tab("/")
+  other.click("Settings")
+  other.type(there, "7")
+  other.click("Save")
+  tab.click("Save")
+  tab.reload()
+  tab.click("Settings")
+  expect fields.map(field => tab.value(field)) == expected
+}

@@ -150,6 +150,22 @@ test "saving a sheet doesn't wipe the amount of a feed that was finished while i
   expect other.texts(css(".total")) == ["0 ml", "120 ml"]
 }
 
+test "two tabs that correct different things about one feed both get their way" {
+  set_time_limit(2m)
+  (here, there, line) = each(
+    ("It was Ben", "Drunk: less", "9:10 AM Ben drank 75 ml from bottle 1"),
+    ("Drunk: less", "−5m", "9:05 AM Ada drank 75 ml from bottle 1"),
+    ("−5m", "It was Ben", "9:05 AM Ben drank 80 ml from bottle 1"),
+  )
+  tab = open_night()
+  make_bottles(tab, 1)
+  feed(tab, "Ada", 1, 80, "Keep 40 ml")
+  correct(tab, "Ada drank 80 ml from bottle 1", [here])
+  correct(open_tab("/"), "Ada drank 80 ml from bottle 1", [there, "Save"])
+  tab.click("Save")
+  expect lines(tab)[0] == line
+}
+
 test "a tap goes to the twin who's chosen, and keeps its time" {
   (from, to) = each(("Ada", "Ben"), ("Ben", "Ada"))
   tab = open_night()

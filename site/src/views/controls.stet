@@ -32,6 +32,11 @@ pub view TapButton(on.tap, children: view(), ...button) {
   <button type="button" on.click={press(event)} ...>children()</button>
 }
 
+// A form's field takes on a change that's made elsewhere, or saving the form would undo it.
+pub fn follow<T: Equal + Copy + Owned>(edit field: T, was: T, now: T) {
+  if was != now { field = now }
+}
+
 pub view Sheet(title: Str, on.close, children: view()) {
   <dialog.Sheet side={:bottom} class="thumb-sheet" aria-label={title} on.close={on.close()}>
     <div class="sheet-body">

@@ -7,7 +7,7 @@ import ../rules/feeds { Feed }
 import ../rules/minutes { Minute }
 import ../state
 import ../words
-import ./controls { Sheet, Stepper, TapButton, TimePicker }
+import ./controls { Sheet, Stepper, TapButton, TimePicker, follow }
 import ./face { Face }
 import ./feed_sheets { ml_step }
 
@@ -15,16 +15,26 @@ pub view EntrySheet(entry: Entry, on.close) {
   var twin = entry.twin()
   var at: Minute = entry.stamp.at
   var drunk: Int = entry.feed?.drunk_ml else 0
+  var seen = entry
+
+  task follow_the_log {
+    restart on entry
+
+    follow(edit @twin, @seen.twin(), entry.twin())
+    follow(edit @at, @seen.stamp.at, entry.stamp.at)
+    follow(edit @drunk, @seen.feed?.drunk_ml else 0, entry.feed?.drunk_ml else 0)
+    @seen = entry
+  }
 
   fn save() {
     (id, feed_id) = (entry.stamp.id, entry.feed?.stamp.id else entry.stamp.id)
     new_twin = if @twin != entry.twin() { @twin } else { none }
     new_ml = if @drunk != (entry.feed?.drunk_ml else 0) { Ml.of(@drunk) } else { none }
-    new_at = @at
+    new_at = if @at != entry.stamp.at { @at } else { none }
     state.change("Corrected", (journal, now) => {
       if new_twin is some(owner) { corrections.give_to(edit journal, feed_id, owner) }
       if new_ml is some(ml) { corrections.set_amount(edit journal, feed_id, ml) }
-      corrections.set_time(edit journal, id, new_at, now)
+      if new_at is some(minute) { corrections.set_time(edit journal, id, minute, now) }
     })
 
     on.close()

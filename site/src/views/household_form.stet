@@ -3,6 +3,7 @@ import unicode
 import ../rules/clocks { Allowance, Limit, Limits }
 import ../rules/family { Household }
 import ../words
+import ./controls { follow }
 
 // A limit as it's typed. A blank box counts as zero.
 data Typed { hours: Int?, minutes: Int? }
@@ -61,6 +62,22 @@ pub view HouseholdForm(initial: Household, submit: Str, on.save: Household) {
   var draft = initial
   var typed = Limit.all.map(limit => Typed.of(initial.limits.allowance(limit)))
   var problem: Text? = none
+  var seen = initial
+
+  task follow_what_is_saved {
+    restart on initial
+
+    follow(edit @draft.first_twin, @seen.first_twin, initial.first_twin)
+    follow(edit @draft.second_twin, @seen.second_twin, initial.second_twin)
+    follow(edit @draft.first_parent, @seen.first_parent, initial.first_parent)
+    follow(edit @draft.second_parent, @seen.second_parent, initial.second_parent)
+    for limit in Limit.all {
+      (was, now) = (@seen.limits.allowance(limit), initial.limits.allowance(limit))
+      follow(edit @typed[Int(limit)], Typed.of(was), Typed.of(now))
+    }
+
+    @seen = initial
+  }
 
   fn save() {
     @problem = none

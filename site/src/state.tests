@@ -107,6 +107,20 @@ test "a tap isn't logged if this tab hadn't heard that its night is over, or its
   expect tab.stored(:unsent, "journal") == json.encode(saved)
 }
 
+test "a stale tap on a bottle that was undone doesn't land on the next one to be made" {
+  tab = open_with_bottle_out()
+  undone = json.decode<Journal>(tab.stored(:unsent, "journal") else "")
+  tab.click("Undo")
+  var saved = json.decode<Journal>(tab.stored(:unsent, "journal") else "")
+  _ = saved.make_bottle(90, minute_of(Clock.now()), true)
+
+  // This tab now stands for one that was frozen before the Undo.
+  tab.store(:unsent, "journal", json.encode(undone))
+  tab.store(:unsent, "journal", json.encode(saved), is_heard: false)
+  tab.click("Bottle 1: Pour away")
+  expect tab.stored(:unsent, "journal") == json.encode(saved)
+}
+
 test "waking doesn't lose a tap that couldn't be saved" {
   tab = open_with_bottle_out()
   tab.set_storage_full(true)

@@ -121,6 +121,32 @@ test "a stale tap on a bottle that was undone doesn't land on the next one to be
   expect tab.stored(:unsent, "journal") == json.encode(saved)
 }
 
+test "no way of taking an entry back frees its id" {
+  tab = open_with_bottle_out()
+  tab.click(each("Ada: Wet", "Bottle 1: Warm"))
+  next_id = json.decode<Journal>(tab.stored(:unsent, "journal") else "").next_id
+  for step in each(
+    [css("button", text: "Undo")][..],
+    [
+      css("[role=tab]", text: "Log"),
+      css(".log li:first-child .entry"),
+      css("button", text: "Remove"),
+    ],
+    [
+      css("[role=tab]", text: "Settings"),
+      css("button", text: "Erase the log"),
+      css("dialog button", text: "Erase"),
+    ],
+  ) {
+    wait(1s)
+    tab.click(step)
+  }
+
+  saved = json.decode<Journal>(tab.stored(:unsent, "journal") else "")
+  expect saved.taps.size <= 1 and saved.bottles.all(bottle => bottle.marks.is_empty())
+  expect saved.next_id == next_id
+}
+
 test "waking doesn't lose a tap that couldn't be saved" {
   tab = open_with_bottle_out()
   tab.set_storage_full(true)

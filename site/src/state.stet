@@ -208,7 +208,9 @@ action offer_undo(done: Text, before: Journal, after: Journal) {
   // Another tab may have logged something since, which mustn't be lost.
   is_undone = change_journal(current => {
     if current != after { return false }
-    current = before
+
+    // Ids carry on, as they do when the log is erased.
+    current = Journal { ..before, next_id: after.next_id }
     true
   })
 

@@ -58,6 +58,17 @@ test "a forgotten night ends at its last entry" {
   expect nights.all(journal)[0].window(1500) == spans.between(100, 700)
 }
 
+test "a forgotten night whose last entry is the end of a feed ends there" {
+  var journal = begun_at(100)
+  journal.record(:cared(:second, :fell_asleep), 110)
+  _ = feed(edit journal, :first, 90, 700)
+  _ = journal.make_bottle(120, 1400, true)
+  end_at_last_entry(edit journal, 1500)
+  night = nights.all(journal)[0]
+  expect night.window(1500) == spans.between(100, 710)
+  expect babies.night_of(journal, night, :second, 1500).minutes_asleep() == 600
+}
+
 type Pick = Int where 0 <= it < 12
 
 type Act =

@@ -203,6 +203,19 @@ test "many changes of time move nothing into another night, even with the clock 
   }
 }
 
+test "a night's end can be moved back just as far as its last tap or feed" (acts: List<Act>) {
+  var journal = begun_at(1000), now = 1000
+  for act in acts.filter(act => act is not :toggle_night) {
+    now += 20
+    _ = perform(edit journal, act, now) catch _ {}
+  }
+
+  last =
+    entries.newest_first(journal).first_where(it => it.deed is :tapped(_) or it.feed is not none)
+  end_at_last_entry(edit journal, now + 2000)
+  expect nights.all(journal)[0].ended?.at == last?.stamp.at
+}
+
 test "a shift can move past a diaper, but not past the shifts on either side" {
   journal = two_nights()
   lay_down = journal.taps.last_where(tap => tap.event == :lay_down) else panic("it's logged above")

@@ -109,7 +109,12 @@ pub fn set_time(edit journal: Journal, id: Int, wanted: Minute, now: Minute) {
 // bottle's steps and the parents' shifts each keep their order.
 pub fn time_range(journal: Journal, id: Int, now: Minute) -> Span? {
   if journal.tap(id) is some(tap) {
-    return between_neighbors(tap.stamp, fences_of(journal, tap.event), now)
+    range = between_neighbors(tap.stamp, fences_of(journal, tap.event), now)
+    if tap.event != :ended { return range }
+
+    // A night's end doesn't move back into a feed that it covers.
+    feed_ends = feeds.all(journal).filter_map(it => it.ended_at).filter(at => at <= tap.stamp.at)
+    return spans.between(max(range.from, feed_ends.max() else 0), range.to)
   }
 
   if journal.bottle(id) is some(bottle) {

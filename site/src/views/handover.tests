@@ -1,4 +1,4 @@
-import test_tabs { BrowserTab, css, wait }
+import test_tabs { BrowserTab, css, open_tab, wait }
 import ../helpers { feed, make_bottles, open_example, open_night, open_set_up }
 
 with test_tabs
@@ -53,6 +53,30 @@ test "a note is passed on, and the other parent takes over" {
   expect tab.has_text(css(".duty"), "Sam is on duty") and tab.is_visible("since 9:20 AM")
   tab.click("Handover")
   expect tab.is_visible("For Maya: the night so far") and tab.is_visible("Vitamin drops are done")
+}
+
+test "a note that's half typed outlasts its sheet, until it's added" {
+  tab = open_night()
+  tab.click("Handover")
+  tab.click("Leave a note")
+  tab.type("Note", "Ada had her medicine at 2")
+  match each("escape", "ended elsewhere") {
+    "escape" => tab.press("escape")
+    else => {
+      other = open_tab("/")
+      other.click("Handover")
+      other.click("End the night")
+      other.click("Undo")
+    }
+  }
+
+  wait(1s)
+  tab.click("Leave a note")
+  expect tab.value("Note") == "Ada had her medicine at 2"
+  tab.click("Add")
+  wait(1s)
+  tab.click("Leave a note")
+  expect tab.value("Note") == "" and tab.texts(css(".note span")) == ["Ada had her medicine at 2"]
 }
 
 test "a new night starts from nothing, and the last one can still be read" {

@@ -13,6 +13,9 @@ import ./timeline { Timeline }
 
 pub view Handover(on.taken_over) {
   var nights_back = 0
+
+  // This is kept here, since a stray thumb can close the sheet that it's typed in.
+  var note = ""
   live all = nights.all(state.journal)
   live position = max(0, @all.size - 1 - @nights_back)
 
@@ -39,7 +42,7 @@ pub view Handover(on.taken_over) {
     <div class="overview"><Timeline night={night}/><Chances night={night}/></div>
     <Milk night={night}/>
     if night.ended is none and state.duty is some(duty) {
-      <Changeover duty={duty} on.taken_over={on.taken_over()}/>
+      <Changeover duty={duty} note={edit @note} on.taken_over={on.taken_over()}/>
     }
   } else {
     <div class="empty">
@@ -65,7 +68,7 @@ view Heading(night: Night) {
   </hgroup>
 }
 
-view Changeover(duty: Duty, on.taken_over) {
+view Changeover(duty: Duty, edit note: Text, on.taken_over) {
   var is_noting = false
 
   fn take_over() {
@@ -88,15 +91,16 @@ view Changeover(duty: Duty, on.taken_over) {
       "{state.household.parent(duty.parent.other())} takes over"
     </TapButton>
   </footer>
-  if @is_noting { <NoteSheet on.close={@is_noting = false}/> }
+  if @is_noting {
+    <NoteSheet note={edit @note} on.close={@is_noting = false}/>
+  }
 }
 
-view NoteSheet(on.close) {
-  var note = ""
-
+view NoteSheet(edit note: Text, on.close) {
   fn save() {
     if @note.is_blank() { return }
     state.record(:noted(@note.trim()))
+    @note = ""
     on.close()
   }
 

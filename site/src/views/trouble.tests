@@ -38,6 +38,25 @@ test "while the clock is behind the log, the page says so and offers no bottle f
   expect tab.count(role(:alert)) == 0 and tab.is_visible("Ada: Start bottle 1")
 }
 
+test "an entry that's a year ahead is put right in one tap, and bottles are suggested again" {
+  tab = open_night()
+  make_bottles(tab, 1)
+  var saved = json.decode<Journal>(tab.stored(:unsent, "journal") else "")
+  saved.record(:cared(:first, :wet), minute_of(Clock.now() + 24h * 365))
+  tab.store(:unsent, "journal", json.encode(saved))
+  expect tab.is_visible("Ada: Make a bottle")
+
+  tab.click("Log")
+  tab.click(css(".entry span", text: "Ada had a wet diaper"))
+  tab.click("That's in the future. Move it to now")
+  expect not tab.is_visible("That's in the future. Move it to now")
+  wait(1s)
+  tab.click("Save")
+  expect tab.texts(css(".entry time"))[0] == "9:00 AM"
+  tab.click("Tonight")
+  expect tab.count(role(:alert)) == 0 and tab.is_visible("Ada: Start bottle 1")
+}
+
 test "the page says when it can't save, and when it can't read what was saved" {
   tab = open_night()
   tab.set_storage_full(true)

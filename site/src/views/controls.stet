@@ -95,7 +95,9 @@ pub view TimePicker(label: Str, at: Minute, range: Span, on.pick: Minute) {
       }
     </div>
     if range.from <= state.now and state.now < at {
-      <button type="button" on.click={on.pick(state.now)}>"That's in the future. Move it to now"</button>
+      <button type="button" on.click={on.pick(state.now)}>
+        "That's in the future. Move it to now"
+      </button>
     } else if state.now < at {
       <small class="muted">"That's in the future. Put the entries before it right first."</small>
     }

@@ -68,6 +68,17 @@ test "the page says when it can't save, and when it can't read what was saved" {
   expect tab.has_text(role(:alert), "couldn't be read")
 }
 
+test "Settings says that a limit is saved only if it is" {
+  is_full = each(false, true)
+  tab = open_set_up()
+  tab.click("Settings")
+  tab.set_storage_full(is_full)
+  tab.type("Out of the fridge, hours", "1")
+  tab.click("Save")
+  expect tab.is_visible("Saved") == not is_full
+  expect tab.has_text(css("body"), "couldn't be saved") == is_full
+}
+
 test "the log is erased only after a yes, and the names stay" {
   tab = open_night()
   make_bottles(tab, 1)

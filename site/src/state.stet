@@ -107,12 +107,15 @@ pub fn feed_under_way(twin: Twin) -> Feed? {
   @feeds_under_way.first_where(feed => feed.twin == twin)
 }
 
-pub fn set_household(household: Household) {
+// Returns false if it couldn't be saved, which the slot's own notice tells the parent.
+pub fn set_household(household: Household) -> ignorable Bool {
   if edit @example is some(open) {
     open.household = household
-  } else {
-    @saved_household.set(household)
+    return true
   }
+
+  @saved_household.set(household)
+  not @saved_household.has_failed
 }
 
 pub fn open_example() {

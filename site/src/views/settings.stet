@@ -6,8 +6,7 @@ import ../state
 import ./household_form { HouseholdForm }
 
 fn save(household: Household) {
-  state.set_household(household)
-  toasts.show("Saved", kind: :success)
+  if state.set_household(household) { toasts.show("Saved", kind: :success) }
 }
 
 action ask_to_erase() {

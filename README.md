@@ -8,6 +8,16 @@ A one-thumb log for two parents who split the night with twins. It stays open on
 
 It's written in Stet, whose pages are experimental. It has been tried only in Chromium.
 
+## Questions for the owner
+
+The brief leaves these open. Each says what the page does today, and then what it could do.
+
+- **Should a correction warn when it brings back a bottle that's past a limit?** Changing a step's time, removing one or lengthening a limit does that without a word, and the bottle is then suggested. It could ask first.
+- **Should a parent be able to vouch for a bottle after the clock has gone back?** Such a bottle is never suggested again, even if it's fine. A button could say "It's as old as shown".
+- **Should a bottle be startable between nights?** A feed needs a night, so a bottle that's sipped by day can only be poured away. If it isn't, it has no first-sip clock and is suggested that night as full. Day feeds could be logged, and counted in no night.
+- **Should ending a night ask about a feed that's under way?** It runs on into the next night, where the parent on duty gets no chance to sleep until it's finished.
+- **Should a night's milk count only what was drunk in it?** It counts whole bottles, so one that spans two nights can make "drunk" more than the twins' totals.
+
 ## Using it
 
 Enter four names and your bottle limits, or choose **Try it on an example night**, which saves nothing.
@@ -41,7 +51,7 @@ These are proved too:
 
 The last two rely on Stet's experimental model of a page. No proof covers a call that panics, or what a view draws.
 
-Saved amounts are checked each time that they're loaded, and a log in which they don't add up is refused. Everything else is only tested: the sleep figures, the wrong-twin questions, saving, and two tabs at once. The page is set up to open offline once it has been loaded, which isn't tested.
+Saved amounts are checked each time that they're loaded, and a log in which they don't add up is refused. Everything else is only tested: the sleep figures, the wrong-twin questions, saving, and two tabs at once. The page is set up to open offline once it has been loaded, which has been tried by hand but has no test.
 
 ## What was decided where the brief is silent
 
@@ -62,7 +72,7 @@ Saved amounts are checked each time that they're loaded, and a log in which they
 
 ## The code
 
-site/src/rules/ has the rules and their claims, with no vars or views. Screens get every verdict on a bottle from advice.stet there. site/src/state.stet holds the saved journal and the time, site/src/device.stet has the clock that tests can turn, site/src/words.stet has the shared wording, and site/src/views/ draws the screens.
+site/src/rules/ has the rules and their claims, with no vars or views. Screens get every verdict on a bottle from advice.stet there. site/src/state.stet holds the saved journal and the time, and notices the clock going back, site/src/device.stet has the clock that tests can turn, site/src/words.stet has the shared wording, and site/src/views/ draws the screens.
 
 It uses Stet's look, icons, tabs, dialogs, toasts and data table. Three parts were left:
 - extra/data_table, for the Log, which is a list of large buttons under day headings and has no columns to sort.

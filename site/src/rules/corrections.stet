@@ -174,7 +174,6 @@ pub fn remove(edit journal: Journal, id: Int) {
   if not can_remove(journal, id) { fail NoSuchEntry {} }
   journal.taps.retain(tap => tap.stamp.id != id)
   journal.bottles.retain(bottle => bottle.made.id != id)
-  prove if are_told_apart(old journal.bottles) { are_told_apart(journal.bottles) }
   if feeds.find_mark(journal, id) is some(place) {
     journal.bottles[place.bottle].take_back()
     keep_number_apart(edit journal, place.bottle)

@@ -36,7 +36,7 @@ The claims judge those clocks by a separate definition, in site/src/rules/ages.s
 
 | Rule | Proved | Only tested |
 |-|-|-|
-| A bottle past any limit is never suggested. | The suggested bottle has reached no limit by the device's time, or by the time of any entry in the log. It has milk in it, isn't being drunk, wasn't started by the other twin, and isn't marked as of unknown age. A bottle gets that mark if a step of it is stamped later than it was tapped, and no step or correction clears it. One is suggested whenever there's such a bottle and the clock isn't behind the log, and no other such bottle runs out sooner. A bottle is called past a limit exactly when it has reached one by the later of those times, and the time that it's said to have left is exact, if it stays where it is. | That the limits typed in the form are the ones passed in. That the page reads the clock and the saved log again when it wakes and before a feed, and the clock within 15 seconds otherwise. That it notices the clock going back, and marks every bottle then. That each screen shows the answer that it's given. |
+| A bottle past any limit is never suggested. | The suggested bottle has reached no limit by the device's time, or by the time of any entry in the log. It has milk in it, isn't being drunk, wasn't started by the other twin, and isn't marked as of unknown age. A bottle gets that mark if a step of it is stamped later than it was tapped, and neither a later step nor a correction in the Log clears it. One is suggested whenever there's such a bottle and the clock isn't behind the log, and no other such bottle runs out sooner. A bottle is called past a limit exactly when it has reached one by the later of those times, and the time that it's said to have left is exact, if it stays where it is. | That the limits typed in the form are the ones passed in. That the page reads the clock and the saved log again when it wakes and before a feed, and the clock within 15 seconds otherwise. That it notices the clock going back, and marks every bottle then. That each screen shows the answer that it's given. |
 | Chilling a bottle again never restarts its clock. | Chilling, taking out, warming, starting, finishing and pouring away each add just that step to just that bottle, and are refused only when they make no sense. None sets a clock back, or brings back a bottle that's past a limit. The fridge pauses one clock and makes no difference to the other three. Finishing a feed, reassigning it and correcting its amount leave all four running as they were. | That each button logs its own step, at the current time. Changing a step's time, removing one and Undo, which may set a clock back. |
 | Drunk, discarded and remaining equal the amount made. | It holds for every bottle, after every step and correction, and for the totals of any list of bottles. Finishing and pouring away move just the amount that they should, and a corrected feed has the amount that was given. No step or correction discards milk from a bottle that wasn't poured away, or leaves any in one that was. | Which bottles count toward a night. Which corrections are accepted. |
 | Reassigning a feed updates both twins' totals together. | The feed becomes the chosen twin's, even while it's under way. Its whole amount leaves one twin's total and joins the other's, no other night's totals change, and no bottle's milk does. A twin's total is exactly that twin's feeds that started in the night. | That the buttons pass the feed and the twin that were chosen, and show those totals. That no two entries share an id. Finding where nights begin and end, and that changing a time keeps a feed in its night. |

@@ -1,4 +1,4 @@
-import test_tabs { BrowserTab, open_tab, wait }
+import test_tabs { BrowserTab, css, open_tab, wait }
 
 with test_tabs
 
@@ -41,6 +41,14 @@ pub fn feed(tab: BrowserTab, twin: Str, bottle: Int, ml: Int, ending: Str) {
   tab.click("{twin}: Finish bottle {bottle}")
   tab.type("Drunk, in ml", "{ml}")
   tab.click(ending)
+}
+
+// Opens this line of the Log, and taps these buttons.
+pub fn correct(tab: BrowserTab, line: Str, steps: [Str]) {
+  tab.click("Log")
+  tab.click(css(".entry span", text: line))
+  wait(1s)
+  for step in steps { tab.click(step) }
 }
 
 // It's 2:40 AM there, and the night began at 7:30 PM.

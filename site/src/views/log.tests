@@ -1,5 +1,5 @@
 import test_tabs { BrowserTab, css, open_tab, wait }
-import ../helpers { feed, make_bottles, open_example, open_night }
+import ../helpers { correct, feed, make_bottles, open_example, open_night }
 
 with test_tabs
 
@@ -8,13 +8,6 @@ fn lines(tab: BrowserTab) -> List<Text> {
   var found = List<Text>()
   for index, text in tab.texts(css(".entry span")) { found.push("{times[index]} {text}") }
   found
-}
-
-fn correct(tab: BrowserTab, line: Str, steps: [Str]) {
-  tab.click("Log")
-  tab.click(css(".entry span", text: line))
-  wait(1s)
-  for step in steps { tab.click(step) }
 }
 
 test "the log is newest first, and can be narrowed to one twin" {

@@ -1,6 +1,12 @@
 // A change that would put a spoiled bottle back within its limits has to ask first.
+import json
 import test_tabs { BrowserTab, css, wait }
-import ./helpers { correct, make_bottles, open_night }
+import ./helpers { correct, make_bottles, open_night, open_set_up }
+import ./rules/clocks { Limit }
+import ./rules/family { Household }
+import ./rules/journal { Journal, Move }
+import ./rules/minutes { Minute, minute_of }
+import ./words
 
 with test_tabs
 
@@ -89,4 +95,109 @@ test "removing a pouring asks nothing if the bottle comes back as past its limit
   tab.click("Bottle 1: Pour away")
   correct(tab, "Bottle 1 was poured away", ["Remove"])
   expect verdicts(tab) == ["Past its limit. Don't use it."]
+}
+
+// Bottles 1 to 4 have each just passed a limit, and 3 and 4 are empty. Bottle 5 has 90 minutes
+// left.
+fn spoiled_shelf(now: Minute) -> Journal {
+  steps: List<(Int, Move, Int)> = [
+    (4, :pour_away, 125), (2, :warm, 70), (3, :start(:first), 65), (3, :finish(120), 10),
+  ]
+  var journal = Journal {}
+  for is_chilled in [false, true, true, true] {
+    _ = journal.make_bottle(120, now - 125, is_chilled)
+  }
+
+  for (number, move, ago) in steps {
+    journal.move_bottle(journal.bottles[number - 1].made.id, move, now - ago)
+  }
+
+  _ = journal.make_bottle(120, now - 30, false)
+  journal
+}
+
+data Standing { number: Int, has_milk: Bool, is_past: Bool }
+
+fn standings(tab: BrowserTab) -> List<Standing> {
+  journal = json.decode<Journal>(tab.stored(:unsent, "journal") else "")
+  limits = json.decode<Household>(tab.stored(:unsent, "household") else "").limits
+  now = max(minute_of(Clock.now()), journal.latest_minute())
+  journal.bottles.map(it => Standing {
+    number: it.number,
+    has_milk: it.remaining_ml > 0,
+    is_past: it.clocks().is_past(limits, now),
+  })
+}
+
+table Button | label: Str {
+  earlier    | "−1h"
+  bit_later  | "+5m"
+  later      | "+15m"
+  to_now     | "That's in the future. Move it to now"
+  less_drunk | "Drunk: less"
+  other_twin | "It was Ben"
+}
+
+type Line = Int where 0 <= it < 13
+type Hours = Int where 1 <= it <= 4
+type Buttons = List<Button> where it.size <= 4
+type Change = remove(Line) | correct(Line, Buttons) | limit(Limit, Hours)
+type Changes = List<Change> where it.size <= 4
+
+// This goes by keyboard, since a tap needs Chromium, which is too slow for so many runs.
+fn press_if_offered(tab: BrowserTab, label: Str) {
+  if tab.is_visible(label) and tab.is_enabled(label) { tab.press_in(label, "enter") }
+}
+
+fn open_line(tab: BrowserTab, line: Line) {
+  tab.click("Log")
+  tab.click(css(".log li:nth-child({line % tab.count(css(".entry")) + 1}) .entry"))
+}
+
+fn make(tab: BrowserTab, change: Change) {
+  match change {
+    :remove(line) => {
+      open_line(tab, line)
+      tab.press_in(if tab.is_visible("Remove") { "Remove" } else { "Cancel" }, "enter")
+    }
+    :correct(line, buttons) => {
+      open_line(tab, line)
+      for button in buttons { press_if_offered(tab, button.label) }
+      tab.press_in("Save", "enter")
+    }
+    :limit(limit, hours) => {
+      tab.click("Settings")
+      tab.type("{words.limit_name(limit)}, hours", "{hours}")
+      tab.click("Save")
+    }
+  }
+}
+
+test "any change asks about just the bottles that it brings back, and saves nothing before a yes" (
+  changes: Changes,
+  is_clock_behind: Bool,
+) {
+  set_time_limit(2m)
+  tab = open_set_up()
+  now = minute_of(Clock.now())
+  var journal = spoiled_shelf(now)
+  if is_clock_behind { journal.record(:began(:first), now + 100) }
+  tab.store(:unsent, "journal", json.encode(journal))
+  for change in changes {
+    (saved, before) = (all_that_is_saved(tab), standings(tab))
+    make(tab, change)
+    question = tab.texts(css("dialog h2", showing: "Bring back")).join("")
+    if question != "" {
+      expect all_that_is_saved(tab) == saved
+      tab.click(yes)
+    }
+
+    brought_back = standings(tab).filter(it => {
+      it.has_milk and not it.is_past and before.any(was => was.number == it.number and was.is_past)
+    })
+
+    expect (question == "") == brought_back.is_empty()
+    expect [1, 2, 3, 4, 5].filter(number => question.contains("{number}"))
+      == brought_back.map(it => it.number)
+  }
 }

@@ -12,7 +12,6 @@ It's written in Stet, whose pages are experimental. It has been tried only in Ch
 
 The brief leaves these open. Each says what the page does today, and then what it could do.
 
-- **Should a correction warn when it brings back a bottle that's past a limit?** Changing a step's time, removing one or lengthening a limit does that without a word, and the bottle is then suggested. It could ask first.
 - **Should a parent be able to vouch for a bottle after the clock has gone back?** Such a bottle is never suggested again, even if it's fine. A button could say "It's as old as shown".
 - **Should a bottle be startable between nights?** A feed needs a night, so a bottle that's sipped by day can only be poured away. If it isn't, it has no first-sip clock and is suggested that night as full. Day feeds could be logged, and counted in no night.
 - **Should ending a night ask about a feed that's under way?** It runs on into the next night, where the parent on duty gets no chance to sleep until it's finished.
@@ -37,6 +36,7 @@ The claims judge those clocks by a separate definition, in site/src/rules/ages.s
 | Rule | Proved | Only tested |
 |-|-|-|
 | A bottle past any limit is never suggested. | The suggested bottle has reached no limit by the device's time, or by the time of any entry in the log. It has milk in it, isn't being drunk, wasn't started by the other twin, and isn't marked as of unknown age. A bottle gets that mark if a step of it is stamped later than it was tapped, and neither a later step nor a correction in the Log clears it. One is suggested whenever there's such a bottle and the clock isn't behind the log, and no other such bottle runs out sooner. A bottle is called past a limit exactly when it has reached one by the later of those times, and the time that it's said to have left is exact, if it stays where it is. | That the limits typed in the form are the ones passed in. That the page reads the clock and the saved log again when it wakes and before a feed, and the clock within 15 seconds otherwise. That it notices the clock going back, and marks every bottle then. That each screen shows the answer that it's given. |
+| Undo aside, no change brings back a bottle that's past a limit without a yes. | The check on a change passes exactly when each bottle that it brings back has been agreed to, and otherwise lists just the bottles that it brings back. Once it passes, no other bottle that was past a limit is suggested from that log and those limits, then or later. A bottle counts as agreed to only if the same tap got a yes to the question about it. | That each save puts the log and the limits, as they were and as they'd be, through that check, and saves nothing if it fails. That the question's words name its bottles. |
 | Chilling a bottle again never restarts its clock. | Chilling, taking out, warming, starting, finishing and pouring away each add just that step to just that bottle, and are refused only when they make no sense. None sets a clock back, or brings back a bottle that's past a limit. The fridge pauses one clock and makes no difference to the other three. Finishing a feed, reassigning it and correcting its amount leave all four running as they were. | That each button logs its own step, at the current time. Changing a step's time, removing one and Undo, which may set a clock back. |
 | Drunk, discarded and remaining equal the amount made. | It holds for every bottle, after every step and correction, and for the totals of any list of bottles. Finishing and pouring away move just the amount that they should, and a corrected feed has the amount that was given. No step or correction discards milk from a bottle that wasn't poured away, or leaves any in one that was. | Which bottles count toward a night. Which corrections are accepted. |
 | Reassigning a feed updates both twins' totals together. | The feed becomes the chosen twin's, even while it's under way. Its whole amount leaves one twin's total and joins the other's, no other night's totals change, and no bottle's milk does. A twin's total is exactly that twin's feeds that started in the night. | That the buttons pass the feed and the twin that were chosen, and show those totals. That no two entries share an id. Finding where nights begin and end, and that changing a time keeps a feed in its night. |
@@ -49,14 +49,15 @@ These are proved too:
 - A button starts a feed only if the same tap found that bottle to be good, or got a yes. That leaves out the example's script and the sheet that finishes a feed, which log their steps directly.
 - The Erase button's code runs only after a yes.
 
-The last two rely on Stet's experimental model of a page. No proof covers a call that panics, or what a view draws.
+The last two, and the yes that brings a bottle back, rely on Stet's experimental model of a page. No proof covers a call that panics, or what a view draws.
 
 Saved amounts are checked each time that they're loaded, and a log in which they don't add up is refused. Everything else is only tested: the sleep figures, the wrong-twin questions, saving, and two tabs at once. The page is set up to open offline once it has been loaded, which has been tried by hand but has no test.
 
-## What was decided where the brief is silent
+## The rules where the brief is silent
 
 - **The fridge pauses one clock,** the time out of the fridge, and resets none.
-- **Corrections change the record.** Undo, removing a step, changing its time or lengthening a limit can bring a bottle back within its limits. Limits apply to all bottles at once.
+- **Corrections change the record.** Limits apply to all bottles at once.
+- **Bringing a bottle back takes a yes.** The page asks first if a change in the Log or Settings would leave a bottle that's now past a limit with milk in it and within every limit. That goes for one that's empty now, or of unknown age, too. One question names them all. No, or closing it, saves none of the change and keeps what was entered. If another such bottle runs out before the yes, the page asks again. Other changes ask nothing, and nor does Undo.
 - **Only pouring away discards milk.** If an "All gone" feed is corrected to less, the bottle is back on the shelf with the rest, and its clocks have run on.
 - **A bottle's number is used again** 12 hours after it's emptied. If a correction then refills the older bottle, that one gets a new number, and the page says so.
 - **The bottle to use first** is the one that runs out soonest. What one twin has started isn't suggested for the other.

@@ -7,6 +7,7 @@ import ./device { BrowserClock, DeviceClock }
 import ./rules/advice
 import ./rules/bottle { Bottle }
 import ./rules/journal { Journal }
+import ./rules/revivals
 import ./rules/shelf
 import ./state
 import ./views/feed_sheets
@@ -39,6 +40,20 @@ claim never uses Journal.move_bottle except [
 ]
 
 claim never uses Bottle.start except [Journal.move_bottle]
+
+// A bottle counts as agreed to only after a yes to the question about it, in the same tap.
+claim before revivals.check(_, _, _, agreed) {
+  agreed.is_empty()
+    or (dialog.confirm returned true
+      and any state.ask_to_bring_back(named) returned true { named == agreed })
+}
+
+// The log is changed without that check only by erasing it and by Undo.
+claim never uses state.change_journal except [
+  state.save_change,
+  state.erase_journal,
+  state.offer_undo,
+]
 
 // These two know nothing of the rest of the log, so a screen has to ask `advice`, which does.
 claim never uses shelf.suggest except [advice.suggestion]

@@ -1,7 +1,7 @@
 // A change that would put a spoiled bottle back within its limits has to ask first.
 import json
-import test_tabs { BrowserTab, css, wait }
-import ./helpers { correct, make_bottles, open_night, open_set_up }
+import test_tabs { BrowserTab, css, open_tab, wait }
+import ./helpers { correct, fill_names, make_bottles, open_night, open_set_up }
 import ./rules/clocks { Limit }
 import ./rules/family { Household }
 import ./rules/journal { Journal, Move }
@@ -97,6 +97,57 @@ test "removing a pouring asks nothing if the bottle comes back as past its limit
   expect verdicts(tab) == ["Past its limit. Don't use it."]
 }
 
+test "a yes doesn't cover a bottle that ran out while the question was open" {
+  tab = open_night()
+  for minutes in [10m, 115m] {
+    make_bottles(tab, 1, place: "Left out")
+    wait(minutes)
+  }
+
+  before = all_that_is_saved(tab)
+  make(tab, :limit(:out_of_fridge, 3))
+  wait(10m)
+  expect tab.is_visible("Bring back bottle 1?")
+  tab.click(yes)
+  expect tab.is_visible("Bring back bottles 1 and 2?") and all_that_is_saved(tab) == before
+  wait(1s)
+  tab.click(yes)
+  expect verdicts(tab) == ["Good for 45m, until 12:00 PM", "Good for 55m, until 12:10 PM"]
+}
+
+test "a yes doesn't undo the settings that another tab saved while the question was open" {
+  tab = open_with_bottles_left_out(1)
+  make(tab, :limit(:out_of_fridge, 4))
+  other = open_tab("/")
+  other.click("Settings")
+  other.type("Twin on the right", "Benji")
+  make(other, :limit(:since_made, 3))
+  tab.click(yes)
+  expect verdicts(tab) == ["Good for 55m, until 12:00 PM"]
+    and tab.is_visible("Benji: Start bottle 1")
+}
+
+test "Undo brings a bottle back without asking" {
+  tab = open_night()
+  make_bottles(tab, 1, place: "Left out")
+  wait(90m)
+  correct(tab, "Bottle 1 was made, 120 ml", ["−1h", "Save"])
+  expect verdicts(tab) == ["Past its limit. Don't use it."]
+  tab.click("Undo")
+  expect verdicts(tab) == ["Good for 30m, until 11:00 AM"]
+}
+
+test "the first screen asks too, if the settings were lost and the log wasn't" {
+  tab = open_with_bottles_left_out(1)
+  tab.store(:unsent, "household", "[oops")
+  tab.reload()
+  fill_names(tab)
+  tab.type("Out of the fridge, hours", "3")
+  tab.click("Start our log")
+  tab.click(yes)
+  expect verdicts(tab) == ["Good for 55m, until 12:00 PM"]
+}
+
 // Bottles 1 to 4 have each just passed a limit, and 3 and 4 are empty. Bottle 5 has 90 minutes
 // left.
 fn spoiled_shelf(now: Minute) -> Journal {
@@ -171,6 +222,24 @@ fn make(tab: BrowserTab, change: Change) {
       tab.click("Save")
     }
   }
+}
+
+test "removing a feed asks once that stops the first-sip clock, whether or not the age is known" {
+  tab = open_set_up()
+  var journal = spoiled_shelf(minute_of(Clock.now()))
+  if each(false, true) { journal.doubt_ages() }
+  tab.store(:unsent, "journal", json.encode(journal))
+  for (line, is_asked) in [(0, false), (1, true)] {
+    make(tab, :remove(line))
+    expect tab.is_visible("Bring back bottle 3?") == is_asked
+  }
+}
+
+test "one Save that refills an empty bottle and puts it within its limits asks" {
+  tab = open_set_up()
+  tab.store(:unsent, "journal", json.encode(spoiled_shelf(minute_of(Clock.now()))))
+  make(tab, :correct(2, [:later, :less_drunk]))
+  expect tab.is_visible("Bring back bottle 3?")
 }
 
 test "any change asks about just the bottles that it brings back, and saves nothing before a yes" (

@@ -2,6 +2,7 @@
 import locale
 import storage
 import time
+import widgets/dialog
 import widgets/toasts
 import ./device { DeviceClock }
 import ./rules/advice { Verdict }
@@ -13,6 +14,7 @@ import ./rules/feeds { Feed }
 import ./rules/journal { Event, Journal, Move }
 import ./rules/minutes { Minute, minute_of }
 import ./rules/nights
+import ./rules/revivals { Facts, NeedsYes }
 import ./words
 
 const nobody = Household {
@@ -107,15 +109,58 @@ pub fn feed_under_way(twin: Twin) -> Feed? {
   @feeds_under_way.first_where(feed => feed.twin == twin)
 }
 
-// Returns false if it couldn't be saved, which the slot's own notice tells the parent.
-pub fn set_household(household: Household) -> ignorable Bool {
+// Returns false after a no, or if it couldn't be saved, which the slot's own notice tells the
+// parent.
+pub fn set_household(wanted: Household) -> ignorable Bool {
+  shown = @household
+  is_made =
+    await with_consent(agreed => save_household(@household.with_changes(shown, wanted), agreed))
+  is_made and (@is_example or not @saved_household.has_failed)
+}
+
+fn save_household(household: Household, agreed: [Bottle]) {
+  before = Facts { journal: @journal, limits: @household.limits }
+  revivals.check(before, Facts { ..before, limits: household.limits }, @now, agreed)
   if edit @example is some(open) {
     open.household = household
-    return true
+  } else {
+    @saved_household.set(household)
+  }
+}
+
+// Makes a change, asking first if it would bring a bottle back, and returns false after a no. Time
+// passes and other tabs save while a question is open, so the change is judged afresh after a yes.
+fn with_consent(attempt: fn([Bottle]) fails NeedsYes) -> Bool {
+  var needed = attempt_afresh(attempt, [])
+  while needed is some(NeedsYes { bottles }) {
+    if not await ask_to_bring_back(bottles) { return false }
+    needed = attempt_afresh(attempt, bottles)
   }
 
-  @saved_household.set(household)
-  not @saved_household.has_failed
+  true
+}
+
+fn attempt_afresh(attempt: fn([Bottle]) fails NeedsYes, agreed: [Bottle]) -> NeedsYes? {
+  refresh()
+  attempt(agreed) catch needed { return needed }
+  none
+}
+
+fn ask_to_bring_back(bottles: [Bottle]) -> Bool {
+  numbers = locale.list(bottles.map(bottle => bottle.number).sorted().map(number => "{number}"))
+  (noun, they_are, them) = if bottles.size == 1 {
+    ("bottle", "It's", "it")
+  } else {
+    ("bottles", "They're", "them")
+  }
+
+  await dialog.confirm(
+    "Bring back {noun} {numbers}?",
+    detail: "{they_are} past a limit now, and this change would put {them} within every limit. Say yes only if the change is right.",
+    accept: "Yes, change it",
+    decline: "No, leave it",
+    is_destructive: true,
+  )
 }
 
 pub fn open_example() {
@@ -166,21 +211,43 @@ pub fn move_bottle(bottle: Bottle, move: Move) {
   })
 }
 
-// Makes one change to the journal, which is saved whole or not at all, and offers to undo it.
+// Makes one change to the journal, which is saved whole or not at all, and offers to undo it. It's
+// refused if it would bring a bottle back.
 pub fn change<E>(done: Str, make_change: pure fn(edit Journal, Minute) fails E) {
   read_clock()
-  minute = @now
+  save_change(done, make_change, []) catch _ { say_nothing_was_logged() }
+}
+
+// The same, for a change that may bring a bottle back after a yes. Returns false after a no.
+pub fn correct<E>(done: Str, make_change: pure fn(edit Journal, Minute) fails E) -> Bool {
+  await with_consent(agreed => save_change(done, make_change, agreed))
+}
+
+data OutOfDate {}
+
+fn save_change<E>(done: Str, make_change: pure fn(edit Journal, Minute) fails E, agreed: [Bottle]) {
+  (minute, limits) = (@now, @household.limits)
   (before, after) = change_journal(current => {
     var changed = copy current
-    make_change(edit changed, minute)
+    make_change(edit changed, minute) catch _ { fail OutOfDate {} }
+    revivals.check(
+      Facts { journal: current, limits },
+      Facts { journal: changed, limits },
+      minute,
+      agreed,
+    )
     (replace(edit current, changed), changed)
-  }) catch _ {
-    toasts.show("That has changed in the meantime, so nothing was logged.", kind: :warning)
+  }) catch OutOfDate(_) {
+    say_nothing_was_logged()
     return
   }
 
   if before != after { offer_undo(done, before, after) }
   announce_new_numbers(before, after)
+}
+
+fn say_nothing_was_logged() {
+  toasts.show("That has changed in the meantime, so nothing was logged.", kind: :warning)
 }
 
 // The number may be written on the bottle, so this stays until it's dismissed.

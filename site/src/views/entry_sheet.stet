@@ -26,24 +26,28 @@ pub view EntrySheet(entry: Entry, on.close) {
     @seen = entry
   }
 
-  fn save() {
+  action save() {
+    skip if running
+
     (id, feed_id) = (entry.stamp.id, entry.feed?.stamp.id else entry.stamp.id)
     new_twin = if @twin != entry.twin() { @twin } else { none }
     new_ml = if @drunk != (entry.feed?.drunk_ml else 0) { Ml.of(@drunk) } else { none }
     new_at = if @at != entry.stamp.at { @at } else { none }
-    state.change("Corrected", (journal, now) => {
+    is_done = await state.correct("Corrected", (journal, now) => {
       if new_twin is some(owner) { corrections.give_to(edit journal, feed_id, owner) }
       if new_ml is some(ml) { corrections.set_amount(edit journal, feed_id, ml) }
       if new_at is some(minute) { corrections.set_time(edit journal, id, minute, now) }
     })
 
-    on.close()
+    if is_done { await on.close() }
   }
 
-  fn remove() {
+  action remove() {
+    skip if running
+
     id = entry.stamp.id
-    state.change("Removed", (journal, _) => corrections.remove(edit journal, id))
-    on.close()
+    is_done = await state.correct("Removed", (journal, _) => corrections.remove(edit journal, id))
+    if is_done { await on.close() }
   }
 
   <Sheet title={words.entry(state.household, entry)} on.close={on.close()}>

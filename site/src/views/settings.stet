@@ -5,8 +5,10 @@ import ../rules/nights
 import ../state
 import ./household_form { HouseholdForm }
 
-fn save(household: Household) {
-  if state.set_household(household) { toasts.show("Saved", kind: :success) }
+action save(household: Household) {
+  skip if running
+
+  if await state.set_household(household) { toasts.show("Saved", kind: :success) }
 }
 
 action ask_to_erase() {

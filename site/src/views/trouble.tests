@@ -52,6 +52,10 @@ test "an entry that's a year ahead is put right in one tap, and bottles are sugg
   expect not tab.is_visible("That's in the future. Move it to now")
   wait(1s)
   tab.click("Save")
+
+  // By that entry's time, the bottle had run out.
+  expect tab.is_visible("Bring back bottle 1?")
+  tab.click("Yes, change it")
   expect tab.texts(css(".entry time"))[0] == "9:00 AM"
   tab.click("Tonight")
   expect tab.count(role(:alert)) == 0 and tab.is_visible("Ada: Start bottle 1")

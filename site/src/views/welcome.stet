@@ -18,7 +18,7 @@ pub view Welcome() {
     <HouseholdForm
       initial={state.household}
       submit="Start our log"
-      on.save={state.set_household(value)}
+      on.save={await state.set_household(value)}
     />
   </main>
 }

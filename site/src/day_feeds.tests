@@ -1,0 +1,87 @@
+// Feeds that begin between nights.
+import test_tabs { BrowserTab, css, wait }
+import ./helpers { correct, make_bottles, open_set_up }
+
+with test_tabs
+
+fn finish_from_shelf(tab: BrowserTab, ml: Int) {
+  tab.click("Bottle 1: Finish")
+  tab.type("Drunk, in ml", "{ml}")
+  wait(1s)
+  tab.click("Keep {120 - ml} ml")
+}
+
+// Bottle 1 was made and chilled at 1:00 PM, and it's now 2:00.
+fn open_as_ada_starts_by_day() -> BrowserTab {
+  tab = open_set_up()
+  wait(4h)
+  make_bottles(tab, 1)
+  wait(1h)
+  tab.click("Bottle 1: Feed")
+  wait(1s)
+  tab.click("Feed Ada")
+  tab
+}
+
+fn drank(tab: BrowserTab) -> List<Text> {
+  tab.click("Handover")
+  tab.texts(css(".baby dl > div:nth-child(2) dd"))
+}
+
+test "a bottle that's sipped by day is that twin's alone, on its first-sip clock, and in no total" {
+  set_time_limit(2m)
+  tab = open_as_ada_starts_by_day()
+  wait(10m)
+  finish_from_shelf(tab, 70)
+  wait(20m)
+  tab.click("Maya")
+  for (twin, for_ada, for_ben) in [
+    ("Ada", "50 ml, good for 30m", "None is ready"),
+    ("Ben", "None is ready", "50 ml, good for 30m"),
+  ] {
+    if twin == "Ben" { correct(tab, "Ada started bottle 1", ["It was Ben", "Save"]) }
+    expect drank(tab) == ["0 ml 0 feeds", "0 ml 0 feeds"]
+    expect tab.texts(css(".equation")) == ["70 drunk + 0 discarded + 50 left = 120 made"]
+    tab.click("Tonight")
+    expect tab.texts(css(".use-first")) == ["Use first for {twin}"]
+    expect tab.texts(css(".feed small")) == [for_ada, for_ben]
+  }
+
+  wait(30m)
+  expect tab.texts(css(".verdict")) == ["Past its limit. Don't use it."]
+}
+
+test "a day feed that's finished in a night isn't counted there, questioned or moved into it" {
+  set_time_limit(2m)
+  tab = open_as_ada_starts_by_day()
+  wait(5m)
+  tab.click("Maya")
+  wait(1s)
+  tab.click("Ada: Asleep")
+  wait(20m)
+  finish_from_shelf(tab, 70)
+  correct(tab, "Ada started bottle 1", ["+15m"])
+  expect tab.texts(css(".time-picker output")) == ["2:05 PM"]
+  tab.click("Save")
+  expect drank(tab) == ["0 ml 0 feeds", "0 ml 0 feeds"] and tab.count(css(".question")) == 0
+}
+
+test "a day feed gets the usual warnings" {
+  set_time_limit(2m)
+  tab = open_as_ada_starts_by_day()
+  wait(1h)
+  finish_from_shelf(tab, 70)
+  for (answer, contents) in [
+    ("Cancel", "50 of 120 ml, left by Ada, out"),
+    ("Log it anyway", "50 of 120 ml, Ben is drinking it"),
+  ] {
+    wait(1s)
+    tab.click("Bottle 1: Feed")
+    expect tab.texts(css(".twins .warning")) == ["Ada has drunk from it"]
+    wait(1s)
+    tab.click("Feed Ben")
+    expect tab.is_visible("Bottle 1 is past its limit")
+    tab.click(answer)
+    expect tab.texts(css(".where")) == [contents]
+  }
+}

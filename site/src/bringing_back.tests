@@ -1,7 +1,7 @@
 // A change that would put a spoiled bottle back within its limits has to ask first.
 import json
 import test_tabs { BrowserTab, css, open_tab, wait }
-import ./helpers { correct, fill_names, make_bottles, open_night, open_set_up }
+import ./helpers { correct, fill_names, make_bottles, open_night, open_set_up, press_if_offered }
 import ./rules/clocks { Limit }
 import ./rules/family { Household }
 import ./rules/journal { Journal, Move }
@@ -194,11 +194,6 @@ type Hours = Int where 1 <= it <= 4
 type Buttons = List<Button> where it.size <= 4
 type Change = remove(Line) | correct(Line, Buttons) | limit(Limit, Hours)
 type Changes = List<Change> where it.size <= 4
-
-// This goes by keyboard, since a tap needs Chromium, which is too slow for so many runs.
-fn press_if_offered(tab: BrowserTab, label: Str) {
-  if tab.is_visible(label) and tab.is_enabled(label) { tab.press_in(label, "enter") }
-}
 
 fn open_line(tab: BrowserTab, line: Line) {
   tab.click("Log")

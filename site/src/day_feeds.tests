@@ -1,6 +1,6 @@
 // Feeds that begin between nights.
 import test_tabs { BrowserTab, css, wait }
-import ./helpers { correct, make_bottles, open_set_up }
+import ./helpers { correct, make_bottles, open_set_up, press_if_offered }
 
 with test_tabs
 
@@ -83,5 +83,38 @@ test "a day feed gets the usual warnings" {
     expect tab.is_visible("Bottle 1 is past its limit")
     tab.click(answer)
     expect tab.texts(css(".where")) == [contents]
+  }
+}
+
+type Deed = rest | chill | take_out | warm | feed_ada | feed_ben | sip | drain | pour_away
+type Deeds = List<Deed> where it.size <= 6
+
+table buttons_for(deed: Deed) -> List<Text> {
+  :rest      => []
+  :chill     => ["Bottle 1: Chill"]
+  :take_out  => ["Bottle 1: Take out"]
+  :warm      => ["Bottle 1: Warm"]
+  :feed_ada  => ["Bottle 1: Feed", "Feed Ada", "Log it anyway"]
+  :feed_ben  => ["Bottle 1: Feed", "Feed Ben", "Cancel"]
+  :sip       => ["Bottle 1: Finish", "Drunk: less", "Keep 5 ml"]
+  :drain     => ["Bottle 1: Finish", "All gone"]
+  :pour_away => ["Bottle 1: Pour away"]
+}
+
+test "whatever is done with a bottle, the shelf reads the same by day as by night" (deeds: Deeds) {
+  set_time_limit(2m)
+  (by_day, by_night) = (open_set_up(), open_set_up(browser: "another tablet"))
+  by_night.press_in("Maya", "enter")
+  for tab in [by_day, by_night] {
+    for label in ["Make bottles", "Straight in the fridge"] { tab.press_in(label, "enter") }
+  }
+
+  for deed in deeds {
+    for tab in [by_day, by_night] {
+      for label in buttons_for(deed) { press_if_offered(tab, label) }
+    }
+
+    wait(if deed == :rest { 30m } else { 1m })
+    expect by_day.texts(css(".bottle")) == by_night.texts(css(".bottle"))
   }
 }

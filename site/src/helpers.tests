@@ -10,8 +10,8 @@ pub fn fill_names(tab: BrowserTab) {
 }
 
 // A tab's clock starts at 9:00 AM.
-pub fn open_set_up() -> BrowserTab {
-  tab = open_tab("/")
+pub fn open_set_up(browser: Str = "tab") -> BrowserTab {
+  tab = open_tab("/", browser: browser)
   fill_names(tab)
   tab.click("Start our log")
   tab
@@ -49,6 +49,11 @@ pub fn correct(tab: BrowserTab, line: Str, steps: [Str]) {
   tab.click(css(".entry span", text: line))
   wait(1s)
   for step in steps { tab.click(step) }
+}
+
+// This goes by keyboard, since a tap needs Chromium, which is too slow for so many runs.
+pub fn press_if_offered(tab: BrowserTab, label: Str) {
+  if tab.is_visible(label) and tab.is_enabled(label) { tab.press_in(label, "enter") }
 }
 
 // It's 2:40 AM there, and the night began at 7:30 PM.

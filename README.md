@@ -13,7 +13,6 @@ It's written in Stet, whose pages are experimental. It has been tried only in Ch
 The brief leaves these open. Each says what the page does today, and then what it could do.
 
 - **Should a parent be able to vouch for a bottle after the clock has gone back?** Such a bottle is never suggested again, even if it's fine. A button could say "It's as old as shown".
-- **Should a bottle be startable between nights?** A feed needs a night, so a bottle that's sipped by day can only be poured away. If it isn't, it has no first-sip clock and is suggested that night as full. Day feeds could be logged, and counted in no night.
 - **Should ending a night ask about a feed that's under way?** It runs on into the next night, where the parent on duty gets no chance to sleep until it's finished.
 - **Should a night's milk count only what was drunk in it?** It counts whole bottles, so one that spans two nights can make "drunk" more than the twins' totals.
 
@@ -21,7 +20,7 @@ The brief leaves these open. Each says what the page does today, and then what i
 
 Enter four names and your bottle limits, or choose **Try it on an example night**, which saves nothing.
 
-- **Tonight.** Say who has the first shift. Tap each twin as they sleep, wake and are changed. Make, chill, warm and pour away bottles on the shelf. The large button on a twin's card starts the bottle to use first, and then finishes it. If a tap looks meant for the other twin, the page asks.
+- **Tonight.** Say who has the first shift. Tap each twin as they sleep, wake and are changed. Make, chill, warm, feed from and pour away bottles on the shelf, between nights too. The large button on a twin's card starts the bottle to use first, and then finishes it. If a tap looks meant for the other twin, the page asks.
 - **Handover.** Read each baby's night, each parent's longest chance to sleep and where the milk went. Leave a note, take over, or end the night. Earlier nights are here too.
 - **Log.** Tap an entry to change its twin, time or amount, or to remove it. The latest tap also has an Undo for a few seconds.
 
@@ -39,7 +38,7 @@ The claims judge those clocks by a separate definition, in site/src/rules/ages.s
 | Undo aside, no change brings back a bottle that's past a limit without a yes. | The check on a change passes exactly when each bottle that it brings back has been agreed to, and otherwise lists just the bottles that it brings back. Once it passes, no other bottle that was past a limit is suggested from that log and those limits, then or later. A bottle counts as agreed to only if the same tap got a yes to the question about it. | That each save puts the log and the limits, as they were and as they'd be, through that check, and saves nothing if it fails. That the question's words name its bottles. |
 | Chilling a bottle again never restarts its clock. | Chilling, taking out, warming, starting, finishing and pouring away each add just that step to just that bottle, and are refused only when they make no sense. None sets a clock back, or brings back a bottle that's past a limit. The fridge pauses one clock and makes no difference to the other three. Finishing a feed, reassigning it and correcting its amount leave all four running as they were. | That each button logs its own step, at the current time. Changing a step's time, removing one and Undo, which may set a clock back. |
 | Drunk, discarded and remaining equal the amount made. | It holds for every bottle, after every step and correction, and for the totals of any list of bottles. Finishing and pouring away move just the amount that they should, and a corrected feed has the amount that was given. No step or correction discards milk from a bottle that wasn't poured away, or leaves any in one that was. | Which bottles count toward a night. Which corrections are accepted. |
-| Reassigning a feed updates both twins' totals together. | The feed becomes the chosen twin's, even while it's under way. Its whole amount leaves one twin's total and joins the other's, no other night's totals change, and no bottle's milk does. A twin's total is exactly that twin's feeds that started in the night. | That the buttons pass the feed and the twin that were chosen, and show those totals. That no two entries share an id. Finding where nights begin and end, and that changing a time keeps a feed in its night. |
+| Reassigning a feed updates both twins' totals together. | The feed becomes the chosen twin's, even while it's under way. Its whole amount leaves one twin's total and joins the other's, no other night's totals change, and no bottle's milk does. A twin's total is exactly that twin's feeds that started in the night. | That the buttons pass the feed and the twin that were chosen, and show those totals. That no two entries share an id. Finding where nights begin and end, and that corrections keep a feed in its night, or a day feed out of every night. |
 | A parent's longest chance to sleep is the longest. | Given the times when a parent was busy, the answer overlaps none of them, and no free stretch is longer. | Finding those times. |
 
 These are proved too:
@@ -62,6 +61,7 @@ Saved amounts are checked each time that they're loaded, and a log in which they
 - **A bottle's number is used again** 12 hours after it's emptied. If a correction then refills the older bottle, that one gets a new number, and the page says so.
 - **The bottle to use first** is the one that runs out soonest. What one twin has started isn't suggested for the other.
 - **A feed from a bottle that's past a limit, or of unknown age, can be logged,** after a warning, so that the totals stay true.
+- **A feed can be started and finished between nights,** from the shelf, with the usual warnings. Its bottle's clocks and milk are kept as they are by night. It's corrected in the Log like any feed, but counts in no night's totals for a twin, even if a night begins before it's finished, and raises no wrong-twin question. Its start can't be moved into a night, nor can a night be stretched or reopened over it. Sleep and diapers need a night.
 - **A feed or a change counts as waking.** Both twins are awake when a night begins.
 - **A chance to sleep** is time off duty and not helping, or on duty with both twins asleep, no feed under way and nothing logged. A handover wakes both parents.
 - **A tap is questioned** only if it's odd for that twin and would suit the other: asleep or awake twice, fed or changed while asleep, a second bottle within 45 minutes, or the same diaper within 10.

@@ -192,21 +192,16 @@ pub fn erase_journal() {
 
 data NightIsOver {}
 
-// Another tab may have ended the night, and a tap or a feed outside one would be in no summary.
-fn check_night_is_running(current: Journal) {
-  if nights.running(current) is none { fail NightIsOver {} }
-}
-
 pub fn record(event: Event) {
   change(words.event(@household, event), (current, minute) => {
-    check_night_is_running(current)
+    // Another tab may have ended the night, and a tap outside one would be in no summary.
+    if nights.running(current) is none { fail NightIsOver {} }
     current.record(event, minute)
   })
 }
 
 pub fn move_bottle(bottle: Bottle, move: Move) {
   change(words.move(@household, bottle.number, move), (current, minute) => {
-    if move is :start(_) { check_night_is_running(current) }
     current.move_bottle(bottle.made.id, move, minute)
   })
 }

@@ -105,15 +105,16 @@ pub fn set_time(edit journal: Journal, id: Int, wanted: Minute, now: Minute) {
   journal.taps.sort_by(tap => tap.stamp)
 }
 
-// The times that an entry can be moved to. It stays in its night and out of the future, and a
-// bottle's steps and the parents' shifts each keep their order.
+// The times that an entry can be moved to. It stays in its night, or between the same two, and out
+// of the future. A bottle's steps and the parents' shifts each keep their order.
 pub fn time_range(journal: Journal, id: Int, now: Minute) -> Span? {
   if journal.tap(id) is some(tap) {
     range = between_neighbors(tap.stamp, fences_of(journal, tap.event), now)
     if tap.event != :ended { return range }
 
     // A night's end doesn't move back into a feed that it covers.
-    feed_ends = feeds.all(journal).filter_map(it => it.ended_at).filter(at => at <= tap.stamp.at)
+    begun = feeds.all(journal).filter(it => it.stamp < tap.stamp)
+    feed_ends = begun.filter_map(it => it.ended_at).filter(at => at <= tap.stamp.at)
     return spans.between(max(range.from, feed_ends.max() else 0), range.to)
   }
 
@@ -158,10 +159,12 @@ pub fn end_at_last_entry(edit journal: Journal, now: Minute) {
   set_time(edit journal, id, 0, now)
 }
 
-// A bottle's steps are taken back from the latest, and only the latest night can be reopened.
+// A bottle's steps are taken back from the latest, and only the latest night can be reopened. Even
+// that one can't be once a feed has begun since, which would then be in it.
 pub fn can_remove(journal: Journal, id: Int) -> Bool {
   if journal.tap(id) is some(tap) {
-    return not is_edge(tap.event) or (tap.event == :ended and journal.taps.last() == tap)
+    if tap.event != :ended { return not is_edge(tap.event) }
+    return journal.taps.last() == tap and feeds.all(journal).all(it => it.stamp < tap.stamp)
   }
 
   if journal.bottle(id) is some(bottle) { return feeds.of_bottle(bottle).is_empty() }

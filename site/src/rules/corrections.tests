@@ -69,6 +69,20 @@ test "a forgotten night whose last entry is the end of a feed ends there" {
   expect babies.night_of(journal, night, :second, 1500).minutes_asleep() == 600
 }
 
+test "a night isn't reopened over a day feed, which doesn't stop its end from moving back" {
+  var journal = begun_at(100)
+  end_id = journal.next_id
+  nights.end(edit journal, 200)
+  _ = journal.make_bottle(120, 200, true)
+  expect can_remove(journal, end_id)
+  _ = feed(edit journal, :first, 90, 200)
+  expect remove(edit journal, end_id) fails NoSuchEntry {}
+
+  // The feed now starts and finishes in the minute that the night ended.
+  set_time(edit journal, journal.next_id - 1, 200, 300)
+  expect time_range(journal, end_id, 300) == spans.between(100, 200)
+}
+
 type Pick = Int where 0 <= it < 12
 
 type Act =
@@ -93,7 +107,6 @@ fn perform(edit journal: Journal, act: Act, now: Minute) {
     :toggle_night => nights.begin(edit journal, :first, now)
     :care(twin, care) => if is_night { journal.record(:cared(twin, care), now) }
     :make(ago, is_chilled) => _ = journal.make_bottle(150, now - ago, is_chilled)
-    :move(_, :start(_)) | :feed_now(_, _) if not is_night => {}
     :move(pick, move) => journal.move_bottle(ids.get(pick % 3) else return, move, now)
     :feed_now(pick, twin) => _ = feed(edit journal, twin, pick * 10, now - 10)
     :retime(pick, shift) => set_time(edit journal, recent - pick, now + 20 - shift * 10, now)
@@ -103,13 +116,17 @@ fn perform(edit journal: Journal, act: Act, now: Minute) {
   }
 }
 
-test "after any corrections, the log is in order and the nights account for all the milk" (
+test "after any corrections, the log is in order and the nights have all the milk but the days'" (
   acts: List<Act>,
 ) {
-  var journal = begun_at(1000), now = 1000
+  var journal = begun_at(1000), now = 1000, ids_by_day = Set<Int>()
   for act in acts {
     if act is :wait | :feed_now(_, _) { now += 10 }
+    (is_day, first_id) = (nights.running(journal) is none, journal.next_id)
     _ = perform(edit journal, act, now) catch _ {}
+    if is_day {
+      for id in first_id..journal.next_id { ids_by_day.add(id) }
+    }
 
     expect journal.latest_minute() <= now
     for it in journal.bottles {
@@ -128,16 +145,21 @@ test "after any corrections, the log is in order and the nights account for all 
 
     // A bottle with milk in it outlasts the thirty nights that are kept, and so do its feeds.
     oldest = nights.all(journal)[0].began
-    forgotten = feeds.all(journal).filter(it => it.stamp < oldest).sum(it => it.drunk_ml)
+    by_night = feeds.all(journal).filter(it => not ids_by_day.has(it.stamp.id))
+    forgotten = by_night.filter(it => it.stamp < oldest).sum(it => it.drunk_ml)
     expect forgotten == 0 or nights.all(journal).size == nights.nights_kept
-    expect in_nights + forgotten == journal.bottles.sum(it => it.drunk_ml()) and listed == in_nights
+    by_day = feeds.all(journal).filter(it => ids_by_day.has(it.stamp.id)).sum(it => it.drunk_ml)
+    expect in_nights + forgotten + by_day == journal.bottles.sum(it => it.drunk_ml())
+      and listed == in_nights
   }
 }
 
-// The example's night, and a second one that's still running, with a handover and help in it.
+// The example's night, a day feed, and a night that's still running, with a handover and help in
+// it.
 fn two_nights() -> Journal {
   var journal = example.night_until(1000)
   nights.end(edit journal, 1000)
+  _ = feed(edit journal, :first, 40, 1050)
   nights.begin(edit journal, :second, 1100)
   _ = feed(edit journal, :second, 60, 1110)
   journal.record(:got_up, 1130)
@@ -233,8 +255,8 @@ test "removing an entry removes no other, but for the steps of a bottle that nev
     removed += 1
   }
 
-  // That's 20 taps, the latest step of each of the 8 bottles, and bottle 6, which fed nobody.
-  expect removed == 20 + 8 + 1
+  // That's 20 taps, the latest step of each of the 9 bottles, and bottle 6, which fed nobody.
+  expect removed == 20 + 9 + 1
 }
 
 // Corrections find their entry by its id, and what's proved of them is about the first that has it.

@@ -68,17 +68,14 @@ view Moves(bottle: Bottle, is_chilled: Bool) {
     } else {
       <MoveButton bottle={bottle} move={if is_chilled { :take_out } else { :chill }}/>
       <MoveButton bottle={bottle} move={:warm}/>
-      // A feed has to belong to a night.
-      if state.tonight is not none {
-        <TapButton aria-label="Bottle {bottle.number}: Feed" on.tap={@is_starting = true}>
-          <Icon name={icons.baby}/>
-          "Feed"
-        </TapButton>
-      }
+      <TapButton aria-label="Bottle {bottle.number}: Feed" on.tap={@is_starting = true}>
+        <Icon name={icons.baby}/>
+        "Feed"
+      </TapButton>
       <MoveButton bottle={bottle} move={:pour_away}/>
     }
   </div>
-  if @is_starting and state.tonight is not none {
+  if @is_starting {
     <StartSheet bottle={bottle} on.close={@is_starting = false}/>
   }
   if @is_finishing and @under_way is some(feed) {

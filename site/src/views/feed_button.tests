@@ -64,7 +64,7 @@ test "a feed that another tab finishes is counted once" {
   expect tab.texts(css(".total")) == ["120 ml", "0 ml"]
 }
 
-test "a feed isn't logged if another tab ends the night while the warning is open" {
+test "a feed is logged as a day feed if another tab ends the night while the warning is open" {
   tab = open_night()
   make_bottles(tab, 1, place: "Left out")
   wait(121m)
@@ -74,8 +74,8 @@ test "a feed isn't logged if another tab ends the night while the warning is ope
   other.click("Handover")
   other.click("End the night")
   tab.click("Log it anyway")
-  expect tab.is_visible("That has changed in the meantime, so nothing was logged.")
-  expect tab.texts(css(".where")) == ["120 ml, out"]
+  expect tab.texts(css(".where")) == ["120 ml, Ben is drinking it"]
+  expect other.texts(css(".twin-second dd"))[1] == "0 ml 0 feeds"
 }
 
 test "a feed from the shelf goes to the twin who's chosen, with a warning if the other has had it" {

@@ -1,5 +1,8 @@
+import json
 import test_tabs { BrowserTab, css, open_tab, wait }
 import ../helpers { feed, make_bottles, open_example, open_night, open_set_up }
+import ../rules/journal { Journal }
+import ../rules/minutes { minute_of }
 
 with test_tabs
 
@@ -114,4 +117,33 @@ test "each twin is pointed to their own next bottle, and the milk's bar is to sc
   whole = tab.bounding_box(css(".shares")).width
   expect tab.bounding_boxes(css(".shares i")).map(part => (100.0 * part.width / whole).round())
     == [25.0, 0.0, 75.0]
+}
+
+test "a forgotten Finish doesn't cost a parent's sleep, in its own night or the next" {
+  tab = open_set_up()
+  now = minute_of(Clock.now())
+  started_at = each(now, now - 1440)
+  var saved = Journal {}
+  nights.begin(edit saved, :first, started_at)
+  _ = saved.make_bottle(120, started_at, true)
+  saved.move_bottle(saved.bottles[0].made.id, :start(:first), started_at)
+  if started_at < now {
+    nights.end(edit saved, started_at + 10)
+    nights.begin(edit saved, :first, now)
+  }
+
+  tab.store(:unsent, "journal", json.encode(saved))
+  wait(10m)
+  tab.click("Ada: Asleep")
+  tab.click("Ben: Asleep")
+  wait(3h)
+  tab.click("Handover")
+  expect figures(tab, ".chances")[0] == "3h 9:10 AM to 12:10 PM"
+
+  tab.click("Tonight")
+  tab.click("Ada: Finish bottle 1")
+  wait(1s)
+  tab.click("All gone")
+  tab.click("Handover")
+  expect figures(tab, ".chances")[0] == "3h 9:10 AM to 12:10 PM"
 }

@@ -25,12 +25,27 @@ test "a parent whose twins never settle has no chance" {
   expect longest_chance(journal, nights.all(journal)[0], :first, 60) is none
 }
 
-type Act = wait | care(Twin, Care) | settle_both | swap | help | stop_helping
+type Act =
+  | wait
+  | care(Twin, Care)
+  | settle_both
+  | swap
+  | help
+  | stop_helping
+  | start(Twin)
+  | finish(Twin)
+  | next_night(fed_by_day: Twin?)
+
+fn start_feed(edit journal: Journal, twin: Twin, now: Minute) {
+  bottle_id = journal.next_id
+  _ = journal.make_bottle(120, now, false)
+  journal.move_bottle(bottle_id, :start(twin), now)
+}
 
 // The model walks through the night a minute at a time, and counts each parent's unbroken run.
 test "the longest chance agrees with counting minute by minute" (acts: List<Act>, parent: Parent) {
   var journal = Journal {}, now = 0, run = 0, longest = 0
-  var on_duty = Parent.first, is_helping = false, asleep = [false, false]
+  var on_duty = Parent.first, is_helping = false, asleep = [false, false], feeding = [false, false]
   nights.begin(edit journal, on_duty, now)
   for act in acts {
     match act {
@@ -38,10 +53,11 @@ test "the longest chance agrees with counting minute by minute" (acts: List<Act>
       :care(twin, care) => {
         journal.record(:cared(twin, care), now)
         asleep[Int(twin)] = care == :fell_asleep
+        if care == :fell_asleep { feeding[Int(twin)] = false }
       }
       :settle_both => {
         for twin in Twin.all { journal.record(:cared(twin, :fell_asleep), now) }
-        asleep = [true, true]
+        (asleep, feeding) = ([true, true], [false, false])
       }
       :swap => {
         (on_duty, is_helping) = (on_duty.other(), false)
@@ -51,19 +67,45 @@ test "the longest chance agrees with counting minute by minute" (acts: List<Act>
         is_helping = act == :help
         journal.record(if is_helping { :got_up } else { :lay_down }, now)
       }
+      :start(twin) => {
+        start_feed(edit journal, twin, now)
+        (asleep[Int(twin)], feeding[Int(twin)]) = (false, true)
+      }
+      :finish(twin) => {
+        open =
+          feeds.all(journal).last_where(it => it.twin == twin and it.ended_at is none) else continue
+        journal.move_bottle(open.bottle_id, :finish(60), now)
+        feeding[Int(twin)] = false
+      }
+      :next_night(fed_by_day) => {
+        nights.end(edit journal, now)
+        if fed_by_day is some(twin) {
+          start_feed(edit journal, twin, now)
+          feeding[Int(twin)] = true
+        }
+
+        (now, longest, is_helping, asleep) = (now + 1, 0, false, [false, false])
+        nights.begin(edit journal, on_duty, now)
+      }
     }
 
-    is_free = if parent == on_duty { asleep[0] and asleep[1] } else { not is_helping }
+    is_free = if parent == on_duty {
+      asleep[0] and asleep[1] and not feeding.has(true)
+    } else {
+      not is_helping
+    }
+
     if act is :wait {
       run = if is_free { run + 1 } else { 0 }
-    } else if parent == on_duty or act is :swap | :help | :stop_helping {
+    } else if parent == on_duty or act is :swap | :help | :stop_helping | :next_night(_) {
       run = 0
     }
 
     longest = max(longest, run)
   }
 
-  expect (longest_chance(journal, nights.all(journal)[0], parent, now)?.minutes() else 0) == longest
+  night = nights.running(journal) else panic("each night that ends is followed by another")
+  expect (longest_chance(journal, night, parent, now)?.minutes() else 0) == longest
 }
 
 test "a parent is up until the feed is finished, even if the baby nods off over it" {

@@ -1,7 +1,6 @@
 // Each parent's longest chance to sleep.
 import ./babies
 import ./family { Parent, Twin }
-import ./feeds
 import ./journal { Journal }
 import ./minutes { Minute }
 import ./nights { Duty, Night }
@@ -27,7 +26,8 @@ pub fn shifts(journal: Journal, night: Night, now: Minute) -> List<Shift> {
   found
 }
 
-// Whatever keeps the parent on duty up: a baby who's awake, a feed, or using this page.
+// Whatever keeps the parent on duty up: a baby who's awake, or using this page. That covers a feed,
+// since its twin counts as awake until they're next logged asleep.
 fn demands(journal: Journal, night: Night, now: Minute) -> List<Span> {
   window = night.window(now)
   happened = babies.happenings(journal, night)
@@ -36,10 +36,6 @@ fn demands(journal: Journal, night: Night, now: Minute) -> List<Span> {
     for stretch in babies.stretches(happened, twin, window) {
       if not stretch.is_asleep { found.push(stretch.span) }
     }
-  }
-
-  for feed in feeds.all(journal) {
-    found.push(spans.between(feed.stamp.at, feed.ended_at else window.to))
   }
 
   var stamps = journal.taps.map(tap => tap.stamp)

@@ -1,5 +1,6 @@
 import ./helpers { feed }
 import ./journal { Care }
+import ./feeds
 
 test "a parent can sleep off duty, or on duty while both twins do" {
   var journal = Journal {}
@@ -108,17 +109,17 @@ test "the longest chance agrees with counting minute by minute" (acts: List<Act>
   expect (longest_chance(journal, night, parent, now)?.minutes() else 0) == longest
 }
 
-test "a parent is up until the feed is finished, even if the baby nods off over it" {
+test "a parent can sleep once the baby nods off over a feed, and is woken by finishing it" {
   var journal = Journal {}
   nights.begin(edit journal, :first, 0)
   _ = journal.make_bottle(120, 0, false)
   journal.move_bottle(2, :start(:first), 0)
   for twin in Twin.all { journal.record(:cared(twin, :fell_asleep), 5) }
   night = nights.all(journal)[0]
-  expect longest_chance(journal, night, :first, 40) is none
+  expect longest_chance(journal, night, :first, 40) == spans.between(5, 40)
 
   journal.move_bottle(2, :finish(60), 40)
-  expect longest_chance(journal, night, :first, 50) == spans.between(40, 50)
+  expect longest_chance(journal, night, :first, 50) == spans.between(5, 40)
 }
 
 test "making a bottle or handling one wakes the parent on duty, and not the other" {

@@ -6,7 +6,9 @@ import widgets/toasts
 import ./device { BrowserClock, DeviceClock }
 import ./rules/advice
 import ./rules/bottle { Bottle }
+import ./rules/feeds
 import ./rules/journal { Journal }
+import ./rules/nights
 import ./rules/revivals
 import ./rules/shelf
 import ./state
@@ -24,6 +26,11 @@ const config = site.Config { offline: site.Offline { files: ["icon.svg"] } }
 with DeviceClock = BrowserClock {}
 
 claim before state.erase_journal() { dialog.confirm returned true }
+
+// A night ends only if the same tap found no feed under way, or got a yes.
+claim before nights.end(_, _) {
+  (any feeds.under_way(_) returned found { found.is_empty() }) or dialog.confirm returned true
+}
 
 // A feed is logged only if the same tap found that bottle to be good, or got a yes.
 claim before state.move_bottle(bottle, move) {

@@ -53,7 +53,7 @@ pub live duty = nights.duty(@journal)
 
 pub live on_shelf = @journal.bottles.filter(bottle => not bottle.is_empty())
 
-live feeds_under_way = feeds.all(@journal).filter(feed => feed.ended_at is none)
+live feeds_under_way = feeds.under_way(@journal)
 
 // The bottle to use first, for each twin in turn.
 pub live suggestions =

@@ -37,6 +37,10 @@ pub fn all(journal: Journal) -> List<Feed> {
   journal.bottles.flat_map(bottle => of_bottle(bottle)).sorted_by(feed => feed.stamp)
 }
 
+pub fn under_way(journal: Journal) -> List<Feed> {
+  all(journal).filter(feed => feed.ended_at is none)
+}
+
 // A feed belongs to the night in which it started, and to none if it started between nights.
 pub fn in_night(journal: Journal, night: Night) -> List<Feed> {
   all(journal).filter(feed => night.has(feed.stamp))

@@ -84,7 +84,8 @@ fn most_for(feed: Feed) -> Int {
 fn limits_on(entry: Entry) -> Str {
   match entry.deed {
     :tapped(:cared(_, _) | :noted(_)) => "It has to stay within its night."
-    :tapped(:began(_) | :ended) => "A night has to cover all of its entries, and no feed that began outside it."
+    :tapped(:began(_) | :ended) =>
+      "A night has to cover all of its entries, and no feed that began outside it."
     :tapped(_) => "Shifts keep their order, within their night."
     :moved(_, :start(_)) => "A feed can't move into or out of a night. A bottle's steps keep their order, and are removed from the latest back."
     else => "A bottle's steps keep their order, and are removed from the latest back."

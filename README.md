@@ -13,7 +13,6 @@ It's written in Stet, whose pages are experimental. It has been tried only in Ch
 The brief leaves these open. Each says what the page does today, and then what it could do.
 
 - **Should a parent be able to vouch for a bottle after the clock has gone back?** Such a bottle is never suggested again, even if it's fine. A button could say "It's as old as shown".
-- **Should ending a night ask about a feed that's under way?** It runs on into the next night, where the parent on duty gets no chance to sleep until it's finished.
 - **Should a night's milk count only what was drunk in it?** It counts whole bottles, so one that spans two nights can make "drunk" more than the twins' totals.
 
 ## Using it
@@ -46,9 +45,10 @@ These are proved too:
 - Making or handling a bottle, correcting an amount and removing an entry never leave two bottles that have milk in them with one number.
 - Forgetting old nights never drops a bottle with milk in it.
 - A button starts a feed only if the same tap found that bottle to be good, or got a yes. That leaves out the example's script and the sheet that finishes a feed, which log their steps directly.
+- A night ends only if the same tap found no feed under way, or got a yes. Finding those feeds is only tested.
 - The Erase button's code runs only after a yes.
 
-The last two, and the yes that brings a bottle back, rely on Stet's experimental model of a page. No proof covers a call that panics, or what a view draws.
+The last three, and the yes that brings a bottle back, rely on Stet's experimental model of a page. No proof covers a call that panics, or what a view draws.
 
 Saved amounts are checked each time that they're loaded, and a log in which they don't add up is refused. Everything else is only tested: the sleep figures, the wrong-twin questions, saving, and two tabs at once. The page is set up to open offline once it has been loaded, which has been tried by hand but has no test.
 
@@ -64,6 +64,7 @@ Saved amounts are checked each time that they're loaded, and a log in which they
 - **A feed can be started and finished between nights,** from the shelf, with the usual warnings. Its bottle's clocks and milk are kept as they are by night. It's corrected in the Log like any feed, but counts in no night's totals for a twin, even if a night begins before it's finished, and raises no wrong-twin question. Its start can't be moved into a night, nor can a night be stretched or reopened over it. Sleep and diapers need a night.
 - **A feed or a change counts as waking.** Both twins are awake when a night begins.
 - **A chance to sleep** is time off duty and not helping, or on duty with both twins asleep, no feed under way and nothing logged. For this alone, a feed lasts until it's finished or its twin is next logged asleep, whichever comes first. A handover wakes both parents.
+- **Ending a night asks first if a feed is under way,** by either button, and names each twin and bottle. After a yes, the feed can be finished from the shelf, and counts in the night that it began in. No changes nothing.
 - **A tap is questioned** only if it's odd for that twin and would suit the other: asleep or awake twice, fed or changed while asleep, a second bottle within 45 minutes, or the same diaper within 10.
 - **A night's milk** is every bottle handled in it, as that bottle stands now, and for the current night those on the shelf too.
 - **Times are whole minutes, and amounts are milliliters.** A limit is passed from the minute that its clock reaches it.

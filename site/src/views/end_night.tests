@@ -49,3 +49,12 @@ test "the question names every feed, even one that began while it was open" {
   tab.click("Yes, end it")
   expect tab.is_visible("The night of Mar 1")
 }
+
+test "a yes doesn't end a night that began while the question was open" {
+  tab = open_handover_as_ada_drinks(10m)
+  tab.click("End the night")
+  other = open_tab("/")
+  for step in ["Handover", "End the night", "Yes, end it", "Tonight", "Sam"] { other.click(step) }
+  tab.click("Yes, end it")
+  expect other.is_visible("Sam is on duty")
+}

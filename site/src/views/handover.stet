@@ -8,6 +8,7 @@ import ../state
 import ../words
 import ./briefing { BabySummary, Chances, Milk, Notes, Warnings }
 import ./controls { Sheet, TapButton }
+import ./end_night
 import ./question { Questions }
 import ./timeline { Timeline }
 
@@ -42,7 +43,7 @@ pub view Handover(on.taken_over) {
     <div class="overview"><Timeline night={night}/><Chances night={night}/></div>
     <Milk night={night}/>
     if night.ended is none and state.duty is some(duty) {
-      <Changeover duty={duty} note={edit @note} on.taken_over={on.taken_over()}/>
+      <Changeover night={night} duty={duty} note={edit @note} on.taken_over={on.taken_over()}/>
     }
   } else {
     <div class="empty">
@@ -68,7 +69,7 @@ view Heading(night: Night) {
   </hgroup>
 }
 
-view Changeover(duty: Duty, edit note: Text, on.taken_over) {
+view Changeover(night: Night, duty: Duty, edit note: Text, on.taken_over) {
   var is_noting = false
 
   fn take_over() {
@@ -82,11 +83,7 @@ view Changeover(duty: Duty, edit note: Text, on.taken_over) {
 
   <footer>
     <button on.click={@is_noting = true}>"Leave a note"</button>
-    <TapButton
-      on.tap={state.change("The night ended", (journal, now) => nights.end(edit journal, now))}
-    >
-      "End the night"
-    </TapButton>
+    <TapButton on.tap={end_night.end(night, :now)}>"End the night"</TapButton>
     <TapButton class="primary" on.tap={take_over()}>
       "{state.household.parent(duty.parent.other())} takes over"
     </TapButton>

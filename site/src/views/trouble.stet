@@ -1,8 +1,8 @@
 // Things that have gone wrong with the log itself, which a parent has to know before trusting it.
-import ../rules/corrections
 import ../state
 import ../words
 import ./controls { TapButton }
+import ./end_night
 
 // No night is this long, so somebody forgot to end it.
 const longest_night = 18 * 60
@@ -27,12 +27,7 @@ pub view Trouble() {
   if state.tonight is some(night) and state.now - night.began.at > longest_night {
     <p class="panel" role="alert">
       <span>"This night began {words.ago(state.now - night.began.at)}. Was it left running?"</span>
-      <TapButton
-        on.tap={state.change(
-          "The night ended",
-          (journal, now) => corrections.end_at_last_entry(edit journal, now),
-        )}
-      >
+      <TapButton on.tap={end_night.end(night, :at_last_entry)}>
         "End it at its last entry"
       </TapButton>
     </p>

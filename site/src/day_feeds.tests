@@ -42,6 +42,7 @@ test "a bottle that's sipped by day is that twin's alone, on its first-sip clock
     if twin == "Ben" { correct(tab, "Ada started bottle 1", ["It was Ben", "Save"]) }
     expect drank(tab) == ["0 ml 0 feeds", "0 ml 0 feeds"]
     expect tab.texts(css(".equation")) == ["70 drunk + 0 discarded + 50 left = 120 made"]
+    expect tab.texts(css(".equation + p")) == ["70 ml of that was drunk outside this night."]
     tab.click("Tonight")
     expect tab.texts(css(".use-first")) == ["Use first for {twin}"]
     expect tab.texts(css(".feed small")) == [for_ada, for_ben]

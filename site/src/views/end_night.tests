@@ -37,6 +37,7 @@ test "ending a night asks about a feed that's under way, which can be finished a
   tab.click("Keep 40 ml")
   tab.click("Handover")
   expect tab.texts(css(".twin-first dd"))[1] == "80 ml 1 feed"
+  expect tab.texts(css(".sum p")) == ["80 drunk + 0 discarded + 160 left = 240 made"]
 }
 
 test "the question names every feed, even one that began while it was open" {

@@ -2,7 +2,7 @@ import json
 import test_tabs { BrowserTab, css, open_tab, wait }
 import ../helpers { feed, make_bottles, open_example, open_night, open_set_up }
 import ../rules/journal { Journal }
-import ../rules/minutes { minute_of }
+import ../rules/minutes { Minute, minute_of }
 
 with test_tabs
 
@@ -146,4 +146,45 @@ test "a forgotten Finish doesn't cost a parent's sleep, in its own night or the 
   tab.click("All gone")
   tab.click("Handover")
   expect figures(tab, ".chances")[0] == "3h 9:10 AM to 12:10 PM"
+}
+
+// Two nights, from minute 100 to 200 and from 300 to 400, in each of which the one bottle is
+// warmed. Each feed takes ten minutes, and is twice as large as the last.
+fn two_nights_with_feeds_at(starts: [Int], zero: Minute) -> Journal {
+  var journal = Journal {}
+  _ = journal.make_bottle(360, zero, false)
+  for minute in 0..500 {
+    if minute is 100 | 300 { nights.begin(edit journal, :first, zero + minute) }
+    if minute is 120 | 320 { journal.move_bottle(1, :warm, zero + minute) }
+    if minute is 200 | 400 { nights.end(edit journal, zero + minute) }
+    if starts.find(minute) is some(index) {
+      journal.move_bottle(1, :start(Twin.all[index % 2]), zero + minute)
+    }
+
+    if starts.find(minute - 10) is some(index) {
+      journal.move_bottle(1, :finish(1 << index), zero + minute)
+    }
+  }
+
+  journal
+}
+
+fn ml_in(tab: BrowserTab, selector: Str) -> Int {
+  tab.texts(css(selector))
+    .sum(text => text.cut(' ').0.to_int() else panic("it begins with a number"))
+}
+
+test "wherever its feeds fall, a night's drunk is the twins' totals and what it says was outside" {
+  set_time_limit(2m)
+  starts =
+    each([50][..], [95], [150], [195], [200], [350], [450], [50, 95, 150, 195, 250, 350, 450])
+  tab = open_set_up()
+  saved = two_nights_with_feeds_at(starts, minute_of(Clock.now()) - 500)
+  tab.store(:unsent, "journal", json.encode(saved))
+  for step in ["Handover", "Earlier night"] {
+    tab.click(step)
+    (totals, outside) = (ml_in(tab, ".baby dl > div:nth-child(2) dd"), ml_in(tab, ".equation + p"))
+    expect ml_in(tab, ".equation") == totals + outside
+    expect tab.count(css(".equation + p")) == Int(outside > 0)
+  }
 }

@@ -13,7 +13,6 @@ It's written in Stet, whose pages are experimental. It has been tried only in Ch
 The brief leaves these open. Each says what the page does today, and then what it could do.
 
 - **Should a parent be able to vouch for a bottle after the clock has gone back?** Such a bottle is never suggested again, even if it's fine. A button could say "It's as old as shown".
-- **Should a night's milk count only what was drunk in it?** It counts whole bottles, so one that spans two nights can make "drunk" more than the twins' totals.
 
 ## Using it
 
@@ -37,6 +36,7 @@ The claims judge those clocks by a separate definition, in site/src/rules/ages.s
 | Undo aside, no change brings back a bottle that's past a limit without a yes. | The check on a change passes exactly when each bottle that it brings back has been agreed to, and otherwise lists just the bottles that it brings back. Once it passes, no other bottle that was past a limit is suggested from that log and those limits, then or later. A bottle counts as agreed to only if the same tap got a yes to the question about it. | That each save puts the log and the limits, as they were and as they'd be, through that check, and saves nothing if it fails. That the question's words name its bottles. |
 | Chilling a bottle again never restarts its clock. | Chilling, taking out, warming, starting, finishing and pouring away each add just that step to just that bottle, and are refused only when they make no sense. None sets a clock back, or brings back a bottle that's past a limit. The fridge pauses one clock and makes no difference to the other three. Finishing a feed, reassigning it and correcting its amount leave all four running as they were. | That each button logs its own step, at the current time. Changing a step's time, removing one and Undo, which may set a clock back. |
 | Drunk, discarded and remaining equal the amount made. | It holds for every bottle, after every step and correction, and for the totals of any list of bottles. Finishing and pouring away move just the amount that they should, and a corrected feed has the amount that was given. No step or correction discards milk from a bottle that wasn't poured away, or leaves any in one that was. | Which bottles count toward a night. Which corrections are accepted. |
+| A night's "drunk" is the twins' totals plus what was drunk outside it. | Those three figures add up to it exactly, for any log and any night. | That Handover shows them, with the line only if some was drunk outside. |
 | Reassigning a feed updates both twins' totals together. | The feed becomes the chosen twin's, even while it's under way. Its whole amount leaves one twin's total and joins the other's, no other night's totals change, and no bottle's milk does. A twin's total is exactly that twin's feeds that started in the night. | That the buttons pass the feed and the twin that were chosen, and show those totals. That no two entries share an id. Finding where nights begin and end, and that corrections keep a feed in its night, or a day feed out of every night. |
 | A parent's longest chance to sleep is the longest. | Given the times when a parent was busy, the answer overlaps none of them, and no free stretch is longer. | Finding those times. |
 
@@ -66,7 +66,7 @@ Saved amounts are checked each time that they're loaded, and a log in which they
 - **A chance to sleep** is time off duty and not helping, or on duty with both twins asleep, no feed under way and nothing logged. For this alone, a feed lasts until it's finished or its twin is next logged asleep, whichever comes first. A handover wakes both parents.
 - **Ending a night asks first if a feed is under way,** by either button, and names each twin and bottle. After a yes, the feed can be finished from the shelf, and counts in the night that it began in. No changes nothing.
 - **A tap is questioned** only if it's odd for that twin and would suit the other: asleep or awake twice, fed or changed while asleep, a second bottle within 45 minutes, or the same diaper within 10.
-- **A night's milk** is every bottle handled in it, as that bottle stands now, and for the current night those on the shelf too.
+- **A night's milk** is every bottle handled in it, as that bottle stands now, and for the current night those on the shelf too. If some of it was drunk in feeds that began outside the night, a line under the sum says how much.
 - **Times are whole minutes, and amounts are milliliters.** A limit is passed from the minute that its clock reaches it.
 - **If the device's clock is behind the log,** the page says so, and suggests no bottle and calls none good until that's put right or the clock catches up. The real time could be any amount later than the latest entry. A bottle that had reached a limit by that entry is shown as past it, even if it's the entry that's wrong. In the Log, one tap moves such an entry to now.
 - **If the device's clock goes back,** every bottle logged by then is of unknown age for good, and so is one that's handled while the clock is behind the log. Those aren't suggested or called good again, even if the clock is set right, since the page can't tell that from time passing. Bottles made afterward are judged as usual. A slip into the minute before is waited out, and summer time doesn't count. A clock that's put back while the page is closed or dark, to no earlier than the page last saw, can't be noticed.

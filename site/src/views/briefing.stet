@@ -116,6 +116,7 @@ pub view Warnings() {
 
 pub view Milk(night: Night) {
   live bottles = milk.bottles_of(state.journal, night)
+  live outside = milk.drunk_outside(state.journal, night)
 
   <section class="panel milk">
     <div class="sum">
@@ -124,6 +125,7 @@ pub view Milk(night: Night) {
         <p class="how">"No bottles were logged."</p>
       } else {
         <MilkSum bottles={@bottles}/>
+        if @outside > 0 { <p>"{@outside} ml of that was drunk outside this night."</p> }
       }
     </div>
     if not @bottles.is_empty() { <MilkTable bottles={@bottles}/> }

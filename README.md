@@ -50,7 +50,9 @@ These are proved too:
 
 The last three, and the yes that brings a bottle back, rely on Stet's experimental model of a page. No proof covers a call that panics, or what a view draws.
 
-Saved amounts are checked each time that they're loaded, and a log in which they don't add up is refused. Everything else is only tested: the sleep figures, the wrong-twin questions, saving, and two tabs at once. The page is set up to open offline once it has been loaded, which has been tried by hand but has no test.
+Saved amounts are checked each time that they're loaded, and a log in which they don't add up is refused. Everything else is only tested: the sleep figures, the wrong-twin questions, saving, and two tabs at once.
+
+The page opens without a network once it has been loaded. A test makes a bottle, takes the test browser offline, and finds that bottle after a reload and in a new tab. It fails if `offline` is taken out of `config` in site/src/app.stet. But that network is simulated, and the test doesn't open the build that ships. So it doesn't show that a real service worker is installed and keeps every file, or that a host allows one.
 
 ## The rules where the brief is silent
 

@@ -1,6 +1,6 @@
 import json
-import test_tabs { css, wait }
-import ./helpers { open_example, open_night, open_set_up }
+import test_tabs { css, open_tab, wait }
+import ./helpers { make_bottles, open_example, open_night, open_set_up }
 import ./rules/family { Twin }
 import ./rules/helpers as logging
 import ./rules/journal { Journal }
@@ -38,6 +38,16 @@ test "nothing that's done in the example reaches the real log" {
     and tab.is_visible("9:00 AM")
     and not tab.is_visible("Undo")
   expect (tab.stored(:unsent, "journal"), tab.stored(:unsent, "household")) == before
+}
+
+test "once it has been loaded, the page opens without a network, and shows its bottle" {
+  tab = open_set_up()
+  make_bottles(tab, 1)
+  tab.set_network(:offline)
+  tab.reload()
+  expect tab.texts(css(".bottle h3")) == ["Bottle 1"]
+  tab.close()
+  expect open_tab("/").texts(css(".where")) == ["120 ml, in the fridge"]
 }
 
 test "every screen fits a small phone, with the longest names" {

@@ -8,12 +8,6 @@ A one-thumb log for two parents who split the night with twins. It stays open on
 
 It's written in Stet, whose pages are experimental. It has been tried only in Chromium.
 
-## Questions for the owner
-
-The brief leaves these open. Each says what the page does today, and then what it could do.
-
-- **Should a parent be able to vouch for a bottle after the clock has gone back?** Such a bottle is never suggested again, even if it's fine. A button could say "It's as old as shown".
-
 ## Using it
 
 Enter four names and your bottle limits, or choose **Try it on an example night**, which saves nothing.
@@ -70,8 +64,8 @@ The page opens without a network once it has been loaded. A test makes a bottle,
 - **A tap is questioned** only if it's odd for that twin and would suit the other: asleep or awake twice, fed or changed while asleep, a second bottle within 45 minutes, or the same diaper within 10.
 - **A night's milk** is every bottle handled in it, as that bottle stands now, and for the current night those on the shelf too. If some of it was drunk in feeds that began outside the night, a line under the sum says how much.
 - **Times are whole minutes, and amounts are milliliters.** A limit is passed from the minute that its clock reaches it.
-- **If the device's clock is behind the log,** the page says so, and suggests no bottle and calls none good until that's put right or the clock catches up. The real time could be any amount later than the latest entry. A bottle that had reached a limit by that entry is shown as past it, even if it's the entry that's wrong. In the Log, one tap moves such an entry to now.
-- **If the device's clock goes back,** every bottle logged by then is of unknown age for good, and so is one that's handled while the clock is behind the log. Those aren't suggested or called good again, even if the clock is set right, since the page can't tell that from time passing. Bottles made afterward are judged as usual. A slip into the minute before is waited out, and summer time doesn't count. A clock that's put back while the page is closed or dark, to no earlier than the page last saw, can't be noticed.
+- **If the device's clock is behind the log,** the page says so, and suggests no bottle and calls none good until that's put right or the clock catches up. The real time could be any amount later than the latest entry. A bottle that had reached a limit by that entry is shown as past it, even if it's the entry that's wrong. In the Log, one tap moves such an entry to now, and saving that asks about any bottle that it brings back.
+- **If the device's clock goes back,** every bottle logged by then is of unknown age for good, and so is one that's handled while the clock is behind the log. Those aren't suggested or called good again, even if the clock is set right, since the page can't tell that from time passing. A parent can't vouch for one. Bottles made afterward are judged as usual. A slip into the minute before is waited out, and summer time doesn't count. A clock that's put back while the page is closed or dark, to no earlier than the page last saw, can't be noticed.
 - **The last 30 nights are kept,** along with any bottle that still has milk in it.
 
 ## The code

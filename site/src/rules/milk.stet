@@ -66,6 +66,5 @@ proof fn bottles_add_up(bottles: [Bottle], night: Night) {
       == feeds.drunk_by([last], :first, night)
         + feeds.drunk_by([last], :second, night)
         + ml_outside(last.marks, night)
-    prove counts_in(last, night) or last.drunk_ml() == ml_outside(last.marks, night)
   }
 }

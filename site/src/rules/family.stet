@@ -37,6 +37,9 @@ pub fn Household.parent(self, parent: Parent) -> Text {
 
 // Takes on just what differs between `was` and `wanted`, so that another tab's change isn't undone.
 pub fn Household.with_changes(self, was: Household, wanted: Household) -> Household {
+  claim if self == was { result == wanted }
+  claim if wanted == was { result == self }
+
   (limits, from, to) = (@limits, was.limits, wanted.limits)
   Household {
     first_twin: merged(@first_twin, was.first_twin, wanted.first_twin),

@@ -65,7 +65,7 @@ test "every screen fits a small phone, with the longest names" {
   }
 }
 
-test "a full month of busy nights loads, takes a tap and can be read back" {
+test "a full month of busy nights loads, takes a tap, and can be read back and corrected" {
   set_time_limit(2m)
   tab = open_set_up()
   var saved = Journal {}
@@ -94,6 +94,19 @@ test "a full month of busy nights loads, takes a tap and can be read back" {
   tab.click("Log")
   tab.click("Show earlier entries")
   expect tab.count(css(".entry")) == 120
+
+  // The last bottle was started 115 minutes ago, and this takes back its pouring.
+  tab.click(css(".log li:nth-child(4) .entry"))
+  tab.click("Remove")
+  tab.click("Settings")
+  tab.type("Since first sip, hours", "168")
+  tab.click("Save")
+  tab.click("Yes, change it")
+  tab.click("Handover")
+  tab.click("End the night")
+  tab.click("Tonight")
+  expect tab.is_visible("Who has the first shift?")
+  expect tab.texts(css(".verdict")) == ["Good for 5m, until 9:05 AM"]
 }
 
 test "random tapping doesn't break the example night" {

@@ -52,14 +52,14 @@ The page opens without a network once it has been loaded. A test makes a bottle,
 
 - **The fridge pauses one clock,** the time out of the fridge, and resets none.
 - **Corrections change the record.** Limits apply to all bottles at once.
-- **Bringing a bottle back takes a yes.** The page asks first if a change in the Log or Settings would leave a bottle that's now past a limit with milk in it and within every limit. That goes for one that's empty now, or of unknown age, too. One question names them all. No, or closing it, saves none of the change and keeps what was entered. If another such bottle runs out before the yes, the page asks again. Other changes ask nothing, and nor does Undo.
+- **Bringing a bottle back takes a yes.** The page asks first if a change in the Log or Settings would leave a bottle that's now past a limit with milk in it and within every limit. That goes for one that's empty now, or of unknown age, too. One question names them all. No, or closing it, saves none of the change and keeps what was entered. If another such bottle runs out before the yes, the page asks again. Other changes ask nothing, and nor does Undo. So pouring a bottle away, lengthening a limit and then removing the pouring asks nothing, and the owner has decided that it stays so.
 - **Only pouring away discards milk.** If an "All gone" feed is corrected to less, the bottle is back on the shelf with the rest, and its clocks have run on.
 - **A bottle's number is used again** 12 hours after it's emptied. If a correction then refills the older bottle, that one gets a new number, and the page says so.
-- **The bottle to use first** is the one that runs out soonest. What one twin has started isn't suggested for the other.
+- **The bottle to use first** is the one that runs out soonest, unless that's planned for the other twin. Then it's the first to run out of the usable bottles that aren't, if there's one and that doesn't swap a warmed bottle for an unwarmed one. A bottle that has ever been warmed counts as warmed, even back in the fridge. What one twin has started isn't suggested for the other. The shelf can feed any bottle to either twin.
 - **A feed from a bottle that's past a limit, or of unknown age, can be logged,** after a warning, so that the totals stay true.
 - **A feed can be started and finished between nights,** from the shelf, with the usual warnings. Its bottle's clocks and milk are kept as they are by night. It's corrected in the Log like any feed, but counts in no night's totals for a twin, even if a night begins before it's finished, and raises no wrong-twin question. Its start can't be moved into a night, nor can a night be stretched or reopened over it. Sleep and diapers need a night.
 - **A feed or a change counts as waking.** Both twins are awake when a night begins.
-- **A chance to sleep** is time off duty and not helping, or on duty with both twins asleep, no feed under way and nothing logged. For this alone, a feed lasts until it's finished or its twin is next logged asleep, whichever comes first. A handover wakes both parents.
+- **A chance to sleep** is time off duty and not helping, or on duty with both twins asleep, no feed under way and nothing logged. For this alone, a feed lasts until it's finished or its twin is next logged asleep, whichever comes first. Tapping Finish is an entry, so it breaks a chance to sleep. A handover wakes both parents.
 - **Ending a night asks first if a feed is under way,** by either button, and names each twin and bottle. After a yes, the feed can be finished from the shelf, and counts in the night that it began in. No changes nothing.
 - **A tap is questioned** only if it's odd for that twin and would suit the other: asleep or awake twice, fed or changed while asleep, a second bottle within 45 minutes, or the same diaper within 10.
 - **A night's milk** is every bottle handled in it, as that bottle stands now, and for the current night those on the shelf too. If some of it was drunk in feeds that began outside the night, a line under the sum says how much.
@@ -67,6 +67,17 @@ The page opens without a network once it has been loaded. A test makes a bottle,
 - **If the device's clock is behind the log,** the page says so, and suggests no bottle and calls none good until that's put right or the clock catches up. The real time could be any amount later than the latest entry. A bottle that had reached a limit by that entry is shown as past it, even if it's the entry that's wrong. In the Log, one tap moves such an entry to now, and saving that asks about any bottle that it brings back.
 - **If the device's clock goes back,** every bottle logged by then is of unknown age for good, and so is one that's handled while the clock is behind the log. Those aren't suggested or called good again, even if the clock is set right, since the page can't tell that from time passing. A parent can't vouch for one. Bottles made afterward are judged as usual. A slip into the minute before is waited out, and summer time doesn't count. A clock that's put back while the page is closed or dark, to no earlier than the page last saw, can't be noticed.
 - **The last 30 nights are kept,** along with any bottle that still has milk in it.
+
+## The rules of the plan
+
+- **A routine** is an interval from 1h to 6h and a usual amount from 10 to 360 ml. In Settings, each twin has both or neither, and starts with neither. Morning starts as 7:00 AM. With no routine, there's no plan.
+- **Last fed** is a twin's latest feed, even from before this night, and even one of 0 ml. Here and below, a feed is ignored if it began more than 6h before this night did, or with no night running, 6h before now.
+- **A twin with a routine is due** one interval after their latest feed began, even if it's under way. A feed that's finished with 0 ml doesn't count. With no feed, they're due now.
+- **The plan** lists each such twin's feeds: the first when due, or now if overdue, and then one every interval. They go in time order, the left twin first in a tie, and stop short of the first morning after this night began, or with no night running, after now. Once a running night reaches that morning, no plan shows. It logs nothing.
+- **A feed gets one bottle or none.** That bottle holds at least the twin's usual amount, and could be suggested for them at that minute if it's left as it is. As many feeds as possible get one. Among such plans, earlier feeds get one before later ones. Among those, each feed in turn gets the bottle that runs out soonest, and in a tie the one logged first.
+- **The briefing** for a twin with a routine names their next feed's planned bottle, or says that it needs making. If that feed is beyond the plan, it gives only the due time.
+- **While the clock is behind the log,** no plan or due time shows.
+- **Morning is by the device's time zone.** When the clocks change, a time that comes twice is taken the first time, and one that's skipped moves forward. Intervals are real minutes.
 
 ## The code
 

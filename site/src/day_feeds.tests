@@ -67,6 +67,22 @@ test "a day feed that's finished in a night isn't counted there, questioned or m
   expect drank(tab) == ["0 ml 0 feeds", "0 ml 0 feeds"] and tab.count(css(".question")) == 0
 }
 
+test "a twin's card and briefing give a feed from before the night, under way or finished" {
+  set_time_limit(2m)
+  tab = open_as_ada_starts_by_day()
+  wait(10m)
+  tab.click("Maya")
+  tab.click("Handover")
+  expect tab.texts(css(".now span:first-of-type")) == ["Partway through bottle 1.", "No feed yet."]
+
+  tab.click("Tonight")
+  finish_from_shelf(tab, 70)
+  wait(20m)
+  expect tab.texts(css(".facts dd")) == ["30m ago", "not yet", "0 ml", "not yet", "not yet", "0 ml"]
+  tab.click("Handover")
+  expect tab.texts(css(".now span:first-of-type")) == ["Last fed 70 ml, 30m ago.", "No feed yet."]
+}
+
 test "a day feed gets the usual warnings" {
   set_time_limit(2m)
   tab = open_as_ada_starts_by_day()

@@ -15,6 +15,7 @@ import ./rules/journal { Event, Journal, Move }
 import ./rules/minutes { Minute, minute_of }
 import ./rules/nights
 import ./rules/revivals { Facts, NeedsYes }
+import ./rules/schedule
 import ./words
 
 const nobody = Household {
@@ -54,6 +55,9 @@ pub live duty = nights.duty(@journal)
 pub live on_shelf = @journal.bottles.filter(bottle => not bottle.is_empty())
 
 live feeds_under_way = feeds.under_way(@journal)
+
+// For each twin in turn.
+pub live last_feeds = Twin.all.map(twin => schedule.last_fed(@journal, twin, @now))
 
 // The bottle to use first, for each twin in turn.
 pub live suggestions =

@@ -25,7 +25,7 @@ pub view BabySummary(twin: Twin, night: Night) {
         if night.ended is none {
           <p class="now">
             <strong>"{@status.mood.label} since {words.time(@status.since)}. "</strong>
-            <span>"{last_feed(@baby)} "</span>
+            <span>"{last_feed(twin)} "</span>
             <span>{next_bottle(twin)}</span>
           </p>
         }
@@ -60,8 +60,8 @@ view Figure(label: Str, figure: Str, detail: Str) {
   <div><dt>{label}</dt><dd><strong>{figure}</strong> " " <small>{detail}</small></dd></div>
 }
 
-fn last_feed(baby: babies.BabyNight) -> Text {
-  feed = baby.feeds.last() else return "No feed yet."
+fn last_feed(twin: Twin) -> Text {
+  feed = state.last_feeds[Int(twin)] else return "No feed yet."
   if feed.ended_at is none { return "Partway through bottle {feed.bottle_number}." }
   "Last fed {feed.drunk_ml} ml, {words.ago(since(feed.stamp.at, state.log_now))}."
 }

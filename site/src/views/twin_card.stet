@@ -69,7 +69,7 @@ view Facts(baby: BabyNight) {
     <div>
       <dt>"Fed"</dt>
       <dd>
-        if baby.feeds.last() is some(feed) {
+        if state.last_feeds[Int(baby.twin)] is some(feed) {
           {words.ago(since(feed.stamp.at, state.log_now))}
         } else {
           "not yet"

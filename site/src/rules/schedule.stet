@@ -1,0 +1,23 @@
+// When each twin was last fed.
+import ./family { Twin }
+import ./feeds { Feed }
+import ./journal { Journal }
+import ./minutes { Minute }
+import ./nights
+
+const minutes_looked_back = 6 * 60
+
+// When this night began. With no night running, it's now.
+pub fn starting_point(journal: Journal, now: Minute) -> Minute {
+  nights.running(journal)?.began.at else now
+}
+
+// The twin's feeds in this night and shortly before it, oldest first.
+fn recent_feeds(journal: Journal, twin: Twin, now: Minute) -> List<Feed> {
+  earliest = starting_point(journal, now) - minutes_looked_back
+  feeds.all(journal).filter(feed => feed.twin == twin and feed.stamp.at >= earliest)
+}
+
+pub fn last_fed(journal: Journal, twin: Twin, now: Minute) -> Feed? {
+  recent_feeds(journal, twin, now).last()
+}

@@ -17,6 +17,12 @@ pub fn open_set_up(browser: Str = "tab") -> BrowserTab {
   tab
 }
 
+pub fn type_routine(tab: BrowserTab, twin: Str, hours: Str, minutes: Str, ml: Str) {
+  tab.type("{twin}'s interval, hours", hours)
+  tab.type("{twin}'s interval, minutes", minutes)
+  tab.type("{twin}'s usual amount", ml)
+}
+
 // Maya has the first shift, from 9:00 AM.
 pub fn open_night() -> BrowserTab {
   tab = open_set_up()

@@ -1,6 +1,6 @@
 // A made-up night, for trying the page. It's built from the same steps as a real one.
 import ./clocks { starting_limits }
-import ./family { Household }
+import ./family { Household, Routine }
 import ./journal { Event, Journal, Move }
 import ./minutes { Minute }
 
@@ -10,6 +10,8 @@ pub const household = Household {
   first_parent: "Maya",
   second_parent: "Sam",
   limits: starting_limits,
+  first_routine: Routine { interval: 3 * 60, ml: 90 },
+  second_routine: Routine { interval: 3 * 60, ml: 120 },
 }
 
 const minutes_so_far = 430

@@ -27,7 +27,7 @@ action ask_to_erase() {
 pub view Settings() {
   <div class="settings">
     <h1>"Settings"</h1>
-    <HouseholdForm initial={state.household} submit="Save" on.save={save(value)}/>
+    <HouseholdForm initial={state.household} submit="Save" has_routines on.save={save(value)}/>
     <p class="muted">
       "The log keeps the last {nights.nights_kept} nights, in this browser alone."
     </p>

@@ -17,7 +17,9 @@ test "the example is a night in full swing, whose clock runs" {
     "Good for 35m, until 3:15 AM",
     "Good for 16h 5m, until 6:45 PM",
   ]
+  expect tab.texts(css(".due")) == ["Due at 5:19 AM", "58m overdue"]
   wait(36m)
+  expect tab.texts(css(".due")) == ["Due at 5:19 AM", "1h 34m overdue"]
   expect tab.is_visible("Ben: Start bottle 7")
 }
 

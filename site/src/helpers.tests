@@ -1,6 +1,29 @@
 import test_tabs { BrowserTab, css, open_tab, wait }
+import ./device { DeviceClock }
 
 with test_tabs
+
+pub port ClockDial {
+  turn(by: Duration)
+}
+
+// The page's timers don't hear of a turn of the dial, just as they stand still in a dark tablet.
+pub shared type Tablet { pub shift: Duration = 0s }
+
+pub Tablet is ClockDial {
+  fn turn(edit self, by: Duration) { @shift += by }
+}
+
+pub Tablet is DeviceClock {
+  fn now(self) -> Moment { Clock.now() + @shift }
+}
+
+// Lets time pass in the dark, or sets the clock, and then wakes the tablet.
+pub fn turn_and_wake(tab: BrowserTab, by: Duration) {
+  tab.hide()
+  ClockDial.turn(by)
+  tab.show()
+}
 
 pub fn fill_names(tab: BrowserTab) {
   tab.type("Twin on the left", "Ada")

@@ -58,6 +58,7 @@ live feeds_under_way = feeds.under_way(@journal)
 
 // For each twin in turn.
 pub live last_feeds = Twin.all.map(twin => schedule.last_fed(@journal, twin, @now))
+pub live due_times = Twin.all.map(twin => schedule.due_at(@journal, @household, twin, @now))
 
 // The bottle to use first, for each twin in turn.
 pub live suggestions =

@@ -1,21 +1,6 @@
 import json
 import test_tabs { BrowserTab, css, open_tab, wait }
-import ./helpers { make_bottles, open_night, open_set_up }
-
-port ClockDial {
-  turn(by: Duration)
-}
-
-// The page's timers don't hear of a turn of the dial, just as they stand still in a dark tablet.
-shared type Tablet { shift: Duration = 0s }
-
-Tablet is ClockDial {
-  fn turn(edit self, by: Duration) { @shift += by }
-}
-
-Tablet is DeviceClock {
-  fn now(self) -> Moment { Clock.now() + @shift }
-}
+import ./helpers { ClockDial, Tablet, make_bottles, open_night, open_set_up, turn_and_wake }
 
 with test_tabs
 with DeviceClock, ClockDial = Tablet {}
@@ -211,13 +196,6 @@ test "no bottle is called good while the clock is behind the log, and a new one 
   ClockDial.turn(55m)
   wait(15s)
   expect tab.texts(css(".stop small, .finish small")) == ["Its age is unknown"]
-}
-
-// Lets time pass in the dark, or sets the clock, and then wakes the tablet.
-fn turn_and_wake(tab: BrowserTab, by: Duration) {
-  tab.hide()
-  ClockDial.turn(by)
-  tab.show()
 }
 
 test "a bottle that ran out isn't offered again when the clock is put back, with nothing logged" {

@@ -40,6 +40,11 @@ pub fn ago(minutes: Int) -> Text {
   if minutes == 0 { "just now" } else { "{length(minutes)} ago" }
 }
 
+pub fn due(at: Minute, now: Minute) -> Text {
+  if at > now { return "Due at {time(at)}" }
+  if at == now { "Due now" } else { "{length(now - at)} overdue" }
+}
+
 expect [0, 59, 60, 1505].map(minutes => length(minutes)) == ["0m", "59m", "1h", "25h 5m"]
 
 fn care(name: Str, given: Care) -> Text {

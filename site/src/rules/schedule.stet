@@ -1,5 +1,5 @@
-// When each twin was last fed.
-import ./family { Twin }
+// When each twin was last fed, and is next due. Neither is stored, so both follow every correction.
+import ./family { Household, Twin }
 import ./feeds { Feed }
 import ./journal { Journal }
 import ./minutes { Minute }
@@ -20,4 +20,13 @@ fn recent_feeds(journal: Journal, twin: Twin, now: Minute) -> List<Feed> {
 
 pub fn last_fed(journal: Journal, twin: Twin, now: Minute) -> Feed? {
   recent_feeds(journal, twin, now).last()
+}
+
+// This is none without a routine, and while the clock is behind the log.
+pub fn due_at(journal: Journal, household: Household, twin: Twin, now: Minute) -> Int? {
+  routine = try household.routine(twin)
+  if now < journal.latest_minute() { return none }
+  recent = recent_feeds(journal, twin, now)
+  latest = recent.last_where(feed => feed.drunk_ml > 0 or feed.ended_at is none) else return now
+  latest.stamp.at + routine.interval
 }

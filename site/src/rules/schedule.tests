@@ -1,3 +1,4 @@
+import ./example { household }
 import ./helpers { feed }
 
 test "a feed is remembered from six hours before the night, however long that runs" {
@@ -18,4 +19,25 @@ test "the last feed is the latest to begin, whichever bottle was made first" {
   _ = feed(edit journal, :first, 90, 100)
   journal.move_bottle(1, :start(:first), 200)
   expect last_fed(journal, :first, 210)?.bottle_number == 1
+}
+
+test "a feed sets the due time while it's under way, and not once it's finished with nothing" {
+  var journal = Journal {}
+  _ = feed(edit journal, :first, 90, 100)
+  id = journal.next_id
+  _ = journal.make_bottle(120, 200, false)
+  journal.move_bottle(id, :start(:first), 200)
+  expect due_at(journal, household, :first, 205) == 380
+
+  journal.move_bottle(id, :finish(0), 210)
+  expect due_at(journal, household, :first, 210) == 280
+  expect last_fed(journal, :first, 210)?.stamp.at == 200
+  expect due_at(journal, household, :second, 210) == 210
+}
+
+test "nobody is due without a routine, or while the clock is behind the log" {
+  var journal = Journal {}
+  _ = feed(edit journal, :first, 90, 100)
+  expect due_at(journal, Household { ..household, first_routine: none }, :first, 110) is none
+  expect Twin.all.all(twin => due_at(journal, household, twin, 109) is none)
 }

@@ -26,6 +26,9 @@ pub view BabySummary(twin: Twin, night: Night) {
           <p class="now">
             <strong>"{@status.mood.label} since {words.time(@status.since)}. "</strong>
             <span>"{last_feed(twin)} "</span>
+            if state.due_times[Int(twin)] is some(at) {
+              <span>"{words.due(at, state.now)}. "</span>
+            }
             <span>{next_bottle(twin)}</span>
           </p>
         }

@@ -16,6 +16,8 @@ header { --face-size: clamp(4rem, 32cqi, 7.5rem); display: flex; gap: 1rem; alig
 header > div { min-width: 0; }
 h2 { overflow-wrap: anywhere; color: var(--own); font-size: clamp(1.3rem, 10cqi, 2rem); line-height: 1.15; }
 .status-line { font-size: clamp(1rem, 6.5cqi, 1.3rem); font-weight: 600; }
+.due { font-weight: 600; }
+.waiting { color: var(--warning); }
 small, dt { color: var(--muted-foreground); }
 
 .facts { display: grid; gap: 0.2rem; }

@@ -52,6 +52,9 @@ pub view TwinCard(twin: Twin, night: Night) {
           "{@status.mood.label} {words.length(since(@status.since, state.log_now))}"
         </p>
         <small>"since {words.time(@status.since)}"</small>
+        if state.due_times[Int(twin)] is some(at) {
+          <p class="due" class.waiting={at <= state.now}>{words.due(at, state.now)}</p>
+        }
       </div>
     </header>
     <Facts baby={@baby}/>

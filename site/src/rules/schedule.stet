@@ -1,14 +1,15 @@
 // When each twin was last fed, and is next due. Neither is stored, so both follow every correction.
+import locale
 import ./family { Household, Twin }
 import ./feeds { Feed }
 import ./journal { Journal }
-import ./minutes { Minute }
+import ./minutes { Minute, minute_of, moment_of }
 import ./nights
 
 const minutes_looked_back = 6 * 60
 
 // When this night began. With no night running, it's now.
-pub fn starting_point(journal: Journal, now: Minute) -> Minute {
+fn starting_point(journal: Journal, now: Minute) -> Minute {
   nights.running(journal)?.began.at else now
 }
 
@@ -29,4 +30,15 @@ pub fn due_at(journal: Journal, household: Household, twin: Twin, now: Minute) -
   recent = recent_feeds(journal, twin, now)
   latest = recent.last_where(feed => feed.drunk_ml > 0 or feed.ended_at is none) else return now
   latest.stamp.at + routine.interval
+}
+
+// The first morning time after this night began, in the device's time zone.
+pub fn morning(journal: Journal, household: Household, now: Minute) -> Minute {
+  after = starting_point(journal, now)
+  var day = locale.local_date(moment_of(after)) else panic("the device knows its own zone")
+  loop {
+    moment = locale.moment_at(day, household.morning_time()) else panic("the device knows its own zone")
+    if minute_of(moment) > after { return minute_of(moment) }
+    day = day.plus_days(1) else panic("no clock reads the last day there is")
+  }
 }

@@ -1,8 +1,8 @@
 // Due times and the plan, as the screens show them.
 import json
-import test_tabs { BrowserTab, css, open_tab }
+import test_tabs { BrowserTab, css, open_blank_tab, open_tab, wait }
 import ./device { DeviceClock }
-import ./helpers { ClockDial, Tablet, correct, turn_and_wake }
+import ./helpers { ClockDial, Tablet, correct, make_bottles, turn_and_wake, type_routine }
 import ./rules/example
 import ./rules/family { Household, Twin }
 import ./rules/journal { Journal }
@@ -52,6 +52,12 @@ fn dues(tab: BrowserTab) -> List<Text> { tab.texts(css(".due")) }
 
 fn facts(tab: BrowserTab) -> List<Text> { tab.texts(css(".facts dd")) }
 
+// The summary, and then each feed.
+fn plan(tab: BrowserTab) -> List<Text> {
+  tab.texts(css(".plan-summary"))
+    + tab.texts(css(".plan td")).chunks(3).map(cells => cells.join(" "))
+}
+
 test "each card says when its twin is due, and then how overdue, as the minutes pass" {
   tab = open_at(pm(9, 30), the_evening())
   expect dues(tab) == ["Due at 12:00 AM", "Due at 12:10 AM"]
@@ -70,14 +76,21 @@ test "a day feed sets the due time, and follows its twin and amount when they're
   tab = open_at(pm(7, 30), journal)
   expect facts(tab) == ["30m ago", "not yet", "0 ml", "not yet", "not yet", "0 ml"]
   expect dues(tab) == ["Due at 10:00 PM", "Due now"]
+  expect plan(tab)[..3] == [
+    "7 feeds have no bottle, the first at 7:30 PM.",
+    "7:30 PM Ben Make 120 ml",
+    "10:00 PM Ada Make 90 ml",
+  ]
 
   correct(tab, "Ada started bottle 1", ["It was Ben", "Save"])
   tab.click("Tonight")
   expect dues(tab) == ["Due now", "Due at 10:00 PM"]
+  expect plan(tab)[1..3] == ["7:30 PM Ada Make 90 ml", "10:00 PM Ben Make 120 ml"]
 
   correct(tab, "Ben started bottle 1", List.filled(23, Text("Drunk: less")) + ["Save"])
   tab.click("Tonight")
   expect dues(tab) == ["Due now", "Due now"]
+  expect plan(tab)[1..3] == ["7:30 PM Ada Make 90 ml", "7:30 PM Ben Bottle 1"]
 }
 
 test "a feed counts if it began six hours before the night, and not a minute earlier" {
@@ -90,6 +103,116 @@ test "a feed counts if it began six hours before the night, and not a minute ear
   expect facts(tab)[0] == fed and dues(tab)[0] == due
 }
 
+const evening_plan: List<Text> = [
+  "2 feeds have no bottle, the first at 6:00 AM.",
+  "12:00 AM Ada Bottle 3",
+  "12:10 AM Ben Bottle 4",
+  "3:00 AM Ada Bottle 5",
+  "3:10 AM Ben Bottle 6",
+  "6:00 AM Ada Make 90 ml",
+  "6:10 AM Ben Make 120 ml",
+]
+
+test "the plan is on Tonight and Handover, logs nothing, and says when there are enough bottles" {
+  set_time_limit(2m)
+  tab = open_at(pm(9, 30), the_evening())
+  for screen in ["Handover", "Tonight"] {
+    tab.click(screen)
+    expect plan(tab) == evening_plan
+  }
+
+  expect tab.stored(:unsent, "journal") == json.encode(the_evening())
+  for summary in ["1 feed has no bottle, at 6:10 AM.", "Enough bottles until 7:00 AM."] {
+    wait(1s)
+    make_bottles(tab, 1)
+    expect plan(tab)[0] == summary
+  }
+}
+
+test "the plan follows the clock until morning, and starts afresh once the night is ended" {
+  set_time_limit(2m)
+  tab = open_at(am(12, 20), the_evening())
+  expect plan(tab) == [
+    "2 feeds have no bottle, the first at 6:20 AM.",
+    "12:20 AM Ada Bottle 3",
+    "12:20 AM Ben Bottle 4",
+    "3:20 AM Ada Bottle 5",
+    "3:20 AM Ben Bottle 6",
+    "6:20 AM Ada Make 90 ml",
+    "6:20 AM Ben Make 120 ml",
+  ]
+  set_clock(tab, am(1, 0))
+  expect plan(tab) == [
+    "Enough bottles until 7:00 AM.", "1:00 AM Ada Bottle 3", "1:00 AM Ben Bottle 4",
+    "4:00 AM Ada Bottle 5", "4:00 AM Ben Bottle 6",
+  ]
+  set_clock(tab, am(6, 59))
+  expect plan(tab).size == 3
+  set_clock(tab, am(7, 0))
+  expect plan(tab).is_empty() and dues(tab) == ["7h overdue", "6h 50m overdue"]
+
+  tab.click("Handover")
+  tab.click("End the night")
+  expect plan(tab).is_empty()
+  tab.click("Tonight")
+  by_day = plan(tab)
+  expect by_day.size == 17 and by_day[0] == "12 feeds have no bottle, the first at 1:00 PM."
+  expect by_day[1] == "7:00 AM Ada Bottle 3" and by_day[16] == "4:00 AM Ben Make 120 ml"
+}
+
+test "a feed that's under way moves the plan on, and a clock that goes back takes it away" {
+  set_time_limit(2m)
+  tab = open_at(pm(11, 0), the_evening())
+  tab.click("Ada: Start bottle 3")
+  set_clock(tab, pm(11, 5))
+  expect plan(tab)[1..] == [
+    "12:10 AM Ben Bottle 4",
+    "2:00 AM Ada Bottle 5",
+    "3:10 AM Ben Bottle 6",
+    "5:00 AM Ada Make 90 ml",
+    "6:10 AM Ben Make 120 ml",
+  ]
+  set_clock(tab, pm(10, 0))
+  expect plan(tab).is_empty() and dues(tab).is_empty()
+  set_clock(tab, pm(11, 0))
+  expect plan(tab)[0] == "5 feeds have no bottle, the first at 12:10 AM."
+}
+
+test "the plan follows the settings, for one twin's routine and for the morning" {
+  set_time_limit(2m)
+  tab = open_at(pm(9, 30), the_evening())
+  tab.click("Settings")
+  type_routine(tab, "Ben", "", "", "")
+  tab.click("Save")
+  tab.click("Tonight")
+  expect plan(tab)[1..] == ["12:00 AM Ada Bottle 3", "3:00 AM Ada Bottle 4", "6:00 AM Ada Bottle 5"]
+  expect dues(tab) == ["Due at 12:00 AM"]
+
+  tab.click("Settings")
+  tab.type("Morning", "00:00")
+  tab.click("Save")
+  tab.click("Tonight")
+  expect plan(tab) == ["Enough bottles until 12:00 AM."]
+  expect tab.is_visible("No feed is due before then.")
+}
+
+test "morning is by the kitchen's clock, on the night that it changes for summer too" {
+  set_time_limit(2m)
+  tab = open_blank_tab()
+  tab.set_time_zone("America/New_York")
+  tab.visit("/")
+
+  // It's 9:00 PM there on March 13, and nine hours until 7:00 AM.
+  set_clock(tab, am(2, 0) + 12 * 1440)
+  tab.store(:unsent, "household", json.encode(Household {
+    ..example.household,
+    second_routine: none,
+  }))
+
+  expect plan(tab)[1..]
+    == ["9:00 PM Ada Make 90 ml", "12:00 AM Ada Make 90 ml", "4:00 AM Ada Make 90 ml"]
+}
+
 // The page wrote these two before it had routines.
 const old_household = `{"first_twin":"Ada","second_twin":"Ben","first_parent":"Maya","second_parent":"Sam","limits":{"since_made":1200,"out_of_fridge":120,"since_warmed":60,"since_started":60}}`
 const old_journal = `{"taps":[{"stamp":{"at":30064860,"id":1},"event":{"began":"first"}}],"bottles":[{"made":{"at":30064860,"id":2},"number":1,"made_ml":120,"discarded_ml":0,"remaining_ml":70,"marks":[{"stamp":{"at":30064860,"id":3},"step":"chilled"},{"stamp":{"at":30064860,"id":4},"step":{"started":["first",50]}},{"stamp":{"at":30064860,"id":5},"step":"finished"}],"is_age_known":true}],"settled":[],"next_id":6}`
@@ -100,7 +223,7 @@ test "a log from before there were routines opens whole, with none" {
   tab.store(:unsent, "journal", old_journal)
   expect tab.is_visible("Maya is on duty") and tab.texts(css(".total")) == ["50 ml", "0 ml"]
   expect tab.texts(css(".figure")) == ["0m of 20h", "0m of 2h", "0m of 1h"]
-  expect dues(tab).is_empty()
+  expect dues(tab).is_empty() and plan(tab).is_empty()
   tab.click("Settings")
   expect ["Ada's interval, hours", "Ben's usual amount", "Morning"].map(field => tab.value(field))
     == ["", "", "07:00"]

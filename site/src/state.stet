@@ -14,6 +14,7 @@ import ./rules/feeds { Feed }
 import ./rules/journal { Event, Journal, Move }
 import ./rules/minutes { Minute, minute_of }
 import ./rules/nights
+import ./rules/plan as planning
 import ./rules/revivals { Facts, NeedsYes }
 import ./rules/schedule
 import ./words
@@ -59,6 +60,9 @@ live feeds_under_way = feeds.under_way(@journal)
 // For each twin in turn.
 pub live last_feeds = Twin.all.map(twin => schedule.last_fed(@journal, twin, @now))
 pub live due_times = Twin.all.map(twin => schedule.due_at(@journal, @household, twin, @now))
+
+live morning = schedule.morning(@journal, @household, @now)
+pub live plan = planning.until(@morning, @journal, @household, @now)
 
 // The bottle to use first, for each twin in turn.
 pub live suggestions =

@@ -7,6 +7,7 @@ import ./rules/family { Household }
 import ./rules/feeds
 import ./rules/journal { Care, Event, Move }
 import ./rules/minutes { Minute, moment_of }
+import ./rules/plan { Plan }
 import ./rules/spans { Span }
 
 pub fn time(at: Minute) -> Text { locale.moment_time(moment_of(at)) }
@@ -43,6 +44,15 @@ pub fn ago(minutes: Int) -> Text {
 pub fn due(at: Minute, now: Minute) -> Text {
   if at > now { return "Due at {time(at)}" }
   if at == now { "Due now" } else { "{length(now - at)} overdue" }
+}
+
+pub fn summary(plan: Plan) -> Text {
+  short = plan.feeds.filter(feed => feed.pick is none)
+  match short {
+    [] => "Enough bottles until {time(plan.morning)}."
+    [only] => "1 feed has no bottle, at {time(only.at)}."
+    [first, ..] => "{short.size} feeds have no bottle, the first at {time(first.at)}."
+  }
 }
 
 expect [0, 59, 60, 1505].map(minutes => length(minutes)) == ["0m", "59m", "1h", "25h 5m"]

@@ -80,9 +80,8 @@ pub fn Household.with_changes(self, was: Household, wanted: Household) -> Househ
 }
 
 fn merged_routine(current: Routine?, was: Routine?, wanted: Routine?) -> Routine? {
-  (some(routine), some(from), some(to)) = (current, was, wanted) else {
-    return merged(current, was, wanted)
-  }
+  (some(routine), some(from), some(to)) =
+    (current, was, wanted) else return merged(current, was, wanted)
 
   Routine {
     interval: merged(routine.interval, from.interval, to.interval),

@@ -37,7 +37,8 @@ pub fn morning(journal: Journal, household: Household, now: Minute) -> Minute {
   after = starting_point(journal, now)
   var day = locale.local_date(moment_of(after)) else panic("the device knows its own zone")
   loop {
-    moment = locale.moment_at(day, household.morning_time()) else panic("the device knows its own zone")
+    moment =
+      locale.moment_at(day, household.morning_time()) else panic("the device knows its own zone")
     if minute_of(moment) > after { return minute_of(moment) }
     day = day.plus_days(1) else panic("no clock reads the last day there is")
   }

@@ -9,6 +9,7 @@ import ../words
 import ./briefing { BabySummary, Chances, Milk, Notes, Warnings }
 import ./controls { Sheet, TapButton }
 import ./end_night
+import ./feed_plan { PlanSummary, PlanTable }
 import ./question { Questions }
 import ./timeline { Timeline }
 
@@ -32,6 +33,7 @@ pub view Handover(on.taken_over) {
         </button>
       }
     </header>
+    if night.ended is none and state.plan is some(plan) { <PlanSummary plan={plan}/> }
     <Questions night={night}/>
     <div class="notices">
       if night.ended is none { <Warnings/> }
@@ -40,6 +42,7 @@ pub view Handover(on.taken_over) {
     <div class="halves">
       for twin in Twin.all { <BabySummary twin={twin} night={night}/> }
     </div>
+    if night.ended is none and state.plan is some(plan) { <PlanTable plan={plan}/> }
     <div class="overview"><Timeline night={night}/><Chances night={night}/></div>
     <Milk night={night}/>
     if night.ended is none and state.duty is some(duty) {

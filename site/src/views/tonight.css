@@ -3,5 +3,12 @@
 .twins { display: grid; grid-template-columns: 1fr 1fr; gap: calc(var(--gutter) * 0.7); }
 
 @media (width >= 60rem) {
-  .tonight { flex: 1 0 auto; grid-template-columns: minmax(0, 1fr) 25rem; }
+  .tonight { flex: 1 0 auto; grid-template: "nursery outlook" auto "nursery shelf" auto "ahead shelf" 1fr / minmax(0, 1fr) 25rem; row-gap: 0; }
+  .outlook { grid-area: outlook; margin-bottom: 0.7rem; }
+  .nursery { grid-area: nursery; }
+  .tonight > :global(.shelf) { grid-area: shelf; }
+
+  /* However long the plan is, the shelf ends above the tabs. */
+  .outlook ~ :global(.shelf) { position: sticky; top: 0; max-height: calc(100dvh - 13.5rem); }
+  .ahead { grid-area: ahead; margin-top: calc(var(--gutter) * 0.7); }
 }

@@ -3,12 +3,14 @@ import ../rules/family { Twin }
 import ../state
 import ./bottle_shelf { BottleShelf }
 import ./duty_bar { BeginNight, DutyBar }
+import ./feed_plan { PlanSummary, PlanTable }
 import ./question { Questions }
 import ./twin_card { TwinCard }
 
 pub view Tonight() {
   if state.duty is some(duty) { <DutyBar duty={duty}/> }
   <div class="tonight">
+    if state.plan is some(plan) { <div class="outlook"><PlanSummary plan={plan}/></div> }
     <div class="nursery">
       if state.tonight is some(night) {
         <div class="twins">
@@ -20,5 +22,6 @@ pub view Tonight() {
       }
     </div>
     <BottleShelf/>
+    if state.plan is some(plan) { <div class="ahead"><PlanTable plan={plan}/></div> }
   </div>
 }

@@ -52,3 +52,15 @@ small, dt { color: var(--muted-foreground); }
   .pad { gap: 0.35rem; }
   .pad > :global(button) { font-size: 0.95rem; }
 }
+
+/* On a short screen the heading gives up room, so that the buttons need no scrolling. */
+@media (height < 50rem) {
+  .twin { gap: 0.4rem; }
+  header, .facts { line-height: 1.25; }
+
+  @container (width < 14rem) {
+    header { --face-size: 2.2rem; display: grid; grid-template-columns: auto 1fr; align-content: start; gap: 0 0.3rem; text-align: start; }
+    header > div { display: contents; }
+    header :is(p, small) { grid-column: 1 / -1; }
+  }
+}

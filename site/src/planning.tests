@@ -58,6 +58,21 @@ fn plan(tab: BrowserTab) -> List<Text> {
     + tab.texts(css(".plan td")).chunks(3).map(cells => cells.join(" "))
 }
 
+// The bottles that the large buttons start.
+fn offers(tab: BrowserTab) -> List<Int> {
+  ["Ada", "Ben"].flat_map(
+    twin => [1, 2, 3, 4, 5, 6].filter(number => tab.is_visible("{twin}: Start bottle {number}"))
+  )
+}
+
+// What each twin's briefing says after their last feed.
+fn briefings(tab: BrowserTab) -> List<Text> {
+  tab.click("Handover")
+  found = Twin.all.map(twin => tab.texts(css(".twin-{twin.name} .now span"))[1..].join(" "))
+  tab.click("Tonight")
+  found
+}
+
 test "each card says when its twin is due, and then how overdue, as the minutes pass" {
   tab = open_at(pm(9, 30), the_evening())
   expect dues(tab) == ["Due at 12:00 AM", "Due at 12:10 AM"]
@@ -80,6 +95,10 @@ test "a day feed sets the due time, and follows its twin and amount when they're
     "7 feeds have no bottle, the first at 7:30 PM.",
     "7:30 PM Ben Make 120 ml",
     "10:00 PM Ada Make 90 ml",
+  ]
+  expect briefings(tab) == [
+    "Due at 10:00 PM. The next bottle needs making, 90 ml.",
+    "Due now. The next bottle needs making, 120 ml.",
   ]
 
   correct(tab, "Ada started bottle 1", ["It was Ben", "Save"])
@@ -121,6 +140,12 @@ test "the plan is on Tonight and Handover, logs nothing, and says when there are
     expect plan(tab) == evening_plan
   }
 
+  expect offers(tab) == [3, 4]
+  expect tab.texts(css(".use-first")) == ["Use first for Ada", "Use first for Ben"]
+  expect briefings(tab) == [
+    "Due at 12:00 AM. Bottle 3 is planned for that feed.",
+    "Due at 12:10 AM. Bottle 4 is planned for that feed.",
+  ]
   expect tab.stored(:unsent, "journal") == json.encode(the_evening())
   for summary in ["1 feed has no bottle, at 6:10 AM.", "Enough bottles until 7:00 AM."] {
     wait(1s)
@@ -150,6 +175,7 @@ test "the plan follows the clock until morning, and starts afresh once the night
   expect plan(tab).size == 3
   set_clock(tab, am(7, 0))
   expect plan(tab).is_empty() and dues(tab) == ["7h overdue", "6h 50m overdue"]
+  expect offers(tab) == [3, 3] and briefings(tab) == ["7h overdue.", "6h 50m overdue."]
 
   tab.click("Handover")
   tab.click("End the night")
@@ -174,6 +200,7 @@ test "a feed that's under way moves the plan on, and a clock that goes back take
   ]
   set_clock(tab, pm(10, 0))
   expect plan(tab).is_empty() and dues(tab).is_empty()
+  expect briefings(tab).all(text => text == "Check the clock before you choose a bottle.")
   set_clock(tab, pm(11, 0))
   expect plan(tab)[0] == "5 feeds have no bottle, the first at 12:10 AM."
 }
@@ -186,14 +213,89 @@ test "the plan follows the settings, for one twin's routine and for the morning"
   tab.click("Save")
   tab.click("Tonight")
   expect plan(tab)[1..] == ["12:00 AM Ada Bottle 3", "3:00 AM Ada Bottle 4", "6:00 AM Ada Bottle 5"]
-  expect dues(tab) == ["Due at 12:00 AM"]
+  expect dues(tab) == ["Due at 12:00 AM"] and offers(tab) == [3, 6]
+  expect briefings(tab)[1] == "Use bottle 6 next, before Tue 8:30 PM."
 
   tab.click("Settings")
   tab.type("Morning", "00:00")
   tab.click("Save")
   tab.click("Tonight")
   expect plan(tab) == ["Enough bottles until 12:00 AM."]
-  expect tab.is_visible("No feed is due before then.")
+  expect tab.is_visible("No feed is due before then.") and briefings(tab)[0] == "Due at 12:00 AM."
+}
+
+test "a warmed bottle is offered to both twins, until another is warmed" {
+  set_time_limit(2m)
+  tab = open_at(pm(11, 40), the_evening())
+  tab.click("Bottle 4: Warm")
+  expect plan(tab)[1..3] == ["12:00 AM Ada Bottle 4", "12:10 AM Ben Bottle 3"]
+  expect offers(tab) == [4, 4] and tab.texts(css(".use-first")) == ["Use first"]
+  set_clock(tab, pm(11, 45))
+  wait(1s)
+  tab.click("Bottle 3: Warm")
+  expect offers(tab) == [4, 3]
+}
+
+test "a bottle that runs out at the minute of the first feed is offered, but not planned" {
+  set_time_limit(2m)
+  tab = open_at(pm(11, 0), the_evening())
+  tab.click("Bottle 4: Warm")
+  expect plan(tab)[..4] == [
+    "3 feeds have no bottle, the first at 3:10 AM.",
+    "12:00 AM Ada Bottle 3",
+    "12:10 AM Ben Bottle 5",
+    "3:00 AM Ada Bottle 6",
+  ]
+  expect offers(tab) == [4, 4]
+}
+
+test "the larger bottle is left for the twin who needs it, if there's another" {
+  set_time_limit(2m)
+  has_two = each(true, false)
+  var journal = Journal {}
+  _ = journal.make_bottle(120, am(4, 0), true)
+  if has_two { _ = journal.make_bottle(90, am(4, 30), true) }
+  nights.begin(edit journal, :first, am(5, 0))
+  tab = open_at(am(5, 0), journal)
+  expect dues(tab) == ["Due now", "Due now"]
+  if has_two {
+    expect plan(tab)[1..] == ["5:00 AM Ada Bottle 2", "5:00 AM Ben Bottle 1"]
+      and offers(tab) == [2, 1]
+  } else {
+    expect plan(tab)[1..] == ["5:00 AM Ada Bottle 1", "5:00 AM Ben Make 120 ml"]
+      and offers(tab) == [1, 1]
+  }
+}
+
+test "reassigning a feed changes the totals, the due times and the plan together, in every tab" {
+  set_time_limit(2m)
+  tab = open_at(am(2, 40), example.night_until(am(2, 40)))
+  other = open_tab("/")
+  before = other.texts(css(".total")) + dues(other) + plan(other)[1..]
+  expect before == [
+    "305 ml",
+    "220 ml",
+    "Due at 5:19 AM",
+    "58m overdue",
+    "2:40 AM Ben Bottle 6",
+    "5:19 AM Ada Bottle 7",
+    "5:40 AM Ben Make 120 ml",
+  ]
+  tab.click("Yes, it was Ben")
+  for it in [tab, other] {
+    expect it.texts(css(".total")) + dues(it) + plan(it)[1..] == [
+      "195 ml",
+      "330 ml",
+      "44m overdue",
+      "Due at 5:19 AM",
+      "2:40 AM Ada Bottle 6",
+      "5:19 AM Ben Bottle 7",
+      "5:40 AM Ada Make 90 ml",
+    ]
+  }
+
+  tab.click("Undo")
+  expect other.texts(css(".total")) + dues(other) + plan(other)[1..] == before
 }
 
 test "morning is by the kitchen's clock, on the night that it changes for summer too" {

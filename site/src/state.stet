@@ -65,8 +65,9 @@ live morning = schedule.morning(@journal, @household, @now)
 pub live plan = planning.until(@morning, @journal, @household, @now)
 
 // The bottle to use first, for each twin in turn.
-pub live suggestions =
-  Twin.all.map(twin => advice.suggestion(@journal, twin, @household.limits, @now))
+pub live suggestions = Twin.all.map(twin => {
+  advice.offer(@journal, twin, @household.limits, @now, @plan?.bottles_for(twin.other()) else [])
+})
 
 // The log runs on to this, so that it stays whole if the device's clock is put back.
 pub live log_now = max(@now, @journal.latest_minute())

@@ -53,7 +53,7 @@ pub fn verdict(journal: Journal, bottle: Bottle, limits: Limits, now: Minute) ->
 
 pub data Suggestion { bottle: Bottle, minutes_left: Int }
 
-// The bottle for this twin to use first.
+// The bottle for this twin to use first, leaving the plan aside.
 pub fn suggestion(journal: Journal, twin: Twin, limits: Limits, now: Minute) -> Suggestion? {
   claim (result is not none)
     == (journal.is_logged_by(now)
@@ -90,4 +90,21 @@ pub fn suggestion(journal: Journal, twin: Twin, limits: Limits, now: Minute) -> 
   if now < journal.latest_minute() { return none }
   bottle = journal.bottles[try shelf.suggest(journal.bottles, twin, limits, now)]
   Suggestion { bottle, minutes_left: shelf.minutes_left(bottle, limits, now) }
+}
+
+// The bottle to use first, given those that are planned for the other twin. A parent who has warmed
+// one isn't sent to a cold one.
+pub fn offer(
+  journal: Journal,
+  twin: Twin,
+  limits: Limits,
+  now: Minute,
+  reserved: [Bottle],
+) -> Suggestion? {
+  first = try suggestion(journal, twin, limits, now)
+  if not reserved.has(first.bottle) { return first }
+
+  unreserved = Journal { bottles: journal.bottles.filter(bottle => not reserved.has(bottle)) }
+  other = suggestion(unreserved, twin, limits, now) else return first
+  if first.bottle.was_warmed() and not other.bottle.was_warmed() { first } else { other }
 }

@@ -49,3 +49,26 @@ test "a bottle that's handled while the clock is behind the log is never called 
   expect verdicts(journal, 9 * 60) == [:good_for(60), :unknown]
   expect suggestion(journal, :first, starting_limits, 9 * 60 + 30)?.bottle.number == 1
 }
+
+// Four bottles are chilled a minute apart. These are warmed at 10:00, and the first is put back.
+fn offered(warmed: [Int], reserved: [Int]) -> Int? {
+  var journal = Journal {}
+  for minute in 0..4 { _ = journal.make_bottle(120, minute, true) }
+  for number in warmed {
+    journal.move_bottle(journal.bottles[number - 1].made.id, :warm, 600)
+  }
+
+  if warmed.has(1) { journal.move_bottle(journal.bottles[0].made.id, :chill, 600) }
+  kept = reserved.map(number => journal.bottles[number - 1])
+  offer(journal, :first, starting_limits, 600, kept)?.bottle.number
+}
+
+test "the offer steps around what's planned for the other twin, if there's another bottle" {
+  expect offered([], []) == 1 and offered([], [2]) == 1
+  expect offered([], [1, 2]) == 3 and offered([], [1, 2, 3, 4]) == 1
+}
+
+test "a warmed bottle is swapped only for another, even if it's back in the fridge" {
+  expect offered([2], [2]) == 2 and offered([2, 4], [2]) == 4
+  expect offered([1], [1]) == 1 and offered([1, 3], [1]) == 3
+}

@@ -88,6 +88,8 @@ pub fn Bottle.last_step(self) -> Step? { @marks.last()?.step }
 
 pub fn Bottle.is_being_fed(self) -> Bool { @last_step() is some(:started(_, _)) }
 
+pub fn Bottle.was_warmed(self) -> Bool { @marks.any(mark => mark.step == :warmed) }
+
 pub fn Bottle.was_started_by(self, twin: Twin) -> Bool {
   @marks.any(mark => mark.step is :started(fed, _) and fed == twin)
 }

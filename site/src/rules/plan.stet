@@ -14,6 +14,14 @@ pub data PlannedFeed { at: Minute, twin: Twin, ml: UsualMl, pick: Pick? = none }
 
 pub data Plan { morning: Minute, feeds: List<PlannedFeed> }
 
+pub fn Plan.next_feed(self, twin: Twin) -> PlannedFeed? {
+  @feeds.first_where(feed => feed.twin == twin)
+}
+
+pub fn Plan.bottles_for(self, twin: Twin) -> List<Bottle> {
+  @feeds.filter(feed => feed.twin == twin).filter_map(feed => feed.pick?.bottle)
+}
+
 // This is none without a routine, once it's morning, and while the clock is behind the log.
 pub fn until(morning: Minute, journal: Journal, household: Household, now: Minute) -> Plan? {
   due_times = Twin.all.map(twin => schedule.due_at(journal, household, twin, now))

@@ -29,7 +29,7 @@ pub view BabySummary(twin: Twin, night: Night) {
             if state.due_times[Int(twin)] is some(at) {
               <span>"{words.due(at, state.now)}. "</span>
             }
-            <span>{next_bottle(twin)}</span>
+            if next_bottle(twin) is some(advice) { <span>{advice}</span> }
           </p>
         }
       </div>
@@ -69,8 +69,15 @@ fn last_feed(twin: Twin) -> Text {
   "Last fed {feed.drunk_ml} ml, {words.ago(since(feed.stamp.at, state.log_now))}."
 }
 
-fn next_bottle(twin: Twin) -> Text {
+// This is none if the twin's next feed is beyond the plan.
+fn next_bottle(twin: Twin) -> Text? {
   if state.is_clock_behind { return "Check the clock before you choose a bottle." }
+  if state.household.routine(twin) is not none {
+    feed = try (try state.plan).next_feed(twin)
+    pick = feed.pick else return "The next bottle needs making, {feed.ml} ml."
+    return "Bottle {pick.bottle.number} is planned for that feed."
+  }
+
   next = state.suggestions[Int(twin)] else return "The next bottle needs making."
   "Use bottle {next.bottle.number} next, before {words.deadline(state.now, next.minutes_left)}."
 }

@@ -22,8 +22,8 @@ test "the briefing sums up each baby's night, and follows a feed that's reassign
   expect figures(tab, ".twin-first")[..3] == ["5h 44m longest 2h 40m", "195 ml 2 feeds", "2 times"]
   expect figures(tab, ".twin-second")[1] == "330 ml 3 feeds"
   expect tab.texts(css(".now")) == [
-    "Asleep since 1:15 AM. Last fed 75 ml, 3h 44m ago. 44m overdue. Use bottle 6 next, before 3:15 AM.",
-    "Awake since 2:12 AM. Last fed 110 ml, 21m ago. Due at 5:19 AM. Use bottle 6 next, before 3:15 AM.",
+    "Asleep since 1:15 AM. Last fed 75 ml, 3h 44m ago. 44m overdue. Bottle 6 is planned for that feed.",
+    "Awake since 2:12 AM. Last fed 110 ml, 21m ago. Due at 5:19 AM. Bottle 7 is planned for that feed.",
   ]
 }
 

@@ -4,7 +4,7 @@ import test_tabs { BrowserTab, css, open_blank_tab, open_tab, wait }
 import ./device { DeviceClock }
 import ./helpers { ClockDial, Tablet, correct, make_bottles, turn_and_wake, type_routine }
 import ./rules/example
-import ./rules/family { Household, Twin }
+import ./rules/family { Household, Routine, Twin }
 import ./rules/journal { Journal }
 import ./rules/minutes { Minute, minute_of }
 import ./rules/nights
@@ -313,6 +313,25 @@ test "morning is by the kitchen's clock, on the night that it changes for summer
 
   expect plan(tab)[1..]
     == ["9:00 PM Ada Make 90 ml", "12:00 AM Ada Make 90 ml", "4:00 AM Ada Make 90 ml"]
+}
+
+// The large bottles run out first, so each of Ada's feeds tries all of them before a small one.
+test "the longest plan, from a very full fridge, takes a tap" {
+  set_time_limit(2m)
+  var journal = Journal {}
+  for count in 0..100 {
+    _ = journal.make_bottle(if count < 24 { 120 } else { 90 }, am(7, 0), true)
+  }
+
+  var household = copy example.household
+  household.first_routine = Routine { interval: 60, ml: 90 }
+  household.second_routine = Routine { interval: 60, ml: 120 }
+  tab = open_at(am(7, 0), journal, household: household)
+  longest = plan(tab)
+  expect longest.size == 49 and longest[0] == "Enough bottles until 7:00 AM."
+  expect longest[47..] == ["6:00 AM Ada Bottle 48", "6:00 AM Ben Bottle 24"]
+  tab.click("Bottle 1: Pour away")
+  expect plan(tab)[0] == "1 feed has no bottle, at 6:00 AM."
 }
 
 // The page wrote these two before it had routines.

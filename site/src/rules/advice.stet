@@ -20,7 +20,7 @@ spec fn runs_out_in(minutes: Int, bottle: Bottle, limits: Limits, now: Minute) -
 
 // It has milk in it, nobody's drinking it, the other twin never has, and it's known to be within
 // every limit.
-spec fn is_usable(bottle: Bottle, twin: Twin, limits: Limits, now: Minute) -> Bool {
+pub spec fn is_usable(bottle: Bottle, twin: Twin, limits: Limits, now: Minute) -> Bool {
   bottle.remaining_ml > 0
     and bottle.marks.last()?.step is not some(:started(_, _))
     and (every mark in bottle.marks {
@@ -92,6 +92,10 @@ pub fn suggestion(journal: Journal, twin: Twin, limits: Limits, now: Minute) -> 
   Suggestion { bottle, minutes_left: shelf.minutes_left(bottle, limits, now) }
 }
 
+spec fn is_warmed(bottle: Bottle) -> Bool {
+  any mark in bottle.marks { mark.step == :warmed }
+}
+
 // The bottle to use first, given those that are planned for the other twin. A parent who has warmed
 // one isn't sent to a cold one.
 pub fn offer(
@@ -101,6 +105,37 @@ pub fn offer(
   now: Minute,
   reserved: [Bottle],
 ) -> Suggestion? {
+  spec usual = suggestion(journal, twin, limits, now)
+  claim (result is none) == (usual is none)
+  claim if result is some(offered) {
+    journal.bottles.has(offered.bottle)
+      and is_usable(offered.bottle, twin, limits, now)
+      and runs_out_in(offered.minutes_left, offered.bottle, limits, now)
+      and journal.is_logged_by(now)
+  }
+
+  // The usual bottle gives way only to the first to run out of those that aren't reserved.
+  claim if result is some(offered) and usual is some(first) and offered != first {
+    reserved.has(first.bottle)
+      and not reserved.has(offered.bottle)
+      and (is_warmed(offered.bottle) or not is_warmed(first.bottle))
+      and every other in journal.bottles {
+        if is_usable(other, twin, limits, now) and not reserved.has(other) {
+          every later: Minute {
+            if now <= later < now + offered.minutes_left { not has_expired(other, limits, later) }
+          }
+        }
+      }
+  }
+
+  // A twin is offered the other's bottle only if there's no other, or that would be a cold one.
+  claim if result is some(offered) and reserved.has(offered.bottle) {
+    others = journal.bottles.filter(it => not reserved.has(it))
+    (every other in others { not is_usable(other, twin, limits, now) })
+      or (is_warmed(offered.bottle)
+        and any other in others { is_usable(other, twin, limits, now) and not is_warmed(other) })
+  }
+
   first = try suggestion(journal, twin, limits, now)
   if not reserved.has(first.bottle) { return first }
 

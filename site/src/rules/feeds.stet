@@ -15,7 +15,22 @@ pub data Feed {
   bottle_number: Int,
 }
 
+spec fn is_begun_by(feed: Feed, marks: [Mark], index: Int) -> Bool {
+  marks[index] == Mark { stamp: feed.stamp, step: :started(feed.twin, feed.drunk_ml) }
+    and (feed.ended_at is none) == (index == marks.size - 1)
+}
+
 pub fn of_bottle(bottle: Bottle) -> List<Feed> {
+  claim every feed in result {
+    any index in 0..bottle.marks.size { is_begun_by(feed, bottle.marks, index) }
+  }
+
+  claim every index, mark in bottle.marks {
+    if mark.step is :started(_, _) {
+      any feed in result { is_begun_by(feed, bottle.marks, index) }
+    }
+  }
+
   var found = List<Feed>()
   for index, mark in bottle.marks {
     :started(twin, drunk_ml) = mark.step else continue

@@ -1,7 +1,8 @@
 // The feeds from now until morning, and a bottle for as many of them as can have one.
 import ./advice
 import ./bottle { Bottle }
-import ./family { Household, Twin, UsualMl }
+import ./clocks { Limits }
+import ./family { Household, Routine, Twin, UsualMl }
 import ./journal { Journal }
 import ./minutes { Minute }
 import ./schedule
@@ -22,8 +23,84 @@ pub fn Plan.bottles_for(self, twin: Twin) -> List<Bottle> {
   @feeds.filter(feed => feed.twin == twin).filter_map(feed => feed.pick?.bottle)
 }
 
+spec fn would_do(bottle: Bottle, feed: PlannedFeed, limits: Limits) -> Bool {
+  bottle.remaining_ml >= feed.ml and advice.is_usable(bottle, feed.twin, limits, feed.at)
+}
+
+// Whether this gives each feed the position of a bottle that would do or none, and no two the same.
+spec fn is_way_to_share(
+  way: [Size?],
+  feeds: [PlannedFeed],
+  bottles: [Bottle],
+  limits: Limits,
+) -> Bool {
+  way.size == feeds.size and every index, given in way {
+    if given is some(position) {
+      position < bottles.size
+        and would_do(bottles[position], feeds[index], limits)
+        and every earlier in 0..index { way[earlier] != given }
+    }
+  }
+}
+
+spec fn is_in_order(feeds: [PlannedFeed]) -> Bool {
+  every later in 0..feeds.size {
+    every earlier in 0..later {
+      (feeds[earlier].at, Int(feeds[earlier].twin)) < (feeds[later].at, Int(feeds[later].twin))
+    }
+  }
+}
+
+// The first feed is when due, or now if that's overdue, and then there's one every interval.
+spec fn is_feed_time(at: Int, due: Int?, routine: Routine?, now: Minute) -> Bool {
+  (some(due_at), some(Routine { interval, .. })) = (due, routine) else return false
+  first = if due_at < now { now } else { due_at }
+  at >= first and (at - first) % interval == 0
+}
+
 // This is none without a routine, once it's morning, and while the clock is behind the log.
 pub fn until(morning: Minute, journal: Journal, household: Household, now: Minute) -> Plan? {
+  claim (result is not none)
+    == (now < morning
+      and journal.is_logged_by(now)
+      and any twin: Twin { household.routine(twin) is not none })
+  claim if result is some(plan) {
+    plan.morning == morning
+      and is_in_order(plan.feeds)
+      and every feed in plan.feeds { household.routine(feed.twin)?.ml == feed.ml }
+  }
+
+  claim if result is some(plan) {
+    every twin: Twin {
+      due = schedule.due_at(journal, household, twin, now)
+      every at: Minute {
+        (any feed in plan.feeds { feed.twin == twin and feed.at == at })
+          == (at < morning and is_feed_time(at, due, household.routine(twin), now))
+      }
+    }
+  }
+
+  // No bottle is planned twice, or for a minute when it would be past a limit, or for a twin whose
+  // sibling has started it.
+  claim if result is some(plan) {
+    every index, feed in plan.feeds {
+      if feed.pick is some(Pick { position, bottle }) {
+        journal.bottles.get(position) == bottle
+          and would_do(bottle, feed, household.limits)
+          and every earlier in plan.feeds[..index] { earlier.pick?.position != position }
+      }
+    }
+  }
+
+  // No other way of sharing the bottles would leave fewer feeds without one.
+  claim if result is some(plan) {
+    every way: List<Size?> {
+      if is_way_to_share(way, plan.feeds, journal.bottles, household.limits) {
+        plan.feeds.count(feed => feed.pick is none) <= way.count(given => given is none)
+      }
+    }
+  }
+
   due_times = Twin.all.map(twin => schedule.due_at(journal, household, twin, now))
   if now >= morning or due_times.all(due => due is none) { return none }
 
@@ -47,8 +124,37 @@ fn feeds_between(
   household: Household,
   due_times: [Int?],
 ) -> List<PlannedFeed> {
+  proved require due_times.size == 2
+  claim is_in_order(result)
+  claim every feed in result {
+    now <= feed.at and household.routine(feed.twin)?.ml == feed.ml
+  }
+
+  claim every twin: Twin {
+    every at: Minute {
+      (any feed in result { feed.twin == twin and feed.at == at })
+        == (at < morning and is_feed_time(at, due_times[Int(twin)], household.routine(twin), now))
+    }
+  }
+
   var found = List<PlannedFeed>()
   for at in now..morning {
+    invariant is_in_order(found)
+    invariant every feed in found {
+      now <= feed.at < min(at, morning)
+        and household.routine(feed.twin)?.ml == feed.ml
+        and is_feed_time(feed.at, due_times[Int(feed.twin)], household.routine(feed.twin), now)
+    }
+
+    invariant every twin: Twin {
+      every earlier: Minute {
+        if earlier < at
+            and is_feed_time(earlier, due_times[Int(twin)], household.routine(twin), now) {
+          any feed in found { feed.twin == twin and feed.at == earlier }
+        }
+      }
+    }
+
     for twin in Twin.all {
       (some(routine), some(due)) = (household.routine(twin), due_times[Int(twin)]) else continue
       first = max(now, due)
@@ -62,6 +168,16 @@ fn feeds_between(
 }
 
 fn supply(bottle: Bottle, journal: Journal, household: Household, now: Minute) -> Supply {
+  claim every feed: PlannedFeed {
+    if journal.bottles.has(bottle)
+        and journal.is_logged_by(now)
+        and now <= feed.at
+        and household.routine(feed.twin)?.ml == feed.ml {
+      result.meets(Need { at: feed.at, twin: feed.twin })
+        == would_do(bottle, feed, household.limits)
+    }
+  }
+
   suits_first = suits(bottle, :first, household)
   suits_second = suits(bottle, :second, household)
   if (suits_first or suits_second)

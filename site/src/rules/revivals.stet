@@ -58,6 +58,24 @@ pub fn check(before: Facts, after: Facts, now: Minute, agreed: [Bottle]) {
     }
   }
 
+  // Nor is it usable once the clock has caught up, as any bottle that's offered or planned is.
+  claim every twin: Twin {
+    every later: Minute {
+      every bottle in after.journal.bottles {
+        if succeeds
+            and now <= later
+            and after.journal.is_logged_by(later)
+            and advice.is_usable(bottle, twin, after.limits, later) {
+          every was in before.journal.bottles {
+            if was.made.id == bottle.made.id and is_spoiled(was, before, now) {
+              is_named(was, agreed)
+            }
+          }
+        }
+      }
+    }
+  }
+
   fresh = after.journal.bottles.filter(it => not it.is_empty() and not after.is_past(it, now))
   bottles = before.journal.bottles.filter(was => {
     fresh.any(it => it.made.id == was.made.id) and before.is_past(was, now)

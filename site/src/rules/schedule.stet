@@ -1,6 +1,7 @@
 // When each twin was last fed, and is next due. Neither is stored, so both follow every correction.
 import locale
-import ./family { Household, Twin }
+import ./bottle { Mark }
+import ./family { Household, Routine, Twin }
 import ./feeds { Feed }
 import ./journal { Journal }
 import ./minutes { Minute, minute_of, moment_of }
@@ -23,11 +24,53 @@ pub fn last_fed(journal: Journal, twin: Twin, now: Minute) -> Feed? {
   recent_feeds(journal, twin, now).last()
 }
 
+// Whether this mark begins a feed that sets the twin's due time, if it's their latest.
+spec fn counts(marks: [Mark], index: Int, twin: Twin, from: Minute) -> Bool {
+  marks[index].step is :started(fed, ml)
+    and fed == twin
+    and from - marks[index].stamp.at <= 360
+    and (ml > 0 or index == marks.size - 1)
+}
+
+spec fn was_fed_at(at: Int, journal: Journal, twin: Twin, from: Minute) -> Bool {
+  any bottle in journal.bottles {
+    any index, mark in bottle.marks {
+      mark.stamp.at == at and counts(bottle.marks, index, twin, from)
+    }
+  }
+}
+
 // This is none without a routine, and while the clock is behind the log.
 pub fn due_at(journal: Journal, household: Household, twin: Twin, now: Minute) -> Int? {
+  spec from = starting_point(journal, now)
+  claim (result is not none) == (household.routine(twin) is not none and journal.is_logged_by(now))
+  claim if result is some(due) and household.routine(twin) is some(Routine { interval, .. }) {
+    (every at: Minute {
+      if was_fed_at(at, journal, twin, from) { at + interval <= due }
+    })
+      and (was_fed_at(due - interval, journal, twin, from)
+        or (due == now and every at: Minute { not was_fed_at(at, journal, twin, from) }))
+  }
+
   routine = try household.routine(twin)
   if now < journal.latest_minute() { return none }
   recent = recent_feeds(journal, twin, now)
+  prove every later in 0..recent.size {
+    every earlier in 0..later { recent[earlier].stamp.at <= recent[later].stamp.at }
+  }
+
+  prove every at: Minute {
+    if was_fed_at(at, journal, twin, from) {
+      any feed in recent {
+        feed.stamp.at == at and (feed.drunk_ml > 0 or feed.ended_at is none)
+      }
+    }
+  }
+
+  prove every feed in recent {
+    if feed.drunk_ml > 0 or feed.ended_at is none { was_fed_at(feed.stamp.at, journal, twin, from) }
+  }
+
   latest = recent.last_where(feed => feed.drunk_ml > 0 or feed.ended_at is none) else return now
   latest.stamp.at + routine.interval
 }

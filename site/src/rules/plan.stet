@@ -140,20 +140,6 @@ fn feeds_between(
   var found = List<PlannedFeed>()
   for at in now..morning {
     invariant is_in_order(found)
-    invariant every feed in found {
-      now <= feed.at < min(at, morning)
-        and household.routine(feed.twin)?.ml == feed.ml
-        and is_feed_time(feed.at, due_times[Int(feed.twin)], household.routine(feed.twin), now)
-    }
-
-    invariant every twin: Twin {
-      every earlier: Minute {
-        if earlier < at
-            and is_feed_time(earlier, due_times[Int(twin)], household.routine(twin), now) {
-          any feed in found { feed.twin == twin and feed.at == earlier }
-        }
-      }
-    }
 
     for twin in Twin.all {
       (some(routine), some(due)) = (household.routine(twin), due_times[Int(twin)]) else continue

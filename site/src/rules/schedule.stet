@@ -55,6 +55,8 @@ pub fn due_at(journal: Journal, household: Household, twin: Twin, now: Minute) -
   routine = try household.routine(twin)
   if now < journal.latest_minute() { return none }
   recent = recent_feeds(journal, twin, now)
+
+  // These are in time order, and are just the feeds that the marks show.
   prove every later in 0..recent.size {
     every earlier in 0..later { recent[earlier].stamp.at <= recent[later].stamp.at }
   }

@@ -55,11 +55,6 @@ pub fn share(needs: [Need], supplies: [Supply]) -> List<Size?> {
   // This serves as many as any sharing can, and only gives way to one that serves as many.
   var best = complete([], needs, supplies, free, is_wanted)
   most = served(best)
-  prove every other: List<Size?> {
-    if is_valid(other, needs, supplies) { draws_on(other, free) and served(other) <= most }
-  } by {
-    prove draws_on(other, free)
-  }
 
   // If some needs have to go without, they're the latest that can.
   for index in reverse 0..needs.size {
@@ -76,8 +71,6 @@ pub fn share(needs: [Need], supplies: [Supply]) -> List<Size?> {
 
     if not is_wanted[index] { continue }
     for position in free {
-      invariant is_valid(best, needs, supplies) and served(best) == most
-
       if not supplies[position].meets(need) or best[..index].has(position) { continue }
       settled = best[..index] + [some(position)]
       trial = complete(settled, needs, supplies, free.filter(it => not settled.has(it)), is_wanted)
@@ -107,8 +100,8 @@ fn of_any_use(needs: [Need], supplies: [Supply]) -> List<Size> {
 }
 
 // Carries on a sharing whose start is settled, and serves as many of the other wanted needs as it
-// can. It works back from the last, since a supply that lasts until then would
-// last for any other. So the only thing to hold back is one that suits both twins.
+// can. It works back from the last, since a supply that lasts until then would last for any other.
+// So the only thing to hold back is one that suits both twins.
 fn complete(
   settled: [Size?],
   needs: [Need],

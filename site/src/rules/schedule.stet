@@ -77,14 +77,11 @@ pub fn due_at(journal: Journal, household: Household, twin: Twin, now: Minute) -
   latest.stamp.at + routine.interval
 }
 
-// The first morning time after this night began, in the device's time zone.
-pub fn morning(journal: Journal, household: Household, now: Minute) -> Minute {
+// The first morning time after this night began. It's none if the browser doesn't know its zone.
+pub fn morning(journal: Journal, household: Household, now: Minute) -> Minute? {
   after = starting_point(journal, now)
-  var day = locale.local_date(moment_of(after)) else panic("the device knows its own zone")
-  loop {
-    moment =
-      locale.moment_at(day, household.morning_time()) else panic("the device knows its own zone")
-    if minute_of(moment) > after { return minute_of(moment) }
-    day = day.plus_days(1) else panic("no clock reads the last day there is")
-  }
+  day = try locale.local_date(moment_of(after))
+  same_day = minute_of(try locale.moment_at(day, household.morning_time()))
+  if same_day > after { return same_day }
+  minute_of(try locale.moment_at(try day.plus_days(1), household.morning_time()))
 }

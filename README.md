@@ -1,6 +1,6 @@
 # Twins Night Handover
 
-A one-thumb log for two parents who split the night with twins. It stays open on a tablet in the kitchen, follows sleep, feeds and each bottle's clocks, and briefs whoever wakes up next. There's no server and no account: everything stays in the browser.
+A one-thumb log for two parents who split the night with twins. It stays open on a tablet in the kitchen, follows sleep, feeds and each bottle's clocks, plans the feeds until morning, and briefs whoever wakes up next. There's no server and no account: everything stays in the browser.
 
     stet run --watch    # serves it at http://127.0.0.1:8080
     stet test           # the page tests need Chromium
@@ -13,6 +13,7 @@ It's written in Stet, whose pages are experimental. It has been tried only in Ch
 Enter four names and your bottle limits, or choose **Try it on an example night**, which saves nothing.
 
 - **Tonight.** Say who has the first shift. Tap each twin as they sleep, wake and are changed. Make, chill, warm, feed from and pour away bottles on the shelf, between nights too. The large button on a twin's card starts the bottle to use first, and then finishes it. If a tap looks meant for the other twin, the page asks.
+- **The plan.** Give a twin a routine in Settings, and their card says when they're due. A line at the top of Tonight and Handover says whether the bottles will last until morning. Tap it to go to the list of feeds, each with its bottle or the amount to make.
 - **Handover.** Read each baby's night, each parent's longest chance to sleep and where the milk went. Leave a note, take over, or end the night. Earlier nights are here too.
 - **Log.** Tap an entry to change its twin, time or amount, or to remove it. The latest tap also has an Undo for a few seconds.
 
@@ -26,12 +27,15 @@ The claims judge those clocks by a separate definition, in site/src/rules/ages.s
 
 | Rule | Proved | Only tested |
 |-|-|-|
-| A bottle past any limit is never suggested. | The suggested bottle has reached no limit by the device's time, or by the time of any entry in the log. It has milk in it, isn't being drunk, wasn't started by the other twin, and isn't marked as of unknown age. A bottle gets that mark if a step of it is stamped later than it was tapped, and neither a later step nor a correction in the Log clears it. One is suggested whenever there's such a bottle and the clock isn't behind the log, and no other such bottle runs out sooner. A bottle is called past a limit exactly when it has reached one by the later of those times, and the time that it's said to have left is exact, if it stays where it is. | That the limits typed in the form are the ones passed in. That the page reads the clock and the saved log again when it wakes and before a feed, and the clock within 15 seconds otherwise. That it notices the clock going back, and marks every bottle then. That each screen shows the answer that it's given. |
-| Undo aside, no change brings back a bottle that's past a limit without a yes. | The check on a change passes exactly when each bottle that it brings back has been agreed to, and otherwise lists just the bottles that it brings back. Once it passes, no other bottle that was past a limit is suggested from that log and those limits, then or later. A bottle counts as agreed to only if the same tap got a yes to the question about it. | That each save puts the log and the limits, as they were and as they'd be, through that check, and saves nothing if it fails. That the question's words name its bottles. |
+| A bottle past any limit is never suggested. | The suggested bottle has reached no limit by the device's time, or by the time of any entry in the log. It has milk in it, isn't being drunk, wasn't started by the other twin, and isn't marked as of unknown age. A bottle gets that mark if a step of it is stamped later than it was tapped, and neither a later step nor a correction in the Log clears it. One is suggested whenever there's such a bottle and the clock isn't behind the log. No other such bottle runs out sooner, unless the first to run out is kept for the other twin. Then it's that one or the first of those that aren't kept, and never an unwarmed bottle in place of a warmed one. A bottle is called past a limit exactly when it has reached one by the later of those times, and the time that it's said to have left is exact, if it stays where it is. | That the limits typed in the form are the ones passed in. That the page reads the clock and the saved log again when it wakes and before a feed, and the clock within 15 seconds otherwise. That it notices the clock going back, and marks every bottle then. That the bottles kept for the other twin are the ones planned for them, and just when one gives way. That each screen shows the answer that it's given. |
+| Undo aside, no change brings back a bottle that's past a limit without a yes. | The check on a change passes exactly when each bottle that it brings back has been agreed to, and otherwise lists just the bottles that it brings back. Once it passes, no other bottle that was past a limit is suggested or planned from that log and those limits, then or later. A bottle counts as agreed to only if the same tap got a yes to the question about it. | That each save puts the log and the limits, as they were and as they'd be, through that check, and saves nothing if it fails. That the question's words name its bottles. |
 | Chilling a bottle again never restarts its clock. | Chilling, taking out, warming, starting, finishing and pouring away each add just that step to just that bottle, and are refused only when they make no sense. None sets a clock back, or brings back a bottle that's past a limit. The fridge pauses one clock and makes no difference to the other three. Finishing a feed, reassigning it and correcting its amount leave all four running as they were. | That each button logs its own step, at the current time. Changing a step's time, removing one and Undo, which may set a clock back. |
 | Drunk, discarded and remaining equal the amount made. | It holds for every bottle, after every step and correction, and for the totals of any list of bottles. Finishing and pouring away move just the amount that they should, and a corrected feed has the amount that was given. No step or correction discards milk from a bottle that wasn't poured away, or leaves any in one that was. | Which bottles count toward a night. Which corrections are accepted. |
 | A night's "drunk" is the twins' totals plus what was drunk outside it. | Those three figures add up to it exactly, for any log and any night. | That Handover shows them, with the line only if some was drunk outside. |
 | Reassigning a feed updates both twins' totals together. | The feed becomes the chosen twin's, even while it's under way. Its whole amount leaves one twin's total and joins the other's, no other night's totals change, and no bottle's milk does. A twin's total is exactly that twin's feeds that started in the night. | That the buttons pass the feed and the twin that were chosen, and show those totals. That no two entries share an id. Finding where nights begin and end, and that corrections keep a feed in its night, or a day feed out of every night. |
+| No bottle is planned twice, or for a minute when it would be past a limit, or for a twin whose sibling has started it. | All three, if each bottle stays where it is. A planned bottle also holds the twin's usual amount, isn't being drunk, and isn't marked as of unknown age. | That the table and the briefing show the plan's bottles. |
+| No other way of sharing the bottles would leave fewer feeds without one. | That, for any log and any routines. | That earlier feeds come first, and then the bottles that run out soonest. Those are compared with trying every way, on small drawn logs. The summary's count and time. |
+| Due times and the plan follow the log, so reassigning a feed updates them with the totals. | A twin is due exactly one interval after the latest feed that counts, or now if there's none. The plan has exactly the feeds that follow from that, in order, up to the morning that it's given. There's one exactly when a twin has a routine, that morning hasn't come and the clock isn't behind the log. | Finding when the night began, the morning and the last feed that a card shows. That the routines typed are the ones passed in. That the screens change together. |
 | A parent's longest chance to sleep is the longest. | Given the times when a parent was busy, the answer overlaps none of them, and no free stretch is longer. | Finding those times. |
 
 These are proved too:
@@ -77,11 +81,11 @@ The page opens without a network once it has been loaded. A test makes a bottle,
 - **A feed gets one bottle or none.** That bottle holds at least the twin's usual amount, and could be suggested for them at that minute if it's left as it is. As many feeds as possible get one. Among such plans, earlier feeds get one before later ones. Among those, each feed in turn gets the bottle that runs out soonest, and in a tie the one logged first.
 - **The briefing** for a twin with a routine names their next feed's planned bottle, or says that it needs making. If that feed is beyond the plan, it gives only the due time.
 - **While the clock is behind the log,** no plan or due time shows.
-- **Morning is by the device's time zone.** When the clocks change, a time that comes twice is taken the first time, and one that's skipped moves forward. Intervals are real minutes.
+- **Morning is by the device's time zone.** When the clocks change, a time that comes twice is taken the first time, and one that's skipped moves forward. Intervals are real minutes. A browser that doesn't know its zone shows no plan.
 
 ## The code
 
-site/src/rules/ has the rules and their claims, with no vars or views. Screens get every verdict on a bottle from advice.stet there. site/src/state.stet holds the saved journal and the time, and notices the clock going back, site/src/device.stet has the clock that tests can turn, site/src/words.stet has the shared wording, and site/src/views/ draws the screens.
+site/src/rules/ has the rules and their claims, with no vars or views. Screens get every verdict on a bottle from advice.stet there. schedule.stet has the due times, and plan.stet the plan, whose bottles sharing.stet hands out. site/src/state.stet holds the saved journal and the time, and notices the clock going back, site/src/device.stet has the clock that tests can turn, site/src/words.stet has the shared wording, and site/src/views/ draws the screens.
 
 It uses Stet's look, icons, tabs, dialogs, toasts and data table. Three parts were left:
 - extra/data_table, for the Log, which is a list of large buttons under day headings and has no columns to sort.

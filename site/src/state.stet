@@ -62,7 +62,12 @@ pub live last_feeds = Twin.all.map(twin => schedule.last_fed(@journal, twin, @no
 pub live due_times = Twin.all.map(twin => schedule.due_at(@journal, @household, twin, @now))
 
 live morning = schedule.morning(@journal, @household, @now)
-pub live plan = if @morning is some(morning) { planning.until(morning, @journal, @household, @now) } else { none }
+
+pub live plan = if @morning is some(morning) {
+  planning.until(morning, @journal, @household, @now)
+} else {
+  none
+}
 
 // The bottle to use first, for each twin in turn.
 pub live suggestions = Twin.all.map(twin => {

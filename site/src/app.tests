@@ -1,7 +1,8 @@
 import json
 import test_tabs { css, open_tab, wait }
 import ./helpers { make_bottles, open_example, open_night, open_set_up }
-import ./rules/family { Twin }
+import ./rules/example
+import ./rules/family { Household, Twin }
 import ./rules/helpers as logging
 import ./rules/journal { Journal }
 import ./rules/minutes { minute_of }
@@ -108,8 +109,10 @@ test "a full month of busy nights loads, takes a tap, and can be read back and c
 
   expect json.encode(saved).size < 500_000
   tab.store(:unsent, "journal", json.encode(saved))
+  tab.store(:unsent, "household", json.encode(Household { ..example.household, morning: 12 * 60 }))
   tab.reload()
   tab.click("Ada: Awake")
+  expect tab.texts(css(".plan-summary")) == ["2 feeds have no bottle, the first at 9:10 AM."]
   expect tab.texts(css(".total")) == ["600 ml", "600 ml"]
   tab.click("Handover")
   expect tab.texts(css(".equation")) == ["1200 drunk + 600 discarded + 0 left = 1800 made"]

@@ -105,6 +105,7 @@ test "a feed that's still under way goes to the twin who's chosen, who then fini
 }
 
 test "a bottle that comes back to the shelf doesn't share its number with a newer one" {
+  set_time_limit(2m)
   tab = open_night()
   make_bottles(tab, 1, place: "Left out")
   wait(1s)

@@ -12,7 +12,7 @@ It's written in Stet, whose pages are experimental. It has been tried only in Ch
 
 Enter four names and your bottle limits, or choose **Try it on an example night**, which saves nothing.
 
-- **Tonight.** Say who has the first shift. Tap each twin as they sleep, wake and are changed. Make, chill, warm, feed from and pour away bottles on the shelf, between nights too. The large button on a twin's card starts the bottle to use first, and then finishes it. If a tap looks meant for the other twin, the page asks.
+- **Tonight.** Say who has the first shift. Tap each twin as they sleep, wake and are changed. Make, chill, warm, split, feed from and pour away bottles on the shelf, between nights too. The large button on a twin's card starts the bottle to use first, and then finishes it. If a tap looks meant for the other twin, the page asks.
 - **The plan.** Give a twin a routine in Settings, and their card says when they're due. A line at the top of Tonight and Handover says whether the bottles will last until morning. Tap it to go to the list of feeds, each with its bottle or the amount to make.
 - **Handover.** Read each baby's night, each parent's longest chance to sleep and where the milk went. Leave a note, take over, or end the night. Earlier nights are here too.
 - **Log.** Tap an entry to change its twin, time or amount, or to remove it. The latest tap also has an Undo for a few seconds.
@@ -70,7 +70,16 @@ The page opens without a network once it has been loaded. A test makes a bottle,
 - **Times are whole minutes, and amounts are milliliters.** A limit is passed from the minute that its clock reaches it.
 - **If the device's clock is behind the log,** the page says so, and suggests no bottle and calls none good until that's put right or the clock catches up. The real time could be any amount later than the latest entry. A bottle that had reached a limit by that entry is shown as past it, even if it's the entry that's wrong. In the Log, one tap moves such an entry to now, and saving that asks about any bottle that it brings back.
 - **If the device's clock goes back,** every bottle logged by then is of unknown age for good, and so is one that's handled while the clock is behind the log. Those aren't suggested or called good again, even if the clock is set right, since the page can't tell that from time passing. A parent can't vouch for one. Bottles made afterward are judged as usual. A slip into the minute before is waited out, and summer time doesn't count. A clock that's put back while the page is closed or dark, to no earlier than the page last saw, can't be noticed.
-- **The last 30 nights are kept,** along with any bottle that still has milk in it.
+- **The last 30 nights are kept,** along with any bottle that still has milk in it. Bottles that were split from one making are kept until they can all be forgotten.
+
+## The rules of a split
+
+- **A bottle can be split** if it holds at least 20 ml and no twin has started it, between nights too, and even if it's past a limit. The amount starts at half, rounded down to a multiple of 10 ml, moves in tens, and leaves at least 10 ml in each bottle. It starts over if another tab changes what's in the bottle.
+- **The new bottle** gets the number that a newly made one would, and in a tie counts as logged at the split. No other bottle changes, and nor does a twin's total or due time.
+- **It's the same milk, so it has the same four clocks.** It's in the fridge, out or warmed as the first bottle is, and past a limit or of unknown age if that one is. Correcting the time of the making, or of a step before the split, corrects both. Later steps are each bottle's own.
+- **The milk is counted once.** On the shelf and in a night's table, each bottle counts as made with its share. A night in which the milk was handled before the split counts both bottles, so its sum stays as it was. The Log and Make bottles go by the amount that was really made.
+- **The Log has one entry for it.** Its time stays in order on both bottles, and its amount can't be corrected. While it stands, the making can't be removed.
+- **It can be removed** while neither bottle has a later step. The milk goes back, and the new bottle goes. If that one was of unknown age, the first is from then on.
 
 ## The rules of the plan
 

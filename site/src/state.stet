@@ -217,7 +217,7 @@ pub fn record(event: Event) {
 
 pub fn move_bottle(bottle: Bottle, move: Move) {
   change(words.move(@household, bottle.number, move), (current, minute) => {
-    current.move_bottle(bottle.made.id, move, minute)
+    current.move_bottle(bottle.id(), move, minute)
   })
 }
 
@@ -264,7 +264,7 @@ fn say_nothing_was_logged() {
 fn announce_new_numbers(before: Journal, after: Journal) {
   for bottle in after.bottles {
     if not bottle.is_empty()
-        and before.bottle(bottle.made.id) is some(was)
+        and before.bottle(bottle.id()) is some(was)
         and was.number != bottle.number {
       text = "The older bottle {was.number} is now bottle {bottle.number}. Change its label."
       toasts.show(text, kind: :warning, duration: 0s)

@@ -65,6 +65,9 @@ pub fn Bottle.new(made: Stamp, number: Int, ml: Ml) -> Bottle {
   Bottle { made, number, made_ml: ml, discarded_ml: 0, remaining_ml: ml, marks: [] }
 }
 
+// The id of the entry that put the bottle on the shelf.
+pub fn Bottle.id(self) -> Int { @made.id }
+
 pub fn Mark.drunk_ml(self) -> Int {
   if @step is :started(_, ml) { ml } else { 0 }
 }

@@ -176,7 +176,7 @@ pub fn remove(edit journal: Journal, id: Int) {
 
   if not can_remove(journal, id) { fail NoSuchEntry {} }
   journal.taps.retain(tap => tap.stamp.id != id)
-  journal.bottles.retain(bottle => bottle.made.id != id)
+  journal.bottles.retain(bottle => bottle.id() != id)
   if feeds.find_mark(journal, id) is some(place) {
     journal.bottles[place.bottle].take_back()
     keep_number_apart(edit journal, place.bottle)
@@ -194,7 +194,7 @@ fn keep_number_apart(edit journal: Journal, position: Size) {
 
   refilled = journal.bottles[position]
   is_taken = journal.bottles.any(other => {
-    other.made.id != refilled.made.id and other.number == refilled.number and not other.is_empty()
+    other.id() != refilled.id() and other.number == refilled.number and not other.is_empty()
   })
 
   if is_taken and not refilled.is_empty() {

@@ -64,7 +64,7 @@ pub fn night_until(now: Minute) -> Journal {
     match line {
       :tap(event) => journal.record(event, began_at + minutes)
       :bottle(number, move) =>
-        journal.move_bottle(journal.bottles[number - 1].made.id, move, began_at + minutes)
+        journal.move_bottle(journal.bottles[number - 1].id(), move, began_at + minutes)
     }
   }
 

@@ -39,7 +39,7 @@ pub fn of_bottle(bottle: Bottle) -> List<Feed> {
       twin,
       drunk_ml,
       ended_at: bottle.marks.get(index + 1)?.stamp.at,
-      bottle_id: bottle.made.id,
+      bottle_id: bottle.id(),
       bottle_number: bottle.number,
     })
   }

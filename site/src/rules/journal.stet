@@ -141,7 +141,7 @@ spec fn shows_move(before: Bottle, after: Bottle, move: Move, stamp: Stamp) -> B
 
 pub fn Journal.move_bottle(edit self, id: Int, move: Move, now: Minute) {
   spec before = old @bottles
-  spec found = before.find_where(bottle => bottle.made.id == id)
+  spec found = before.find_where(bottle => bottle.id() == id)
   spec at = max(now, (old self).latest_minute())
   claim succeeds == (found is some(index) and allows(before[index], move))
   claim identical(@taps, old @taps) and @bottles.size == before.size
@@ -176,7 +176,7 @@ pub fn Journal.move_bottle(edit self, id: Int, move: Move, now: Minute) {
     }
   }
 
-  position = @bottles.find_where(bottle => bottle.made.id == id) else fail NoSuchEntry {}
+  position = @bottles.find_where(bottle => bottle.id() == id) else fail NoSuchEntry {}
   stamp = @next_stamp(now)
   edit moved = @bottles[position]
   match move {
@@ -194,5 +194,5 @@ pub fn Journal.move_bottle(edit self, id: Int, move: Move, now: Minute) {
 pub fn Journal.tap(self, id: Int) -> Tap? { @taps.first_where(tap => tap.stamp.id == id) }
 
 pub fn Journal.bottle(self, id: Int) -> Bottle? {
-  @bottles.first_where(bottle => bottle.made.id == id)
+  @bottles.first_where(bottle => bottle.id() == id)
 }

@@ -19,12 +19,12 @@ spec fn is_spoiled(bottle: Bottle, facts: Facts, now: Minute) -> Bool {
 
 spec fn comes_back(was: Bottle, before: Facts, after: Facts, now: Minute) -> Bool {
   is_spoiled(was, before, now) and any bottle in after.journal.bottles {
-    bottle.made.id == was.made.id and bottle.remaining_ml > 0 and not is_spoiled(bottle, after, now)
+    bottle.id() == was.id() and bottle.remaining_ml > 0 and not is_spoiled(bottle, after, now)
   }
 }
 
 spec fn is_named(bottle: Bottle, agreed: [Bottle]) -> Bool {
-  any named in agreed { named.made.id == bottle.made.id }
+  any named in agreed { named.id() == bottle.id() }
 }
 
 fn Facts.is_past(self, bottle: Bottle, now: Minute) -> Bool {
@@ -50,7 +50,7 @@ pub fn check(before: Facts, after: Facts, now: Minute, agreed: [Bottle]) {
           and now <= later
           and advice.suggestion(after.journal, twin, after.limits, later) is some(first) {
         every was in before.journal.bottles {
-          if was.made.id == first.bottle.made.id and is_spoiled(was, before, now) {
+          if was.id() == first.bottle.id() and is_spoiled(was, before, now) {
             is_named(was, agreed)
           }
         }
@@ -67,9 +67,7 @@ pub fn check(before: Facts, after: Facts, now: Minute, agreed: [Bottle]) {
             and after.journal.is_logged_by(later)
             and advice.is_usable(bottle, twin, after.limits, later) {
           every was in before.journal.bottles {
-            if was.made.id == bottle.made.id and is_spoiled(was, before, now) {
-              is_named(was, agreed)
-            }
+            if was.id() == bottle.id() and is_spoiled(was, before, now) { is_named(was, agreed) }
           }
         }
       }
@@ -78,10 +76,8 @@ pub fn check(before: Facts, after: Facts, now: Minute, agreed: [Bottle]) {
 
   fresh = after.journal.bottles.filter(it => not it.is_empty() and not after.is_past(it, now))
   bottles = before.journal.bottles.filter(was => {
-    fresh.any(it => it.made.id == was.made.id) and before.is_past(was, now)
+    fresh.any(it => it.id() == was.id()) and before.is_past(was, now)
   })
 
-  if not bottles.all(was => agreed.any(it => it.made.id == was.made.id)) {
-    fail NeedsYes { bottles }
-  }
+  if not bottles.all(was => agreed.any(it => it.id() == was.id())) { fail NeedsYes { bottles } }
 }

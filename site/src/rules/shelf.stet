@@ -57,7 +57,7 @@ pub spec fn are_told_apart(bottles: [Bottle]) -> Bool {
 
 pub spec fn is_told_apart(one: Bottle, bottles: [Bottle]) -> Bool {
   every other in bottles {
-    one.made.id == other.made.id
+    one.id() == other.id()
       or one.remaining_ml == 0
       or other.remaining_ml == 0
       or one.number != other.number

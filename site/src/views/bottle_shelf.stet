@@ -17,11 +17,11 @@ pub view BottleShelf() {
       <p class="none">"There are no bottles. Log each one as you make it, and its clocks start."</p>
     }
     <ul>
-      for bottle in state.on_shelf key bottle.made.id {
+      for bottle in state.on_shelf key bottle.id() {
         <BottleCard
           bottle={bottle}
           first_for={Twin.all.filter(
-            twin => state.suggestions[Int(twin)]?.bottle.made == bottle.made
+            twin => state.suggestions[Int(twin)]?.bottle.id() == bottle.id()
           )}
         />
       }

@@ -109,7 +109,7 @@ pub view Chances(night: Night) {
 }
 
 pub view Warnings() {
-  for bottle in state.on_shelf key bottle.made.id {
+  for bottle in state.on_shelf key bottle.id() {
     if state.verdict(bottle) == :past {
       <p class="panel note past">
         <Icon name={icons.triangle_alert}/>

@@ -17,7 +17,7 @@ pub action start_feed(drawn: Bottle, twin: Twin) {
 
   // The screen may be out of date. If the bottle has gone since, the move is refused below.
   state.refresh()
-  bottle = state.journal.bottle(drawn.made.id) else drawn
+  bottle = state.journal.bottle(drawn.id()) else drawn
   verdict = state.verdict(bottle)
   if verdict is not :good_for(_) {
     is_sure = await dialog.confirm(
@@ -70,7 +70,7 @@ view FinishForm(bottle: Bottle, twin: Twin, on.done) {
   live left = bottle.remaining_ml - @drunk
 
   fn finish(pours_rest: Bool) {
-    (id, drunk_ml) = (bottle.made.id, Ml(@drunk))
+    (id, drunk_ml) = (bottle.id(), Ml(@drunk))
     state.change("{state.household.twin(twin)} drank {drunk_ml} ml", (journal, now) => {
       journal.move_bottle(id, :finish(drunk_ml), now)
       if pours_rest { journal.move_bottle(id, :pour_away, now) }

@@ -19,8 +19,7 @@ fn amount_column(field: Str, label: Str) -> data_table.Column {
 }
 
 pub view MilkTable(bottles: List<Bottle>) {
-  live rows =
-    bottles.map(it => row(it.made.id, "{it.number}", [it])) + [row(total_id, "All", bottles)]
+  live rows = bottles.map(it => row(it.id(), "{it.number}", [it])) + [row(total_id, "All", bottles)]
   live columns = [
     data_table.column("bottle", "Bottle", sortable: false),
     amount_column("made", "Made"),

@@ -96,6 +96,7 @@ pub fn entry(household: Household, logged: Entry) -> Text {
     :moved(number, :finish(ml)) if logged.twin() is some(twin) =>
       "{household.twin(twin)} drank {ml} ml from bottle {number}"
     :moved(number, done) => move(household, number, done)
+    :split(ml, from, into) => "Split {ml} ml from bottle {from} into bottle {into}"
   }
 }
 

@@ -3,10 +3,19 @@
 import ./bottle { Bottle, Mark }
 import ./clocks { Limit, Limits }
 
-// Whether the latest step that had been taken by this minute put the bottle in the fridge.
-pub spec fn was_in_fridge(marks: [Mark], minute: Int) -> Bool {
+// Whether these steps leave the bottle in the fridge. A split doesn't move it.
+pub spec fn ends_in_fridge(marks: [Mark]) -> Bool {
   last = marks.last() else return false
-  if every mark in marks { mark.stamp.at <= minute } { return last.step == :chilled }
+  if last.step is :split(_) {
+    ends_in_fridge(marks[..marks.size - 1])
+  } else {
+    last.step == :chilled
+  }
+}
+
+// Whether the steps that had been taken by this minute left the bottle in the fridge.
+pub spec fn was_in_fridge(marks: [Mark], minute: Int) -> Bool {
+  if every mark in marks { mark.stamp.at <= minute } { return ends_in_fridge(marks) }
   was_in_fridge(marks[..marks.size - 1], minute)
 }
 

@@ -9,6 +9,9 @@ part proofs/bottle
 
 pub const max_ml = 360
 
+// A split leaves at least this much in each bottle.
+pub const least_share_ml = 10
+
 pub type Ml = Int where 0 <= it <= max_ml
 
 pub type Step =
@@ -19,24 +22,32 @@ pub type Step =
   | started(twin: Twin, drunk_ml: Ml)
   | finished
   | poured_away
+  // So much was poured into a new bottle. Both bottles have this step, and all those before it.
+  | split(ml: Ml)
 
 pub data Mark { stamp: Stamp, step: Step }
 
-pub type Refusal = empty | being_fed | not_being_fed | no_change | too_much
+pub type Refusal = empty | being_fed | not_being_fed | no_change | too_much | too_little | started
 
 pub type Bottle {
+  // When its milk was made, even if that was in another bottle.
   pub readonly made: Stamp,
   // What the parents call it. A number is used again once its bottle is long gone.
   pub readonly number: Int,
+  // Its share of the milk that was made, which is all of it unless there's been a split.
   pub readonly made_ml: Ml,
   pub readonly discarded_ml: Ml,
   pub readonly remaining_ml: Ml,
   pub readonly marks: List<Mark>,
   // Once the device's clock has gone back, the bottle may be any amount older than its marks say.
   pub readonly is_age_known: Bool = true,
+  // The split that filled it, if it wasn't made by itself.
+  pub readonly split_id: Int? = none,
 }
   claim @marks.sum(mark => mark.drunk_ml()) + @discarded_ml + @remaining_ml == @made_ml
-  claim every method { @made_ml == old @made_ml and @made.id == old @made.id }
+  claim every method { @made.id == old @made.id and @split_id == old @split_id }
+  claim every method except [split, take_back] { @made_ml == old @made_ml }
+  claim every method { @ml_before_splits() == old @ml_before_splits() }
   claim every method { old @is_age_known or not @is_age_known }
   // This isn't claimed of every value, so that a log in which it's untrue can still be loaded.
   claim every method {
@@ -66,16 +77,21 @@ pub fn Bottle.new(made: Stamp, number: Int, ml: Ml) -> Bottle {
 }
 
 // The id of the entry that put the bottle on the shelf.
-pub fn Bottle.id(self) -> Int { @made.id }
+pub fn Bottle.id(self) -> Int { @split_id else @made.id }
 
 pub fn Mark.drunk_ml(self) -> Int {
   if @step is :started(_, ml) { ml } else { 0 }
+}
+
+fn Mark.split_ml(self) -> Int {
+  if @step is :split(ml) { ml } else { 0 }
 }
 
 table handling(step: Step) -> Handling {
   :chilled       => :chill
   :warmed        => :warm
   :started(_, _) => :start
+  :split(_)      => :split
   else           => :other
 }
 
@@ -84,6 +100,9 @@ pub fn Bottle.drunk_ml(self) -> Int {
 
   @marks.sum(mark => mark.drunk_ml())
 }
+
+// For a bottle that was made by itself, this is the amount that was made.
+pub fn Bottle.ml_before_splits(self) -> Int { @made_ml + @marks.sum(mark => mark.split_ml()) }
 
 pub fn Bottle.is_empty(self) -> Bool { @remaining_ml == 0 }
 
@@ -95,6 +114,12 @@ pub fn Bottle.was_warmed(self) -> Bool { @marks.any(mark => mark.step == :warmed
 
 pub fn Bottle.was_started_by(self, twin: Twin) -> Bool {
   @marks.any(mark => mark.step is :started(fed, _) and fed == twin)
+}
+
+fn Bottle.was_started(self) -> Bool { @marks.any(mark => mark.step is :started(_, _)) }
+
+pub fn Bottle.can_be_split(self) -> Bool {
+  @remaining_ml >= 2 * least_share_ml and not @was_started()
 }
 
 spec fn replayed(made_at: Minute, marks: [Mark]) -> Clocks {
@@ -196,6 +221,17 @@ pub fn Bottle.pour_away(edit self, stamp: Stamp) {
   @marks.push(Mark { stamp, step: :poured_away })
 }
 
+// Pours some milk into a new bottle. That takes a copy of every step, so no clock starts afresh.
+pub fn Bottle.split(edit self, ml: Ml, number: Int, stamp: Stamp) -> Bottle {
+  if @was_started() { fail Refusal.started }
+  if ml < least_share_ml { fail Refusal.too_little }
+  if ml > @remaining_ml - least_share_ml { fail Refusal.too_much }
+  @made_ml -= ml
+  @remaining_ml -= ml
+  @marks.push(Mark { stamp, step: :split(ml) })
+  Bottle { ..self, number, made_ml: ml, remaining_ml: ml, split_id: stamp.id }
+}
+
 // Gives the feed at this position to a twin, and leaves the amounts and the clocks as they were.
 pub fn Bottle.reassign(edit self, index: Size, to: Twin) {
   require index < @marks.size
@@ -236,10 +272,11 @@ pub fn Bottle.correct_time(edit self, id: Int, at: Minute) {
 
 // Removes the latest mark, as one that never happened, and puts back any milk that it took.
 pub fn Bottle.take_back(edit self) {
-  claim @made_ml == old @made_ml
+  claim @made_ml == old @made_ml + if old @last_step() is some(:split(ml)) { ml } else { 0 }
 
   last = @marks.pop() else return
-  @remaining_ml += last.drunk_ml() + @discarded_ml
+  @made_ml += last.split_ml()
+  @remaining_ml += last.drunk_ml() + last.split_ml() + @discarded_ml
   @discarded_ml = 0
   if @last_step() is some(:started(twin, drunk_ml)) {
     @marks[@marks.size - 1].step = :started(twin, 0)

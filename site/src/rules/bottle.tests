@@ -49,3 +49,31 @@ test "saved amounts that don't add up aren't loaded" {
   expect json.try_decode<Bottle>(saved) is not none
   expect json.try_decode<Bottle>(saved.replace(`"remaining_ml":120`, `"remaining_ml":90`)) is none
 }
+
+test "a split leaves at least 10 ml in each bottle, and is refused once a twin has started it" {
+  var bottle = Bottle(at(0), 1, 90)
+  expect bottle.split(9, 2, at(1)) fails :too_little
+  expect bottle.split(81, 2, at(1)) fails :too_much
+  second = bottle.split(80, 2, at(1))
+  expect (amounts(bottle), amounts(second)) == ((0, 0, 10), (0, 0, 80))
+  expect not bottle.can_be_split() and second.can_be_split()
+
+  var sipped = second
+  sipped.start(:first, at(2))
+  sipped.finish(0, at(3))
+  expect not sipped.can_be_split()
+  expect sipped.split(40, 3, at(4)) fails :started
+}
+
+test "both halves keep all the clocks, and stay in the fridge or out of it" {
+  is_chilled = each(false, true)
+  var bottle = Bottle(at(0), 1, 240)
+  bottle.warm(at(20))
+  if is_chilled { bottle.set_chilled(true, at(30)) }
+  second = bottle.split(90, 2, at(40))
+  for half in [bottle, second] {
+    expect Limit.all.map(limit => half.clocks().elapsed(limit, 50) else -1)
+      == [50, if is_chilled { 30 } else { 50 }, 30, -1]
+    expect not half.is_past(starting_limits, 79) and half.is_past(starting_limits, 80)
+  }
+}

@@ -35,8 +35,9 @@ pub fn Limits.allowance(self, limit: Limit) -> Allowance {
   }
 }
 
-// What handling a bottle means to its clocks. Everything but chilling leaves it out of the fridge.
-pub type Handling = chill | warm | start | other
+// What handling a bottle means to its clocks. Splitting leaves it where it was, and everything else
+// but chilling leaves it out of the fridge.
+pub type Handling = chill | warm | start | split | other
 
 pub type Clocks {
   made_at: Minute,
@@ -74,7 +75,7 @@ pub fn Clocks.after(self, handling: Handling, at: Minute) -> Clocks {
     made_at: @made_at,
     handled_at: max(at, @handled_at),
     minutes_out: @time_out(at),
-    is_chilled: handling == :chill,
+    is_chilled: handling == :chill or (handling == :split and @is_chilled),
     warmed_at: if handling == :warm and @warmed_at is none { at } else { @warmed_at },
     started_at: if handling == :start and @started_at is none { at } else { @started_at },
   }

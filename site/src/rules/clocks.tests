@@ -29,7 +29,7 @@ test "the clocks agree with counting minute by minute" (minutes: List<Handling?>
   for now, handling in minutes {
     if handling is some(done) {
       clocks = clocks.after(done, now)
-      is_in_fridge = done == :chill
+      if done != :split { is_in_fridge = done == :chill }
       if done == :warm { warm = warm else 0 }
       if done == :start { started = started else 0 }
     }

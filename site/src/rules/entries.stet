@@ -5,7 +5,11 @@ import ./feeds { Feed }
 import ./journal { Event, Journal, Move }
 import ./minutes { Stamp }
 
-pub type Deed = tapped(Event) | made(number: Int, ml: Ml) | moved(number: Int, move: Move)
+pub type Deed =
+  | tapped(Event)
+  | made(number: Int, ml: Ml)
+  | moved(number: Int, move: Move)
+  | split(ml: Ml, from: Int, into: Int)
 
 pub data Entry {
   key stamp: Stamp,
@@ -20,16 +24,20 @@ pub fn Entry.twin(self) -> Twin? {
 
 pub fn newest_first(journal: Journal) -> List<Entry> {
   taps = journal.taps.map(tap => Entry { stamp: tap.stamp, deed: :tapped(tap.event) })
-  steps = journal.bottles.flat_map(bottle => of_bottle(bottle))
+  steps = journal.bottles.flat_map(bottle => of_bottle(journal, bottle))
   (taps + steps).sorted_by(entry => entry.stamp).reversed()
 }
 
-fn of_bottle(bottle: Bottle) -> List<Entry> {
+// What was done up to a split is listed once, for the bottle that the milk was in then.
+fn of_bottle(journal: Journal, bottle: Bottle) -> List<Entry> {
   its_feeds = feeds.of_bottle(bottle)
-  var found: List<Entry> = [
-    Entry { stamp: bottle.made, deed: :made(bottle.number, bottle.made_ml) },
-  ]
+  var found = List<Entry>()
+  if bottle.split_id is none {
+    found.push(Entry { stamp: bottle.made, deed: :made(bottle.number, bottle.ml_before_splits()) })
+  }
+
   for mark in bottle.marks {
+    if bottle.split_id is some(id) and mark.stamp.id <= id { continue }
     latest_feed = its_feeds.last_where(feed => feed.stamp.id <= mark.stamp.id)
     move: Move = match mark.step {
       :chilled => :chill
@@ -38,6 +46,11 @@ fn of_bottle(bottle: Bottle) -> List<Entry> {
       :started(twin, _) => :start(twin)
       :finished => :finish(latest_feed?.drunk_ml else 0)
       :poured_away => :pour_away
+      :split(ml) => {
+        into = journal.bottle(mark.stamp.id) else panic("a split's bottles are kept together")
+        found.push(Entry { stamp: mark.stamp, deed: :split(ml, bottle.number, into.number) })
+        continue
+      }
     }
 
     feed = if move is :start(_) | :finish(_) { latest_feed } else { none }

@@ -106,8 +106,8 @@ spec fn allows(bottle: Bottle, move: Move) -> Bool {
   last = bottle.marks.last()?.step
   is_idle = bottle.remaining_ml > 0 and last is not some(:started(_, _))
   match move {
-    :chill => is_idle and last is not some(:chilled)
-    :take_out => is_idle and last is some(:chilled)
+    :chill => is_idle and not ages.ends_in_fridge(bottle.marks)
+    :take_out => is_idle and ages.ends_in_fridge(bottle.marks)
     :warm | :start(_) | :pour_away => is_idle
     :finish(drunk_ml) => last is some(:started(_, 0)) and drunk_ml <= bottle.remaining_ml
   }
@@ -189,6 +189,20 @@ pub fn Journal.move_bottle(edit self, id: Int, move: Move, now: Minute) {
   }
 
   if stamp.at > now { moved.doubt_age() }
+}
+
+pub fn Journal.split_bottle(edit self, id: Int, ml: Ml, now: Minute) {
+  position = @bottles.find_where(bottle => bottle.id() == id) else fail NoSuchEntry {}
+  number = shelf.free_number(@bottles, now)
+  stamp = @next_stamp(now)
+  edit first = @bottles[position]
+  var second = first.split(ml, number, stamp)
+  if stamp.at > now {
+    first.doubt_age()
+    second.doubt_age()
+  }
+
+  @bottles.push(second)
 }
 
 pub fn Journal.tap(self, id: Int) -> Tap? { @taps.first_where(tap => tap.stamp.id == id) }

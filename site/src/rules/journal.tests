@@ -19,3 +19,22 @@ test "a bottle that has gone can't be moved" {
   var journal = Journal {}
   expect journal.move_bottle(7, :warm, 0) fails NoSuchEntry {}
 }
+
+test "a split's new bottle gets the number that a made one would, and is logged last" {
+  (now, number) = each((719, 4), (720, 1))
+  var journal = Journal {}
+  for _ in 0..3 { _ = journal.make_bottle(240, 0, true) }
+  journal.move_bottle(journal.bottles[0].id(), :pour_away, 0)
+  journal.split_bottle(journal.bottles[1].id(), 90, now)
+  expect journal.bottles.map(it => (it.number, Int(it.remaining_ml)))
+    == [(1, 0), (2, 150), (3, 240), (number, 90)]
+}
+
+test "both halves are of unknown age if the milk was, or if the clock is behind the log" {
+  (is_doubted, now, is_known) = each((false, 100, true), (true, 100, false), (false, 99, false))
+  var journal = Journal {}
+  _ = journal.make_bottle(240, 100, true)
+  if is_doubted { journal.doubt_ages() }
+  journal.split_bottle(1, 120, now)
+  expect journal.bottles.map(it => it.is_age_known) == [is_known, is_known]
+}

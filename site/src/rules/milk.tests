@@ -23,3 +23,17 @@ test "a night's milk is what was made or handled in it, and the shelf too while 
   nights.begin(edit journal, :first, 60)
   expect numbers(journal) == [[2, 4], [1, 2]]
 }
+
+test "milk that's split is counted once, and an earlier night's sum stays as it was" {
+  var journal = Journal {}
+  nights.begin(edit journal, :first, 0)
+  _ = journal.make_bottle(240, 10, true)
+  nights.end(edit journal, 20)
+  nights.begin(edit journal, :first, 30)
+  journal.split_bottle(journal.bottles[0].id(), 90, 40)
+  expect numbers(journal) == [[1, 2], [1, 2]]
+  for night in nights.all(journal) {
+    expect account(bottles_of(journal, night))
+      == Account { made: 240, drunk: 0, discarded: 0, remaining: 240 }
+  }
+}

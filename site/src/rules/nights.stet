@@ -85,6 +85,10 @@ fn forget_old_nights(edit journal: Journal) {
 
   oldest = nights[nights.size - nights_kept].began
   journal.taps.retain(tap => tap.stamp >= oldest)
-  journal.bottles.retain(bottle => not bottle.is_empty() or bottle.clocks().handled_at >= oldest.at)
   journal.settled.retain(id => id >= oldest.id)
+
+  // A split is an entry of both its bottles, so those of one making are forgotten together.
+  in_use = journal.bottles.filter(it => not it.is_empty() or it.clocks().handled_at >= oldest.at)
+  makings = in_use.map(bottle => bottle.made.id)
+  journal.bottles.retain(bottle => makings.has(bottle.made.id))
 }

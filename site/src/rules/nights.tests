@@ -58,3 +58,20 @@ test "the oldest night that's kept still has its feeds and its answers" {
   expect all(journal).map(night => feeds.total_ml(journal, :second, night)) == List.filled(30, 90)
   expect journal.settled == feeds.all(journal).map(feed => feed.stamp.id)
 }
+
+test "the two halves of a bottle are forgotten together, once both are empty" {
+  emptied_first = each(0, 1)
+  var journal = Journal {}
+  _ = journal.make_bottle(240, 0, true)
+  journal.split_bottle(1, 90, 0)
+  journal.move_bottle(journal.bottles[emptied_first].id(), :pour_away, 0)
+  for day in 1..=70 {
+    begin(edit journal, :first, day * 1440)
+    expect journal.bottles.size == if day < 65 { 2 } else { 0 }
+    if day == 35 {
+      journal.move_bottle(journal.bottles[1 - emptied_first].id(), :pour_away, day * 1440)
+    }
+
+    end(edit journal, day * 1440 + 600)
+  }
+}

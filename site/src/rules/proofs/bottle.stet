@@ -15,7 +15,7 @@ proof fn stays_put(marks: [Mark], made_at: Minute, from: Minute, to: Minute) {
   decreases to
   claim ages.minutes_out(marks, made_at, to)
     == ages.minutes_out(marks, made_at, from)
-      + if marks.last()?.step == some(Step.chilled) { 0 } else { to - from }
+      + if ages.ends_in_fridge(marks) { 0 } else { to - from }
 
   if from < to { stays_put(marks, made_at, from, to - 1) }
 }

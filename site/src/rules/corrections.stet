@@ -1,6 +1,6 @@
 // Putting the log right afterward: the wrong twin, the wrong time, the wrong amount, or a stray
 // tap.
-import ./bottle { Mark, Ml }
+import ./bottle { Bottle, Mark, Ml }
 import ./family { Twin }
 import ./feeds
 import ./journal { Event, Journal, NoSuchEntry, Tap }
@@ -118,16 +118,21 @@ pub fn time_range(journal: Journal, id: Int, now: Minute) -> Span? {
     return spans.between(max(range.from, feed_ends.max() else 0), range.to)
   }
 
-  if journal.bottle(id) is some(bottle) {
+  if journal.bottle(id) is some(bottle) and bottle.split_id is none {
     return spans.between(0, bottle.marks.first()?.stamp.at else max(now, bottle.made.at))
   }
 
   place = try feeds.find_mark(journal, id)
-  bottle = journal.bottles[place.bottle]
-  mark = bottle.marks[place.mark]
-  var fences = [bottle.made] + bottle.marks.map(other => other.stamp)
+  mark = journal.bottles[place.bottle].marks[place.mark]
+  var fences =
+    bottles_with_step(journal, id).flat_map(it => [it.made] + it.marks.map(other => other.stamp))
   if mark.step is :started(_, _) { fences.append(stamps_where(journal, is_edge)) }
   between_neighbors(mark.stamp, fences, now)
+}
+
+// There's more than one for a split, and for a step that came before one.
+fn bottles_with_step(journal: Journal, id: Int) -> List<Bottle> {
+  journal.bottles.filter(bottle => bottle.marks.any(mark => mark.stamp.id == id))
 }
 
 // The entries that a tap can't be moved past.
@@ -167,8 +172,12 @@ pub fn can_remove(journal: Journal, id: Int) -> Bool {
     return journal.taps.last() == tap and feeds.all(journal).all(it => it.stamp < tap.stamp)
   }
 
-  if journal.bottle(id) is some(bottle) { return feeds.of_bottle(bottle).is_empty() }
-  journal.bottles.any(bottle => bottle.marks.last()?.stamp.id == id)
+  if journal.bottle(id) is some(bottle) and bottle.split_id is none {
+    return bottle.marks.all(mark => mark.step is not :started(_, _) | :split(_))
+  }
+
+  bottles = bottles_with_step(journal, id)
+  not bottles.is_empty() and bottles.all(bottle => bottle.marks.last()?.stamp.id == id)
 }
 
 pub fn remove(edit journal: Journal, id: Int) {
@@ -176,9 +185,13 @@ pub fn remove(edit journal: Journal, id: Int) {
 
   if not can_remove(journal, id) { fail NoSuchEntry {} }
   journal.taps.retain(tap => tap.stamp.id != id)
+
+  // A split is both a bottle and a step of the one that its milk goes back to.
+  is_age_doubted = journal.bottle(id) is some(removed) and not removed.is_age_known
   journal.bottles.retain(bottle => bottle.id() != id)
   if feeds.find_mark(journal, id) is some(place) {
     journal.bottles[place.bottle].take_back()
+    if is_age_doubted { journal.bottles[place.bottle].doubt_age() }
     keep_number_apart(edit journal, place.bottle)
   }
 }

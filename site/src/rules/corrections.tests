@@ -91,6 +91,7 @@ type Act =
   | care(Twin, Care)
   | make(Pick, Bool)
   | move(Pick, Move)
+  | split(Pick, Pick)
   | feed_now(Pick, Twin)
   | retime(Pick, Pick)
   | amount(Pick, Ml)
@@ -99,7 +100,7 @@ type Act =
 
 fn perform(edit journal: Journal, act: Act, now: Minute) {
   is_night = nights.running(journal) is not none
-  ids = journal.bottles.map(it => it.made.id)
+  ids = journal.bottles.map(it => it.id())
   recent = journal.next_id - 1
   match act {
     :wait => {}
@@ -108,6 +109,7 @@ fn perform(edit journal: Journal, act: Act, now: Minute) {
     :care(twin, care) => if is_night { journal.record(:cared(twin, care), now) }
     :make(ago, is_chilled) => _ = journal.make_bottle(150, now - ago, is_chilled)
     :move(pick, move) => journal.move_bottle(ids.get(pick % 3) else return, move, now)
+    :split(pick, tens) => journal.split_bottle(ids.get(pick % 3) else return, tens * 10, now)
     :feed_now(pick, twin) => _ = feed(edit journal, twin, pick * 10, now - 10)
     :retime(pick, shift) => set_time(edit journal, recent - pick, now + 20 - shift * 10, now)
     :amount(pick, ml) => set_amount(edit journal, recent - pick, ml)

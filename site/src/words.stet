@@ -110,7 +110,7 @@ pub fn contents(household: Household, bottle: Bottle) -> Text {
   }
 
   drinker = feeds.of_bottle(bottle).last().map(feed => household.twin(feed.twin))
-  place = match bottle.last_step() {
+  place = match bottle.marks.last_where(mark => mark.step is not :split(_))?.step {
     some(:started(twin, _)) => return "{amount}, {household.twin(twin)} is drinking it"
     some(:chilled) => "in the fridge"
     some(:warmed) => "warmed"

@@ -210,3 +210,7 @@ pub fn Journal.tap(self, id: Int) -> Tap? { @taps.first_where(tap => tap.stamp.i
 pub fn Journal.bottle(self, id: Int) -> Bottle? {
   @bottles.first_where(bottle => bottle.id() == id)
 }
+
+pub fn Journal.last_made_ml(self) -> Int? {
+  (try @bottles.last_where(bottle => bottle.split_id is none)).ml_before_splits()
+}

@@ -20,3 +20,4 @@ h3 { font-size: 1.1rem; }
 
 .moves { display: grid; grid-auto-columns: 1fr; grid-auto-flow: column; grid-column: 1 / -1; gap: 0.35rem; }
 .moves > :global(button) { flex-direction: column; gap: 0.1rem; min-width: 0; min-height: 3.4rem; padding: 0; font-size: 0.85rem; }
+.split { display: grid; grid-column: 1 / -1; font-size: 0.85rem; }

@@ -9,6 +9,7 @@ import ../words
 import ./bottle_picture { BottlePicture }
 import ./controls { TapButton }
 import ./feed_sheets { FinishSheet, StartSheet }
+import ./split_sheet { SplitSheet }
 
 // A bottle with this little time left is marked as running out.
 const soon = 15
@@ -51,6 +52,7 @@ pub view BottleCard(bottle: Bottle, first_for: List<Twin>) {
       for limit in Limit.all { <ClockBar clocks={@clocks} limit={limit}/> }
     </div>
     <Moves key={bottle.is_being_fed()} bottle={bottle} is_chilled={@clocks.is_chilled}/>
+    if bottle.can_be_split() { <SplitButton bottle={bottle}/> }
   </li>
 }
 
@@ -80,6 +82,21 @@ view Moves(bottle: Bottle, is_chilled: Bool) {
   }
   if @is_finishing and @under_way is some(feed) {
     <FinishSheet feed={feed} on.close={@is_finishing = false}/>
+  }
+}
+
+// It has a row to itself, since five buttons abreast are too narrow on a phone.
+view SplitButton(bottle: Bottle) {
+  var is_splitting = false
+
+  <div class="split">
+    <TapButton aria-label="Bottle {bottle.number}: Split" on.tap={@is_splitting = true}>
+      <Icon name={icons.split}/>
+      "Split"
+    </TapButton>
+  </div>
+  if @is_splitting {
+    <SplitSheet bottle={bottle} on.close={@is_splitting = false}/>
   }
 }
 

@@ -88,6 +88,7 @@ fn limits_on(entry: Entry) -> Str {
       "A night has to cover all of its entries, and no feed that began outside it."
     :tapped(_) => "Shifts keep their order, within their night."
     :moved(_, :start(_)) => "A feed can't move into or out of a night. A bottle's steps keep their order, and are removed from the latest back."
+    :split(_, _, _) => "A split keeps its place in both bottles' steps, and can be removed while it's the latest of each."
     else => "A bottle's steps keep their order, and are removed from the latest back."
   }
 }

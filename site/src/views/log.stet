@@ -39,6 +39,7 @@ table icon_for(deed: entries.Deed) -> icons.Drawing {
   :moved(_, :take_out)             => icons.arrow_up_from_line
   :moved(_, :warm)                 => icons.flame
   :moved(_, :pour_away)            => icons.trash_2
+  :split(_, _, _)                  => icons.split
   else                             => icons.milk
 }
 

@@ -8,7 +8,7 @@ const usual_ml = 120
 const largest_batch = 8
 
 pub view MakeSheet(on.close) {
-  var ml: Int = state.journal.bottles.last()?.made_ml else usual_ml
+  var ml: Int = state.journal.last_made_ml() else usual_ml
   var count = 1
 
   // This is none for "now", which moves on while the sheet is open.

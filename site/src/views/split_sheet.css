@@ -1,0 +1,1 @@
+p { text-align: center; }

@@ -130,6 +130,10 @@ spec fn replayed(made_at: Minute, marks: [Mark]) -> Clocks {
 // The clocks are worked out from the marks, so they follow any time that's corrected.
 pub fn Bottle.clocks(self) -> Clocks {
   claim result == replayed(@made.at, @marks)
+  claim result.is_chilled == ages.ends_in_fridge(@marks) by {
+    replay_follows_fridge(@made.at, @marks)
+  }
+
   claim every now: Minute {
     (result.handled_at <= now) == ages.is_logged_by(@made.at, @marks, now)
   }
@@ -223,13 +227,17 @@ pub fn Bottle.pour_away(edit self, stamp: Stamp) {
 
 // Pours some milk into a new bottle. That takes a copy of every step, so no clock starts afresh.
 pub fn Bottle.split(edit self, ml: Ml, number: Int, stamp: Stamp) -> Bottle {
+  claim if succeeds { @clocks() == (old @clocks()).after(:split, stamp.at) }
+  claim if succeeds { result.clocks() == @clocks() }
+  claim if succeeds and (old self).discards_what_was_poured() { result.discards_what_was_poured() }
+
   if @was_started() { fail Refusal.started }
   if ml < least_share_ml { fail Refusal.too_little }
   if ml > @remaining_ml - least_share_ml { fail Refusal.too_much }
   @made_ml -= ml
   @remaining_ml -= ml
   @marks.push(Mark { stamp, step: :split(ml) })
-  Bottle { ..self, number, made_ml: ml, remaining_ml: ml, split_id: stamp.id }
+  Bottle { ..self, number, made_ml: ml, discarded_ml: 0, remaining_ml: ml, split_id: stamp.id }
 }
 
 // Gives the feed at this position to a twin, and leaves the amounts and the clocks as they were.

@@ -93,11 +93,80 @@ pub fn set_amount(edit journal: Journal, id: Int, drunk_ml: Ml) {
   keep_number_apart(edit journal, place.bottle)
 }
 
+// Whether these have the same making, and the same first so many steps.
+spec fn share_a_past(one: Bottle, other: Bottle, steps: Size) -> Bool {
+  one.made == other.made
+    and steps <= min(one.marks.size, other.marks.size)
+    and every index in 0..steps { one.marks[index] == other.marks[index] }
+}
+
+spec fn is_retimed(was: Bottle, bottle: Bottle, id: Int, at: Minute) -> Bool {
+  found = was.marks.find_where(mark => mark.stamp.id == id)
+  bottle.made == (if was.made.id == id { Stamp { at, id } } else { was.made })
+    and bottle.marks.size == was.marks.size
+    and every index, mark in was.marks {
+      bottle.marks[index]
+        == if found == index { Mark { ..mark, stamp: Stamp { at, id } } } else { mark }
+    }
+}
+
+proof fn retiming_keeps_past(
+  one: Bottle,
+  other: Bottle,
+  new_one: Bottle,
+  new_other: Bottle,
+  steps: Size,
+  id: Int,
+  at: Minute,
+) {
+  claim if is_retimed(one, new_one, id, at)
+      and is_retimed(other, new_other, id, at)
+      and share_a_past(one, other, steps) {
+    share_a_past(new_one, new_other, steps)
+  }
+}
+
 // Moves an entry as near to `wanted` as it may go.
 pub fn set_time(edit journal: Journal, id: Int, wanted: Minute, now: Minute) {
+  spec before = old journal.bottles
+
+  // Bottles that were split from one never come to disagree about what happened before that.
+  claim journal.bottles.size == before.size and every one in 0..before.size {
+    every other in 0..before.size {
+      every steps: Size {
+        if share_a_past(before[one], before[other], steps) {
+          share_a_past(journal.bottles[one], journal.bottles[other], steps)
+        }
+      }
+    }
+  }
+
   range = time_range(journal, id, now) else fail NoSuchEntry {}
   at = wanted.clamp(range.from, range.to)
   for edit bottle in journal.bottles { bottle.correct_time(id, at) }
+  prove journal.bottles.size == before.size
+    and every index, was in before { is_retimed(was, journal.bottles[index], id, at) }
+
+  prove every one in 0..before.size {
+    every other in 0..before.size {
+      every steps: Size {
+        if share_a_past(before[one], before[other], steps) {
+          share_a_past(journal.bottles[one], journal.bottles[other], steps)
+        }
+      }
+    }
+  } by {
+    retiming_keeps_past(
+      before[one],
+      before[other],
+      journal.bottles[one],
+      journal.bottles[other],
+      steps,
+      id,
+      at,
+    )
+  }
+
   for edit tap in journal.taps {
     if tap.stamp.id == id { tap.stamp.at = at }
   }
@@ -180,8 +249,41 @@ pub fn can_remove(journal: Journal, id: Int) -> Bool {
   not bottles.is_empty() and bottles.all(bottle => bottle.marks.last()?.stamp.id == id)
 }
 
+// Whether this split is a step of `first`, which no twin has started and none of which was poured
+// away, and of no other bottle but the one that it filled.
+spec fn is_only_source(first: Bottle, bottles: [Bottle], split_id: Int) -> Bool {
+  first.id() != split_id
+    and first.discarded_ml == 0
+    and (every mark in first.marks { mark.step is not :started(_, _) })
+    and every bottle in bottles {
+      bottle.id() == split_id
+        or (any mark in bottle.marks { mark.stamp.id == split_id }) == (bottle == first)
+    }
+}
+
 pub fn remove(edit journal: Journal, id: Int) {
   claim if are_told_apart(old journal.bottles) { are_told_apart(journal.bottles) }
+
+  // A split isn't removed while either bottle has a later step.
+  claim if succeeds and (old journal).tap(id) is none and (old journal).bottle(id)?.split_id == id {
+    every bottle in old journal.bottles {
+      if (any mark in bottle.marks { mark.stamp.id == id }) { bottle.marks.last()?.stamp.id == id }
+    }
+  }
+
+  // Removing a split puts its milk back, of unknown age if the new bottle was, and that one goes.
+  claim if succeeds and (old journal).bottle(id) is some(new) {
+    (every bottle in journal.bottles { bottle.id() != id }) and every first in old journal.bottles {
+      if is_only_source(first, old journal.bottles, id) and first.last_step() is some(:split(ml)) {
+        any bottle in journal.bottles {
+          bottle.id() == first.id()
+            and bottle.made_ml == first.made_ml + ml
+            and bottle.remaining_ml == first.remaining_ml + ml
+            and bottle.is_age_known == (first.is_age_known and new.is_age_known)
+        }
+      }
+    }
+  }
 
   if not can_remove(journal, id) { fail NoSuchEntry {} }
   journal.taps.retain(tap => tap.stamp.id != id)

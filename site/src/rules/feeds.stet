@@ -101,6 +101,22 @@ pub proof fn totals_account_for_the_milk(bottles: [Bottle], night: Night) {
     == bottles.sum(bottle => bottle.made_ml - bottle.discarded_ml - bottle.remaining_ml)
 }
 
+// The totals stay as they were if one bottle is changed and one is added, and none has been
+// started.
+pub proof fn unstarted_bottles_add_nothing(before: [Bottle], after: [Bottle], changed: Size) {
+  require changed < before.size and after.size == before.size + 1
+  require every index, bottle in before { index == changed or after[index] == bottle }
+  require every bottle in [before[changed], after[changed], after[before.size]] {
+    every mark in bottle.marks { mark.step is not :started(_, _) }
+  }
+
+  claim every twin: Twin {
+    every night: Night {
+      drunk_by(after, twin, night) == drunk_by(before, twin, night)
+    }
+  }
+}
+
 // Whether this feed's whole amount has left the other twin's total for this twin's, in its own
 // night alone. If it was this twin's already, no total has changed.
 pub spec fn has_moved(feed: Mark, to: Twin, before: [Bottle], after: [Bottle]) -> Bool {

@@ -3,8 +3,11 @@ import json { Json }
 import ./ages
 import ./bottle { Bottle, Mark, Ml, Step }
 import ./clocks { Limits }
-import ./family { Parent, Twin }
+import ./family { Household, Parent, Twin }
+import ./feeds
 import ./minutes { Minute, Stamp }
+import ./nights { Night }
+import ./schedule
 import ./shelf
 
 pub type Care = fell_asleep | woke | wet | dirty
@@ -191,7 +194,63 @@ pub fn Journal.move_bottle(edit self, id: Int, move: Move, now: Minute) {
   if stamp.at > now { moved.doubt_age() }
 }
 
+spec fn allows_split(bottle: Bottle, ml: Ml) -> Bool {
+  ml >= 10
+    and bottle.remaining_ml - ml >= 10
+    and every mark in bottle.marks { mark.step is not :started(_, _) }
+}
+
+// Whether `part` holds so much of the milk that was in `whole`, with its making and all its steps.
+spec fn is_part_of(part: Bottle, whole: Bottle, ml: Int, split: Mark) -> Bool {
+  part.remaining_ml == ml and part.made == whole.made and part.marks == whole.marks + [split]
+}
+
 pub fn Journal.split_bottle(edit self, id: Int, ml: Ml, now: Minute) {
+  spec before = old @bottles
+  spec found = before.find_where(bottle => bottle.id() == id)
+  spec at = max(now, (old self).latest_minute())
+  claim succeeds == (found is some(index) and allows_split(before[index], ml))
+  claim identical(@taps, old @taps) and @bottles.size == before.size + Int(succeeds)
+  claim if shelf.are_told_apart(before) { shelf.are_told_apart(@bottles) }
+  claim every index, bottle in before {
+    if fails or found != index { identical(@bottles[index], bottle) }
+  }
+
+  claim if succeeds and found is some(index) {
+    (whole, kept, new) = (before[index], @bottles[index], @bottles[before.size])
+    mark = Mark { stamp: Stamp { at, id: old @next_id }, step: :split(ml) }
+    is_part_of(kept, whole, whole.remaining_ml - ml, mark)
+      and is_part_of(new, whole, ml, mark)
+      and (kept.id(), kept.number) == (id, whole.number)
+      and new.id() == mark.stamp.id
+      and every other in before { other.remaining_ml == 0 or other.number != new.number }
+  }
+
+  // Milk is no fresher for being in two bottles.
+  claim if succeeds and found is some(index) {
+    whole = before[index]
+    every part in [@bottles[index], @bottles[before.size]] {
+      part.clocks().runs_like(whole.clocks(), at)
+        and ages.ends_in_fridge(part.marks) == ages.ends_in_fridge(whole.marks)
+        and part.is_age_known == (whole.is_age_known and at == now)
+    }
+  }
+
+  // Nor is there any more or less of it.
+  claim @bottles.sum(it => it.made_ml) == before.sum(it => it.made_ml)
+  claim @bottles.sum(it => it.remaining_ml) == before.sum(it => it.remaining_ml)
+  claim every twin: Twin {
+    every night: Night {
+      feeds.drunk_by(@bottles, twin, night) == feeds.drunk_by(before, twin, night)
+    }
+  }
+
+  claim every twin: Twin {
+    every household: Household {
+      schedule.due_at(self, household, twin, now) == schedule.due_at(old self, household, twin, now)
+    }
+  }
+
   position = @bottles.find_where(bottle => bottle.id() == id) else fail NoSuchEntry {}
   number = shelf.free_number(@bottles, now)
   stamp = @next_stamp(now)
@@ -203,6 +262,8 @@ pub fn Journal.split_bottle(edit self, id: Int, ml: Ml, now: Minute) {
   }
 
   @bottles.push(second)
+  proof feeds.unstarted_bottles_add_nothing(before, @bottles, position)
+  proof schedule.unstarted_bottles_set_no_due_time(self, old self, now)
 }
 
 pub fn Journal.tap(self, id: Int) -> Tap? { @taps.first_where(tap => tap.stamp.id == id) }

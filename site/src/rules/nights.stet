@@ -64,6 +64,11 @@ pub fn begin(edit journal: Journal, parent: Parent, now: Minute) {
   }
 
   claim every bottle in journal.bottles { (old journal.bottles).has(bottle) }
+  claim every kept in journal.bottles {
+    every bottle in old journal.bottles {
+      if bottle.made.id == kept.made.id { journal.bottles.has(bottle) }
+    }
+  }
 
   if running(journal) is not none { return }
   journal.record(:began(parent), now)

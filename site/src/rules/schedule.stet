@@ -77,6 +77,31 @@ pub fn due_at(journal: Journal, household: Household, twin: Twin, now: Minute) -
   latest.stamp.at + routine.interval
 }
 
+// Due times depend on no bottle that a twin hasn't started.
+pub proof fn unstarted_bottles_set_no_due_time(one: Journal, other: Journal, now: Minute) {
+  require identical(one.taps, other.taps) and one.is_logged_by(now) == other.is_logged_by(now)
+  require has_feeds_of(one, other) and has_feeds_of(other, one)
+  claim every twin: Twin {
+    every household: Household {
+      due_at(one, household, twin, now) == due_at(other, household, twin, now)
+    }
+  }
+
+  prove starting_point(one, now) == starting_point(other, now)
+  prove every twin: Twin {
+    every at: Int {
+      was_fed_at(at, one, twin, starting_point(one, now))
+        == was_fed_at(at, other, twin, starting_point(one, now))
+    }
+  }
+}
+
+pub spec fn has_feeds_of(one: Journal, other: Journal) -> Bool {
+  every bottle in other.bottles {
+    one.bottles.has(bottle) or every mark in bottle.marks { mark.step is not :started(_, _) }
+  }
+}
+
 // The first morning time after this night began. It's none if the browser doesn't know its zone.
 pub fn morning(journal: Journal, household: Household, now: Minute) -> Minute? {
   after = starting_point(journal, now)

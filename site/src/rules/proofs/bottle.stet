@@ -9,6 +9,12 @@ proof fn replay_ends_at_latest_mark(made_at: Minute, marks: [Mark]) {
   if marks.size > 0 { replay_ends_at_latest_mark(made_at, marks[..marks.size - 1]) }
 }
 
+proof fn replay_follows_fridge(made_at: Minute, marks: [Mark]) {
+  claim replayed(made_at, marks).is_chilled == ages.ends_in_fridge(marks)
+
+  if marks.size > 0 { replay_follows_fridge(made_at, marks[..marks.size - 1]) }
+}
+
 // After its last step, a bottle stays where that step left it.
 proof fn stays_put(marks: [Mark], made_at: Minute, from: Minute, to: Minute) {
   require ages.is_logged_by(made_at, marks, from) and from <= to
@@ -37,6 +43,7 @@ proof fn replay_counts_minutes_out(made_at: Minute, marks: [Mark], now: Minute) 
 
   handled_at = replayed(made_at, marks).handled_at
   replay_ends_at_latest_mark(made_at, marks)
+  replay_follows_fridge(made_at, marks)
   stays_put(marks, made_at, handled_at, now)
   if marks.size > 0 {
     past_is_unchanged(marks, made_at, handled_at)

@@ -130,9 +130,7 @@ spec fn replayed(made_at: Minute, marks: [Mark]) -> Clocks {
 // The clocks are worked out from the marks, so they follow any time that's corrected.
 pub fn Bottle.clocks(self) -> Clocks {
   claim result == replayed(@made.at, @marks)
-  claim result.is_chilled == ages.ends_in_fridge(@marks) by {
-    replay_follows_fridge(@made.at, @marks)
-  }
+  claim result.is_chilled == ages.ends_in_fridge(@marks)
 
   claim every now: Minute {
     (result.handled_at <= now) == ages.is_logged_by(@made.at, @marks, now)

@@ -87,7 +87,6 @@ pub proof fn unstarted_bottles_set_no_due_time(one: Journal, other: Journal, now
     }
   }
 
-  prove starting_point(one, now) == starting_point(other, now)
   prove every twin: Twin {
     every at: Int {
       was_fed_at(at, one, twin, starting_point(one, now))

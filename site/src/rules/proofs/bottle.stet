@@ -1,14 +1,6 @@
 // Shows that replaying a bottle's marks gives the ages that ages.stet defines.
 part of bottle
 
-proof fn replay_ends_at_latest_mark(made_at: Minute, marks: [Mark]) {
-  claim every now: Minute {
-    (replayed(made_at, marks).handled_at <= now) == ages.is_logged_by(made_at, marks, now)
-  }
-
-  if marks.size > 0 { replay_ends_at_latest_mark(made_at, marks[..marks.size - 1]) }
-}
-
 proof fn replay_follows_fridge(made_at: Minute, marks: [Mark]) {
   claim replayed(made_at, marks).is_chilled == ages.ends_in_fridge(marks)
 
@@ -42,7 +34,6 @@ proof fn replay_counts_minutes_out(made_at: Minute, marks: [Mark], now: Minute) 
     == some(ages.minutes_out(marks, made_at, now))
 
   handled_at = replayed(made_at, marks).handled_at
-  replay_ends_at_latest_mark(made_at, marks)
   replay_follows_fridge(made_at, marks)
   stays_put(marks, made_at, handled_at, now)
   if marks.size > 0 {

@@ -2,8 +2,11 @@
 import json
 import test_tabs { BrowserTab, css, open_tab, wait }
 import ./helpers { correct, feed, open_night, open_set_up, type_routine }
+import ./rules/example
+import ./rules/family { Household, Twin }
 import ./rules/journal { Journal }
 import ./rules/minutes { minute_of }
+import ./rules/nights
 
 with test_tabs
 
@@ -267,4 +270,50 @@ test "a log from before there were splits opens whole, and its bottle can be spl
   split(tab, 1, 120)
   expect shelf(tab) == ["Bottle 1: 120 ml, in the fridge", "Bottle 2: 120 ml, in the fridge"]
   expect tab.texts(css(".verdict")) == List.filled(2, "Good for 23h, until Tue 8:00 AM")
+}
+
+test "a month of split bottles loads, and the largest bottle is split as far as it goes" {
+  set_time_limit(2m)
+  tab = open_set_up()
+  now = minute_of(Clock.now())
+  var saved = Journal {}
+  for days_ago in reverse 0..30 {
+    began_at = now - days_ago * 1440 - 720
+    nights.begin(edit saved, :first, began_at)
+    for round in 0..6 {
+      at = began_at + round * 110
+      _ = saved.make_bottle(240, at, true)
+      saved.split_bottle(saved.bottles[saved.bottles.size - 1].id(), 120, at)
+      for index, twin in Twin.all {
+        id = saved.bottles[saved.bottles.size - 1 - index].id()
+        saved.move_bottle(id, :start(twin), at)
+        saved.move_bottle(id, :finish(120), at)
+      }
+    }
+
+    if days_ago > 0 { nights.end(edit saved, began_at + 700) }
+  }
+
+  _ = saved.make_bottle(360, now - 60, true)
+  for rest in reverse 2..36 {
+    saved.split_bottle(saved.bottles[saved.bottles.size - 1].id(), rest * 10, now)
+  }
+
+  last = saved.bottles[saved.bottles.size - 1].number
+  expect json.encode(saved).size < 500_000
+  tab.store(:unsent, "journal", json.encode(saved))
+  tab.store(:unsent, "household", json.encode(Household { ..example.household, morning: 12 * 60 }))
+  tab.reload()
+  split(tab, last, 10)
+  expect tab.texts(css(".where")) == List.filled(36, "10 ml, in the fridge")
+  expect Set.of(tab.texts(css(".bottle h3"))).size == 36 and tab.count(css(".split")) == 0
+
+  tab.click("Handover")
+  expect tab.texts(css(".equation")) == ["1440 drunk + 0 discarded + 360 left = 1800 made"]
+  tab.click("Log")
+  tab.click(css(".entry span", showing: "was made, 360 ml"))
+  tab.click("−1h")
+  tap(tab, "Save")
+  tab.click("Tonight")
+  expect tab.texts(css(".verdict")) == List.filled(36, "Good for 22h, until Tue 7:00 AM")
 }

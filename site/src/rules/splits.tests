@@ -3,8 +3,11 @@ import ./bottle { Bottle, Ml }
 import ./clocks { Limit }
 import ./corrections { can_remove, remove, set_time, time_range }
 import ./entries { Deed }
+import ./family { Twin }
 import ./journal { Journal, Move }
 import ./minutes { Minute }
+import ./nights
+import ./rest
 import ./spans
 
 // Bottle 1 is made at 0, chilled at 10 and split at 20.
@@ -159,4 +162,13 @@ test "after any splits and corrections, each bottle's milk and clocks are what t
 
   expect Map.of(journal.bottles, it => (it.number, portion_in(it, now)))
     == portions_by_the_log(journal, now)
+}
+
+test "a split breaks a chance to sleep, like any entry" {
+  var journal = before_the_split()
+  nights.begin(edit journal, :first, 100)
+  for twin in Twin.all { journal.record(:cared(twin, :fell_asleep), 100) }
+  journal.split_bottle(making_id, 90, 130)
+  expect rest.longest_chance(journal, nights.all(journal)[0], :first, 200)
+    == spans.between(130, 200)
 }

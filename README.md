@@ -30,7 +30,8 @@ The claims judge those clocks by a separate definition, in site/src/rules/ages.s
 | A bottle past any limit is never suggested. | The suggested bottle has reached no limit by the device's time, or by the time of any entry in the log. It has milk in it, isn't being drunk, wasn't started by the other twin, and isn't marked as of unknown age. A bottle gets that mark if a step of it is stamped later than it was tapped, and neither a later step nor a correction in the Log clears it. One is suggested whenever there's such a bottle and the clock isn't behind the log. No other such bottle runs out sooner, unless the first to run out is kept for the other twin. Then it's that one or the first of those that aren't kept, and never an unwarmed bottle in place of a warmed one. A bottle is called past a limit exactly when it has reached one by the later of those times, and the time that it's said to have left is exact, if it stays where it is. | That the limits typed in the form are the ones passed in. That the page reads the clock and the saved log again when it wakes and before a feed, and the clock within 15 seconds otherwise. That it notices the clock going back, and marks every bottle then. That the bottles kept for the other twin are the ones planned for them, and just when one gives way. That each screen shows the answer that it's given. |
 | Undo aside, no change brings back a bottle that's past a limit without a yes. | The check on a change passes exactly when each bottle that it brings back has been agreed to, and otherwise lists just the bottles that it brings back. Once it passes, no other bottle that was past a limit is suggested or planned from that log and those limits, then or later. A bottle counts as agreed to only if the same tap got a yes to the question about it. | That each save puts the log and the limits, as they were and as they'd be, through that check, and saves nothing if it fails. That the question's words name its bottles. |
 | Chilling a bottle again never restarts its clock. | Chilling, taking out, warming, starting, finishing and pouring away each add just that step to just that bottle, and are refused only when they make no sense. None sets a clock back, or brings back a bottle that's past a limit. The fridge pauses one clock and makes no difference to the other three. Finishing a feed, reassigning it and correcting its amount leave all four running as they were. | That each button logs its own step, at the current time. Changing a step's time, removing one and Undo, which may set a clock back. |
-| Drunk, discarded and remaining equal the amount made. | It holds for every bottle, after every step and correction, and for the totals of any list of bottles. Finishing and pouring away move just the amount that they should, and a corrected feed has the amount that was given. No step or correction discards milk from a bottle that wasn't poured away, or leaves any in one that was. | Which bottles count toward a night. Which corrections are accepted. |
+| Drunk, discarded and remaining equal the amount made. | It holds for every bottle, where one that's been split counts as made with its share, after every step and correction, and for the totals of any list of bottles. Finishing and pouring away move just the amount that they should, and a corrected feed has the amount that was given. No step or correction discards milk from a bottle that wasn't poured away, or leaves any in one that was. | Which bottles count toward a night. Which corrections are accepted. |
+| A split makes no milk fresher, and makes or loses none. | It's refused exactly when a twin has started the bottle or either would hold under 10 ml. It moves just the amount given. Both bottles have the first one's making and steps, all four clocks run on as they would have, both are in the fridge exactly if it was, and both are of unknown age if it was. The amounts made and remaining add up as before. No other bottle changes, and nor does a twin's total or due time. Correcting a time never makes the two disagree about what came before the split. A split isn't removed while either has a later step. Removing it puts its amount back and keeps the mark of unknown age, provided that just those two bottles have that step and the first has lost no milk otherwise. | That proviso. Which bottles have the button, the sheet's amounts, and which free number the new bottle gets. That the split's time stays in order, and the making can't be removed. What the Log and Make bottles show. Each bottle's milk, and its clocks but for the first sip's, are compared with following the Log a minute at a time, on drawn splits and corrections. |
 | A night's "drunk" is the twins' totals plus what was drunk outside it. | Those three figures add up to it exactly, for any log and any night. | That Handover shows them, with the line only if some was drunk outside. |
 | Reassigning a feed updates both twins' totals together. | The feed becomes the chosen twin's, even while it's under way. Its whole amount leaves one twin's total and joins the other's, no other night's totals change, and no bottle's milk does. A twin's total is exactly that twin's feeds that started in the night. | That the buttons pass the feed and the twin that were chosen, and show those totals. That no two entries share an id. Finding where nights begin and end, and that corrections keep a feed in its night, or a day feed out of every night. |
 | No bottle is planned twice, or for a minute when it would be past a limit, or for a twin whose sibling has started it. | All three, if each bottle stays where it is. A planned bottle also holds the twin's usual amount, isn't being drunk, and isn't marked as of unknown age. | That the table and the briefing show the plan's bottles. |
@@ -40,8 +41,8 @@ The claims judge those clocks by a separate definition, in site/src/rules/ages.s
 
 These are proved too:
 - A new bottle starts with the time and the amount that it's given, and with a number that no bottle with milk in it has.
-- Making or handling a bottle, correcting an amount and removing an entry never leave two bottles that have milk in them with one number.
-- Forgetting old nights never drops a bottle with milk in it.
+- Making, handling or splitting a bottle, correcting an amount and removing an entry never leave two bottles that have milk in them with one number.
+- Forgetting old nights never drops a bottle with milk in it, nor one of a split's bottles without the other.
 - A button starts a feed only if the same tap found that bottle to be good, or got a yes. That leaves out the example's script and the sheet that finishes a feed, which log their steps directly.
 - A night ends only if the same tap found no feed under way, or got a yes. Finding those feeds is only tested.
 - The Erase button's code runs only after a yes.

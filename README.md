@@ -21,37 +21,102 @@ The limits that it starts with are only examples. It isn't medical advice, and i
 
 ## The rules it keeps
 
-A bottle has four clocks: since it was made, its total time out of the fridge, since it was first warmed, and since its first sip.
+A bottle has four clocks: since it was made, its total time out of the fridge, since it was first warmed, and since its first sip. The proofs check those clocks, and the twins' totals, against separate definitions that read straight from the log.
 
-The claims judge those clocks by a separate definition, in site/src/rules/ages.stet, which reads them straight from a bottle's logged steps and counts the fridge a minute at a time. The twins' totals have a separate definition too.
+What's proved holds for every log, going by the device's clock. These things are only tested, and all the rules below rely on them:
 
-| Rule | Proved | Only tested |
-|-|-|-|
-| A bottle past any limit is never suggested. | The suggested bottle has reached no limit by the device's time, or by the time of any entry in the log. It has milk in it, isn't being drunk, wasn't started by the other twin, and isn't marked as of unknown age. A bottle gets that mark if a step of it is stamped later than it was tapped, and neither a later step nor a correction in the Log clears it. One is suggested whenever there's such a bottle and the clock isn't behind the log. No other such bottle runs out sooner, unless the first to run out is kept for the other twin. Then it's that one or the first of those that aren't kept, and never an unwarmed bottle in place of a warmed one. A bottle is called past a limit exactly when it has reached one by the later of those times, and the time that it's said to have left is exact, if it stays where it is. | That the limits typed in the form are the ones passed in. That the page reads the clock and the saved log again when it wakes and before a feed, and the clock within 15 seconds otherwise. That it notices the clock going back, and marks every bottle then. That the bottles kept for the other twin are the ones planned for them, and just when one gives way. That each screen shows the answer that it's given. |
-| Undo aside, no change brings back a bottle that's past a limit without a yes. | The check on a change passes exactly when each bottle that it brings back has been agreed to, and otherwise lists just the bottles that it brings back. Once it passes, no other bottle that was past a limit is suggested or planned from that log and those limits, then or later. A bottle counts as agreed to only if the same tap got a yes to the question about it. | That each save puts the log and the limits, as they were and as they'd be, through that check, and saves nothing if it fails. That the question's words name its bottles. |
-| Chilling a bottle again never restarts its clock. | Chilling, taking out, warming, starting, finishing and pouring away each add just that step to just that bottle, and are refused only when they make no sense. None sets a clock back, or brings back a bottle that's past a limit. The fridge pauses one clock and makes no difference to the other three. Finishing a feed, reassigning it and correcting its amount leave all four running as they were. | That each button logs its own step, at the current time. Changing a step's time, removing one and Undo, which may set a clock back. |
-| Drunk, discarded and remaining equal the amount made. | It holds for every bottle, where one that's been split counts as made with its share, after every step and correction, and for the totals of any list of bottles. Finishing and pouring away move just the amount that they should, and a corrected feed has the amount that was given. No step or correction discards milk from a bottle that wasn't poured away, or leaves any in one that was. | Which bottles count toward a night. Which corrections are accepted. |
-| A split makes no milk fresher, and makes or loses none. | It's refused exactly when a twin has started the bottle or either would hold under 10 ml. It moves just the amount given. Both bottles have the first one's making and steps, all four clocks run on as they would have, both are in the fridge exactly if it was, and both are of unknown age if it was. The amounts made and remaining add up as before. No other bottle changes, and nor does a twin's total or due time. Correcting a time never makes the two disagree about what came before the split. A split isn't removed while either has a later step. Removing it puts its amount back and keeps the mark of unknown age, provided that just those two bottles have that step and the first has lost no milk otherwise. | That proviso. Which bottles have the button, the sheet's amounts, and which free number the new bottle gets. That the split's time stays in order, and the making can't be removed. What the Log and Make bottles show. Each bottle's milk, and its clocks but for the first sip's, are compared with following the Log a minute at a time, on drawn splits and corrections. |
-| A night's "drunk" is the twins' totals plus what was drunk outside it. | Those three figures add up to it exactly, for any log and any night. | That Handover shows them, with the line only if some was drunk outside. |
-| Reassigning a feed updates both twins' totals together. | The feed becomes the chosen twin's, even while it's under way. Its whole amount leaves one twin's total and joins the other's, no other night's totals change, and no bottle's milk does. A twin's total is exactly that twin's feeds that started in the night. | That the buttons pass the feed and the twin that were chosen, and show those totals. That no two entries share an id. Finding where nights begin and end, and that corrections keep a feed in its night, or a day feed out of every night. |
-| No bottle is planned twice, or for a minute when it would be past a limit, or for a twin whose sibling has started it. | All three, if each bottle stays where it is. A planned bottle also holds the twin's usual amount, isn't being drunk, and isn't marked as of unknown age. | That the table and the briefing show the plan's bottles. |
-| No other way of sharing the bottles would leave fewer feeds without one. | That, for any log and any routines. | That earlier feeds come first, and then the bottles that run out soonest. Those are compared with trying every way, on small drawn logs. The summary's count and time. |
-| Due times and the plan follow the log, so reassigning a feed updates them with the totals. | A twin is due exactly one interval after the latest feed that counts, or now if there's none. The plan has exactly the feeds that follow from that, in order, up to the morning that it's given. There's one exactly when a twin has a routine, that morning hasn't come and the clock isn't behind the log. | Finding when the night began, the morning and the last feed that a card shows. That the routines typed are the ones passed in. That the screens change together. |
-| A parent's longest chance to sleep is the longest. | Given the times when a parent was busy, the answer overlaps none of them, and no free stretch is longer. | Finding those times. |
+- **The screens.** Each button and form passes on what was chosen, at the current time, and each screen shows the answer that it's given.
+- **The time.** The page reads the clock every 15 seconds. On waking and before a feed, it reads both the clock and the saved log. If it sees the clock go back, it marks every bottle as of unknown age.
+- **Saving,** and using two tabs at once.
+- **Telling entries apart.** No two entries or bottles get the same hidden id.
+- **Corrections.** Which ones the Log accepts. Changing a time, removing an entry and Undo can set a bottle's clocks back, and are only tested unless a rule below says more.
+- **Nights.** Finding where each one begins and ends, and keeping a corrected feed in its night, or out of every night if it began by day.
 
-These are proved too:
-- A new bottle starts with the time and the amount that it's given, and with a number that no bottle with milk in it has.
-- Making, handling or splitting a bottle, correcting an amount and removing an entry never leave two bottles that have milk in them with one number.
+No proof covers a tap that crashes.
+
+### A bottle past any limit is never suggested
+
+Proved:
+- The suggested bottle is usable: it's within every limit, has milk in it, isn't being drunk, wasn't started by the other twin, and isn't of unknown age.
+- If there's a usable bottle, one is suggested, unless the clock is behind the log.
+- It's the first to run out. If that one is kept for the other twin, it may be the first of those that aren't, but never an unwarmed bottle in place of a warmed one.
+- A bottle is called past a limit exactly when it has reached one, by now or by the log's latest entry. The time that it has left is exact, if it stays where it is.
+- A bottle that's handled while the clock is behind the log becomes of unknown age. No later step or correction clears that.
+
+Only tested: that the bottles kept for the other twin are the ones planned for them, and just when another is suggested instead.
+
+### No single change brings back a spoiled bottle without a yes
+
+A spoiled bottle is one that's past a limit. Undo doesn't ask, and nor does a change that leaves the bottle empty. So a parent can still bring one back unasked: pour it away, correct its time or lengthen its limit, and then remove the pouring.
+
+Proved:
+- The check on a change lists exactly the bottles that it would bring back, and passes only after a yes to those, in the same tap. If it brings back none, it passes.
+- Once it passes, no other spoiled bottle is suggested or planned, until the log or the limits change again.
+
+Only tested: that each change goes through that check, and isn't saved if it fails.
+
+### Chilling a bottle again never restarts its clock
+
+Proved:
+- The fridge pauses the time out of the fridge, and makes no difference to the other three clocks.
+- Chilling, taking out, warming, starting, finishing and pouring away each add that one step to that one bottle. None sets a clock back, or brings back a spoiled bottle.
+- Those steps are refused only when they make no sense, such as warming an empty bottle.
+- Finishing a feed, reassigning it and correcting its amount leave all four clocks running as they were.
+
+### Drunk, discarded and remaining equal the amount made
+
+Proved:
+- That holds for each bottle, after every step and correction, and for any total of bottles. A split bottle counts as made with its share.
+- Finishing and pouring away move just the amount that they should, and a corrected feed has the amount that was given.
+- Only pouring away discards milk, and it leaves none in the bottle.
+- A night's "drunk" is the twins' totals, plus what was drunk from its bottles outside it.
+
+Only tested: which bottles count toward a night. A saved log is checked each time that it's loaded, and refused if its amounts don't add up.
+
+### A split makes no milk fresher, and makes or loses none
+
+Proved:
+- It moves just the amount given. It's refused exactly when a twin has started the bottle, or either bottle would hold under 10 ml.
+- Both bottles keep the first one's four clocks, its place in or out of the fridge, and any unknown age.
+- No other bottle changes, and nor does a twin's total or due time.
+- Correcting a time from before the split never makes the two bottles disagree about it.
+- A split isn't removed while either bottle has a later step.
+
+Partly proved: removing a split puts its milk back, and keeps any unknown age. The proof assumes that just those two bottles have the split, and that no milk was drunk or poured away from the first. That's only tested.
+
+Only tested: that correcting a split's time, or removing it, leaves the clocks and the other bottles as they were. Also that its time stays in order, which free number the new bottle gets, and the amount made that the Log and Make bottles show.
+
+### Reassigning a feed updates both twins' totals together
+
+Proved:
+- A twin's total is exactly that twin's feeds that started in the night.
+- A reassigned feed becomes the chosen twin's, even while it's under way. Its whole amount leaves one total and joins the other.
+- No other night's totals change, and no bottle's milk does.
+
+### The plan is safe, and leaves the fewest feeds without a bottle
+
+Proved:
+- A twin is due one interval after their latest feed that counts, or now if there's none. So reassigning a feed updates due times along with the totals.
+- The plan has exactly the feeds that follow from that, in order, until morning. There's a plan whenever a twin has a routine, morning hasn't come and the clock isn't behind the log.
+- A planned bottle holds the twin's usual amount, and will be usable for them at that minute if it stays where it is. No bottle is planned twice.
+- No other way of sharing the bottles would leave fewer feeds without one.
+
+Only tested: finding when morning is, the last feed that a card shows, and the summary's count and time. Also that, among equally good plans, earlier feeds come first, and then the bottles that run out soonest.
+
+### Smaller rules
+
+Proved:
+- A parent's longest chance to sleep overlaps no time when they were busy, and no free stretch is longer. Finding those busy times is only tested.
+- A new bottle starts with the time and the amount that it's given.
+- Making, handling or splitting a bottle, correcting an amount and removing an entry never leave two bottles with milk in them sharing a number.
 - Forgetting old nights never drops a bottle with milk in it, nor one of a split's bottles without the other.
-- A button starts a feed only if the same tap found that bottle to be good, or got a yes. That leaves out the example's script and the sheet that finishes a feed, which log their steps directly.
-- A night ends only if the same tap found no feed under way, or got a yes. Finding those feeds is only tested.
-- The Erase button's code runs only after a yes.
+- A button starts a feed only if the same tap found the bottle good, or got a yes. The example's script and the sheet that finishes a feed are left out of this proof.
+- The code that ends a night runs only if the same tap found no feed under way, or got a yes. Finding those feeds is only tested.
+- The code that erases the log runs only after a yes.
 
-The last three, and the yes that brings a bottle back, rely on Stet's experimental model of a page. No proof covers a call that panics, or what a view draws.
+The proofs about a yes rely on Stet's experimental model of a page, and don't cover what the question says.
 
-Saved amounts are checked each time that they're loaded, and a log in which they don't add up is refused. Everything else is only tested: the sleep figures, the wrong-twin questions, saving, and two tabs at once.
-
-The page opens without a network once it has been loaded. A test makes a bottle, takes the test browser offline, and finds that bottle after a reload and in a new tab. It fails if `offline` is taken out of `config` in site/src/app.stet. But that network is simulated, and the test doesn't open the build that ships. So it doesn't show that a real service worker is installed and keeps every file, or that a host allows one.
+Everything else is only tested, including the twins' sleep figures and the wrong-twin questions. So is opening without a network, once the page has been loaded. That test uses a simulated network, so it doesn't show that the build that ships works offline on your host.
 
 ## The rules where the brief is silent
 
@@ -95,7 +160,7 @@ The page opens without a network once it has been loaded. A test makes a bottle,
 
 ## The code
 
-site/src/rules/ has the rules and their claims, with no vars or views. Screens get every verdict on a bottle from advice.stet there. schedule.stet has the due times, and plan.stet the plan, whose bottles sharing.stet hands out. site/src/state.stet holds the saved journal and the time, and notices the clock going back, site/src/device.stet has the clock that tests can turn, site/src/words.stet has the shared wording, and site/src/views/ draws the screens.
+site/src/rules/ has the rules and their claims, with no vars or views. Screens get every verdict on a bottle from advice.stet there, and ages.stet has the separate definition of the clocks. schedule.stet has the due times, and plan.stet the plan, whose bottles sharing.stet hands out. site/src/state.stet holds the saved journal and the time, and notices the clock going back, site/src/device.stet has the clock that tests can turn, site/src/words.stet has the shared wording, and site/src/views/ draws the screens.
 
 It uses Stet's look, icons, tabs, dialogs, toasts and data table. Three parts were left:
 - extra/data_table, for the Log, which is a list of large buttons under day headings and has no columns to sort.

@@ -109,6 +109,7 @@ Proved:
 - A parent's longest chance to sleep overlaps no time when they were busy, and no free stretch is longer. Finding those busy times is only tested.
 - A new bottle starts with the time and the amount that it's given.
 - Making, handling or splitting a bottle, correcting an amount and removing an entry never leave two bottles with milk in them sharing a number.
+- A parent is told to change a label only while the shelf has that bottle under the new number, and it's truly called older or newer than the one with its old number. Noticing that a number has changed is only tested.
 - Forgetting old nights never drops a bottle with milk in it, nor one of a split's bottles without the other.
 - A button starts a feed only if the same tap found the bottle good, or got a yes. The example's script and the sheet that finishes a feed are left out of this proof.
 - The code that ends a night runs only if the same tap found no feed under way, or got a yes. Finding those feeds is only tested.
@@ -124,7 +125,8 @@ Everything else is only tested, including the twins' sleep figures and the wrong
 - **Corrections change the record.** Limits apply to all bottles at once.
 - **Bringing a bottle back takes a yes.** The page asks first if a change in the Log or Settings would leave a bottle that's now past a limit with milk in it and within every limit. That goes for one that's empty now, or of unknown age, too. One question names them all. No, or closing it, saves none of the change and keeps what was entered. If another such bottle runs out before the yes, the page asks again. Other changes ask nothing, and nor does Undo. So pouring a bottle away, lengthening a limit and then removing the pouring asks nothing, and the owner has decided that it stays so.
 - **Only pouring away discards milk.** If an "All gone" feed is corrected to less, the bottle is back on the shelf with the rest, and its clocks have run on.
-- **A bottle's number is used again** 12 hours after it's emptied. If a correction then refills the older bottle, that one gets a new number, and the page says so.
+- **A bottle's number is used again** 12 hours after it's emptied. If a correction then refills a bottle whose number is on the shelf, the refilled one gets a new number.
+- **The page says which label to change.** It calls that bottle older or newer by when the two were made, and in a tie by which was logged first, and gives the time that it was made. If the other has left the shelf, it's neither. The message is on every screen until it's dismissed or the page is closed, but only while the shelf has that bottle under its new number, so Undo takes it away.
 - **The bottle to use first** is the one that runs out soonest, unless that's planned for the other twin. Then it's the first to run out of the usable bottles that aren't, if there's one and that doesn't swap a warmed bottle for an unwarmed one. A bottle that has ever been warmed counts as warmed, even back in the fridge. What one twin has started isn't suggested for the other. The shelf can feed any bottle to either twin.
 - **A feed from a bottle that's past a limit, or of unknown age, can be logged,** after a warning, so that the totals stay true.
 - **A feed can be started and finished between nights,** from the shelf, with the usual warnings. Its bottle's clocks and milk are kept as they are by night. It's corrected in the Log like any feed, but counts in no night's totals for a twin, even if a night begins before it's finished, and raises no wrong-twin question. Its start can't be moved into a night, nor can a night be stretched or reopened over it. Sleep and diapers need a night.

@@ -12,6 +12,7 @@
   --rest: #c3b5ff;
   --cold: #93c2f5;
   --gutter: clamp(0.65rem, 2vw, 1.25rem);
+  --margin: max(var(--gutter), (100% - 78rem) / 2);
 
   --background: var(--night);
   --card: #1b1e3b;
@@ -67,7 +68,7 @@ input { min-height: 2.75rem; }
   flex: 1;
   min-height: 0;
   margin: 0;
-  padding: var(--gutter) max(var(--gutter), (100% - 78rem) / 2);
+  padding: var(--gutter) var(--margin);
   overflow-y: auto;
 }
 

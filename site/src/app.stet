@@ -15,6 +15,7 @@ import ./state
 import ./views/feed_sheets
 import ./views/handover { Handover }
 import ./views/log { History }
+import ./views/notices { Notices }
 import ./views/settings { Settings }
 import ./views/tonight { Tonight }
 import ./views/trouble { Trouble }
@@ -90,6 +91,7 @@ view Screens() {
           <button on.click={state.close_example()}>"Leave the example"</button>
         </p>
       }
+      <Notices/>
       <tabs.Panel id="screens" class="screen" key={@screen}>
         <Trouble/>
         match @screen {

@@ -12,6 +12,7 @@ import ./rules/example as made_up
 import ./rules/family { Household, Twin }
 import ./rules/feeds { Feed }
 import ./rules/journal { Event, Journal, Move }
+import ./rules/labels { Renumbering }
 import ./rules/minutes { Minute, minute_of }
 import ./rules/nights
 import ./rules/plan as planning
@@ -41,6 +42,11 @@ data Example { household: Household, journal: Journal, clock_shift: Int }
 
 var example: Example? = none
 
+// The new numbers that corrections have given, until a parent dismisses them.
+data Announcement { change: Renumbering, is_example: Bool }
+
+var announced: List<Announcement> = []
+
 // The device's clock, which is what bottles are judged by.
 pub var now = minute_of(DeviceClock.now())
 
@@ -54,6 +60,8 @@ pub live tonight = nights.running(@journal)
 pub live duty = nights.duty(@journal)
 
 pub live on_shelf = @journal.bottles.filter(bottle => not bottle.is_empty())
+pub live unread_renumberings =
+  @announced.filter(it => it.is_example == @is_example).map(it => it.change)
 
 live feeds_under_way = feeds.under_way(@journal)
 
@@ -253,23 +261,18 @@ fn save_change<E>(done: Str, make_change: pure fn(edit Journal, Minute) fails E,
   }
 
   if before != after { offer_undo(done, before, after) }
-  announce_new_numbers(before, after)
+  for renumbering in labels.renumberings(before, after) {
+    announcement = Announcement { change: renumbering, is_example: @is_example }
+    if not @announced.has(announcement) { @announced.push(announcement) }
+  }
 }
 
 fn say_nothing_was_logged() {
   toasts.show("That has changed in the meantime, so nothing was logged.", kind: :warning)
 }
 
-// The number may be written on the bottle, so this stays until it's dismissed.
-fn announce_new_numbers(before: Journal, after: Journal) {
-  for bottle in after.bottles {
-    if not bottle.is_empty()
-        and before.bottle(bottle.id()) is some(was)
-        and was.number != bottle.number {
-      text = "The older bottle {was.number} is now bottle {bottle.number}. Change its label."
-      toasts.show(text, kind: :warning, duration: 0s)
-    }
-  }
+pub fn dismiss_renumbering(change: Renumbering) {
+  @announced.retain(it => it != Announcement { change, is_example: @is_example })
 }
 
 fn change_journal<R: Owned, E>(make_change: pure fn(edit Journal) -> R fails E) -> R {

@@ -1,6 +1,10 @@
 // Taps that couldn't be saved at once.
+import json
 import test_tabs { BrowserTab, css, open_tab, role, wait }
-import ./helpers { make_bottles, open_night }
+import ./helpers { make_bottles, open_night, open_set_up }
+import ./rules/family { Household }
+import ./rules/journal { Journal }
+import ./rules/minutes { minute_of }
 
 with test_tabs
 
@@ -58,4 +62,89 @@ test "what another tab has logged since isn't overwritten, and the warning says 
   tab.reload()
   expect tab.count(role(:alert)) == 0
   expect log_lines(tab)[..2] == ["Ben had a wet diaper", "Bottle 1 went in the fridge"]
+}
+
+// All that a parent can save is in one of these two. Each tab counts its changes to them: in the
+// log by a twin's diapers, and in the settings by the minutes that it adds to a limit.
+type Kept = log | settings
+type Happening = fill | free | change_here | change_there(is_heard: Bool) | wake | pass_a_minute
+type Happenings = List<Happening> where it.size <= 8
+
+data Counts { here: Int = 0, there: Int = 0 }
+
+fn saved_counts(tab: BrowserTab, kept: Kept) -> Counts {
+  if kept == :settings {
+    limits = json.decode<Household>(tab.stored(:unsent, "household") else "").limits
+    return Counts { here: limits.since_made - 24 * 60, there: limits.out_of_fridge - 2 * 60 }
+  }
+
+  taps = json.decode<Journal>(tab.stored(:unsent, "journal") else "").taps
+  Counts {
+    here: taps.count(tap => tap.event == :cared(:first, :wet)),
+    there: taps.count(tap => tap.event == :cared(:second, :wet)),
+  }
+}
+
+// This goes by keyboard, since a tap needs Chromium, which is too slow for so many runs.
+fn change_here(tab: BrowserTab, kept: Kept, count: Int) {
+  if kept == :settings { tab.type("Since made, minutes", "{count}") }
+  tab.press_in(if kept == :settings { "Save" } else { "Ada: Wet" }, "enter")
+}
+
+fn change_there(tab: BrowserTab, kept: Kept, is_heard: Bool) {
+  if kept == :settings {
+    var household = json.decode<Household>(tab.stored(:unsent, "household") else "")
+    household.limits.out_of_fridge += 1
+    tab.store(:unsent, "household", json.encode(household), is_heard: is_heard)
+  } else {
+    var journal = json.decode<Journal>(tab.stored(:unsent, "journal") else "")
+    journal.record(:cared(:second, :wet), minute_of(Clock.now()))
+    tab.store(:unsent, "journal", json.encode(journal), is_heard: is_heard)
+  }
+}
+
+test "every change is saved as soon as it safely can be, and there's a warning until then" (
+  kept: Kept,
+  starts_full: Bool,
+  happenings: Happenings,
+) {
+  set_time_limit(2m)
+  tab = open_set_up()
+  tab.press_in("Maya", "enter")
+  if kept == :settings { tab.click("Settings") }
+  tab.set_storage_full(starts_full)
+  var made = 0, saved = Counts {}, is_full = starts_full, is_overtaken = false
+  for happening in [Happening.change_here] + happenings + [:free, :pass_a_minute] {
+    match happening {
+      :fill | :free => {
+        is_full = happening == :fill
+        tab.set_storage_full(is_full)
+      }
+      :change_here => {
+        made += 1
+        change_here(tab, kept, made)
+      }
+      :change_there(is_heard) => {
+        change_there(tab, kept, is_heard)
+        saved.there += 1
+        if saved.here < made { is_overtaken = true }
+      }
+      :wake => {
+        tab.hide()
+        tab.show()
+      }
+      :pass_a_minute => wait(1m)
+    }
+
+    has_had_a_chance = happening is :change_here | :wake | :pass_a_minute
+    if has_had_a_chance and not is_full and not is_overtaken { saved.here = made }
+    expect saved_counts(tab, kept) == saved
+
+    warnings = tab.texts(role(:alert)).filter(text => text.contains("save"))
+    expect warnings.size == Int(saved.here < made)
+    if has_had_a_chance and warnings.first() is some(warning) {
+      expect (warning.contains("Reload"), warning.contains(keep_open))
+        == (is_overtaken, not is_overtaken)
+    }
+  }
 }

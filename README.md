@@ -27,7 +27,7 @@ What's proved holds for every log, going by the device's clock. These things are
 
 - **The screens.** Each button and form passes on what was chosen, at the current time, and each screen shows the answer that it's given.
 - **The time.** The page reads the clock every 15 seconds. On waking and before a feed, it reads both the clock and the saved log. If it sees the clock go back, it marks every bottle as of unknown age.
-- **Saving,** and using two tabs at once.
+- **Saving,** with trying again after a failure and its warnings, and using two tabs at once.
 - **Telling entries apart.** No two entries or bottles get the same hidden id.
 - **Corrections.** Which ones the Log accepts. Changing a time, removing an entry and Undo can set a bottle's clocks back, and are only tested unless a rule below says more.
 - **Nights.** Finding where each one begins and ends, and keeping a corrected feed in its night, or out of every night if it began by day.
@@ -138,6 +138,7 @@ Everything else is only tested, including the twins' sleep figures and the wrong
 - **Times are whole minutes, and amounts are milliliters.** A limit is passed from the minute that its clock reaches it.
 - **If the device's clock is behind the log,** the page says so, and suggests no bottle and calls none good until that's put right or the clock catches up. The real time could be any amount later than the latest entry. A bottle that had reached a limit by that entry is shown as past it, even if it's the entry that's wrong. In the Log, one tap moves such an entry to now, and saving that asks about any bottle that it brings back.
 - **If the device's clock goes back,** every bottle logged by then is of unknown age for good, and so is one that's handled while the clock is behind the log. Those aren't suggested or called good again, even if the clock is set right, since the page can't tell that from time passing. A parent can't vouch for one. Bottles made afterward are judged as usual. A slip into the minute before is waited out, and summer time doesn't count. A clock that's put back while the page is closed or dark, to no earlier than the page last saw, can't be noticed.
+- **A tap that can't be saved stays on the page,** under a warning that says to keep the page open. The page tries again every 15 seconds and on waking, and the warning goes once it's saved. If another tab has saved meanwhile, that's never overwritten. This tab then saves nothing more, and says to reload and enter those taps again. A change in Settings is treated the same way.
 - **The last 30 nights are kept,** along with any bottle that still has milk in it. Bottles that were split from one making are kept until they can all be forgotten.
 
 ## The rules of a split
@@ -162,7 +163,7 @@ Everything else is only tested, including the twins' sleep figures and the wrong
 
 ## The code
 
-site/src/rules/ has the rules and their claims, with no vars or views. Screens get every verdict on a bottle from advice.stet there, and ages.stet has the separate definition of the clocks. schedule.stet has the due times, and plan.stet the plan, whose bottles sharing.stet hands out. site/src/state.stet holds the saved journal and the time, and notices the clock going back, site/src/device.stet has the clock that tests can turn, site/src/words.stet has the shared wording, and site/src/views/ draws the screens.
+site/src/rules/ has the rules and their claims, with no vars or views. Screens get every verdict on a bottle from advice.stet there, and ages.stet has the separate definition of the clocks. schedule.stet has the due times, and plan.stet the plan, whose bottles sharing.stet hands out. site/src/state.stet holds the saved journal and the time, and notices the clock going back, site/src/saving.stet saves again after a failure, site/src/device.stet has the clock that tests can turn, site/src/words.stet has the shared wording, and site/src/views/ draws the screens.
 
 It uses Stet's look, icons, tabs, dialogs, toasts and data table. Three parts were left:
 - extra/data_table, for the Log, which is a list of large buttons under day headings and has no columns to sort.

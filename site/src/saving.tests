@@ -148,3 +148,36 @@ test "every change is saved as soon as it safely can be, and there's a warning u
     }
   }
 }
+
+test "the warning is in view from the foot of the shelf, and in the example" {
+  tab = open_night()
+  tab.resize(390, 800)
+  make_bottles(tab, 4)
+  tab.set_storage_full(true)
+  tab.click("Bottle 4: Warm")
+  warning = tab.bounding_box(role(:alert))
+  expect 0.0 <= warning.y and warning.y + warning.height <= 800.0
+
+  tab.click("Settings")
+  tab.click("Try it on an example night")
+  expect tab.has_text(role(:alert), keep_open)
+  tab.set_storage_full(false)
+  wait(1m)
+  expect not tab.has_text(role(:alert), keep_open)
+  tab.reload()
+  expect log_lines(tab)[0] == "Bottle 4 was warmed"
+}
+
+test "of two tabs that are both waiting for room, one saves and the other says to reload" {
+  tabs = [open_with_unsaved_warming(), open_tab("/")]
+  tabs[1].set_storage_full(true)
+  tabs[1].click("Ben: Wet")
+  for tab in tabs { tab.set_storage_full(false) }
+  wait(1m)
+  is_warned = tabs.map(tab => tab.has_text(css("body"), enter_again))
+  expect is_warned[0] != is_warned[1]
+  expect log_lines(open_tab("/"))[..2] == [
+    if is_warned[0] { "Ben had a wet diaper" } else { "Bottle 1 was warmed" },
+    "Bottle 1 went in the fridge",
+  ]
+}

@@ -18,6 +18,7 @@ import ./rules/nights
 import ./rules/plan as planning
 import ./rules/revivals { Facts, NeedsYes }
 import ./rules/schedule
+import ./saving
 import ./words
 
 const nobody = Household {
@@ -31,8 +32,10 @@ const nobody = Household {
 const example_time = time.TimeOfDay { hour: 2, minute: 40, second: 0, ms: 0 }
 
 // The :unsent area is the one that outlasts a crash or a flat battery.
-live saved_household = storage.slot("household", nobody, area: :unsent)
+live saved_household = storage.slot("household", nobody, area: :unsent, shows_notice: false)
 live saved_journal = storage.slot("journal", Journal {}, area: :unsent, shows_notice: false)
+live household_saves = saving.retrying(@saved_household, "household")
+live journal_saves = saving.retrying(@saved_journal, "journal")
 
 // The latest reading of the device's clock, by any tab, for noticing that it has gone back.
 live last_reading = storage.slot("clock", 0, shows_notice: false)
@@ -54,12 +57,14 @@ pub live is_example = @example is not none
 pub live household = @example?.household else @saved_household.value
 pub live is_set_up = @household != nobody
 pub live journal = @example?.journal else @saved_journal.value
-pub live has_save_failed = @saved_journal.has_failed and not @is_example
+pub live log_standing = @journal_saves.standing
+pub live settings_standing = @household_saves.standing
 pub live is_unreadable = @saved_journal.is_unreadable and not @is_example
 pub live tonight = nights.running(@journal)
 pub live duty = nights.duty(@journal)
 
 pub live on_shelf = @journal.bottles.filter(bottle => not bottle.is_empty())
+
 pub live unread_renumberings =
   @announced.filter(it => it.is_example == @is_example).map(it => it.change)
 
@@ -99,6 +104,8 @@ task keep_time {
 task catch_up {
   loop {
     await Window.wait_for(["visibilitychange", "focus"])
+    @household_saves.try_again()
+    @journal_saves.try_again()
     refresh()
   }
 }
@@ -132,8 +139,7 @@ pub fn feed_under_way(twin: Twin) -> Feed? {
   @feeds_under_way.first_where(feed => feed.twin == twin)
 }
 
-// Returns false after a no, or if it couldn't be saved, which the slot's own notice tells the
-// parent.
+// Returns false after a no, or if it couldn't be saved, which a notice tells the parent.
 pub fn set_household(wanted: Household) -> ignorable Bool {
   shown = @household
   is_made =
@@ -147,7 +153,7 @@ fn save_household(household: Household, agreed: [Bottle]) {
   if edit @example is some(open) {
     open.household = household
   } else {
-    @saved_household.set(household)
+    @saved_household.change(saved => saved = copy household)
   }
 }
 

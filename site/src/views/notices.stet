@@ -1,17 +1,34 @@
 // What a parent has to act on. It's above the part that scrolls, so it's seen from anywhere.
 import ../rules/labels { Relabel, Renumbering }
+import ../saving { Standing }
 import ../state
 import ../words
 import ./controls { TapButton }
 
 pub view Notices() {
   <div class="pinned">
+    if log_warning(state.log_standing) is some(text) { <p class="panel" role="alert">{text}</p> }
+    if settings_warning(state.settings_standing) is some(text) {
+      <p class="panel" role="alert">{text}</p>
+    }
     for change in state.unread_renumberings key change {
       if labels.to_relabel(state.journal, change) is some(relabel) {
         <ChangeLabel change={change} relabel={relabel}/>
       }
     }
   </div>
+}
+
+table log_warning(standing: Standing) -> Str? {
+  :saved            => none
+  :waiting_for_room => "This browser couldn't save the log. Keep this page open and free some space on the device, and your latest taps will be saved."
+  :overtaken        => "Your latest taps couldn't be saved, and another tab has changed the log since. Reload this page, and enter those taps again."
+}
+
+table settings_warning(standing: Standing) -> Str? {
+  :saved            => none
+  :waiting_for_room => "Your settings couldn't be saved. Keep this page open and free some space on the device, and they will be."
+  :overtaken        => "Your settings couldn't be saved, and another tab has changed them since. Reload this page, and enter them again."
 }
 
 table naming(which: labels.Which) -> Str {

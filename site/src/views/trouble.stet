@@ -8,11 +8,6 @@ import ./end_night
 const longest_night = 18 * 60
 
 pub view Trouble() {
-  if state.has_save_failed {
-    <p class="panel" role="alert">
-      "This browser couldn't save the log, so your latest taps may be lost. Free some space on the device."
-    </p>
-  }
   if state.is_unreadable {
     <p class="panel" role="alert">
       "The saved log couldn't be read, so this one starts empty. Don't trust any bottle that isn't listed."

@@ -1,8 +1,10 @@
 // Where things are on Tonight, on screens of many sizes.
-import test_tabs { BrowserTab, css, wait }
-import ./helpers { open_set_up, type_routine }
+import test_tabs { BoundingBox, BrowserTab, css, wait }
+import ./device { DeviceClock }
+import ./helpers { ClockDial, Tablet, make_bottles, open_set_up, turn_and_wake, type_routine }
 
 with test_tabs
+with DeviceClock, ClockDial = Tablet {}
 
 fn give_ada_a_routine(tab: BrowserTab) {
   tab.click("Settings")
@@ -28,4 +30,73 @@ test "a finger on the button for the other parent logs that, just after another 
     == ["Both parents are up", "Ada had a wet diaper", "Maya began the night"]
   tab.click("Undo")
   expect tab.texts(css(".entry span")) == ["Ada had a wet diaper", "Maya began the night"]
+}
+
+const sizes = [
+  (340, 640), (360, 640), (390, 800), (568, 320), (767, 1024), (768, 1024), (800, 390),
+  (959, 600), (960, 600), (1024, 768), (1920, 1080),
+]
+
+type Scene = day | night | forgotten_night | full_storage | example
+
+// The names are as wide as they can be.
+fn open_scene(scene: Scene, has_plan: Bool) -> BrowserTab {
+  tab = open_set_up()
+  if scene == :example {
+    for label in ["Settings", "Try it on an example night"] { tab.click(label) }
+  } else {
+    if has_plan { give_ada_a_routine(tab) }
+    make_bottles(tab, 1)
+    if scene != :day { tab.click("Maya") }
+  }
+
+  tab.click("Settings")
+  for index, field in ["Twin on the left", "Twin on the right", "One parent", "The other parent"] {
+    tab.type(field, "WWWWWWWWWWWWW{index}")
+  }
+
+  for label in ["Save", "Tonight"] { tab.click(label) }
+  if scene == :forgotten_night { turn_and_wake(tab, 19h) }
+  tab.set_storage_full(scene == :full_storage)
+  wait(10s)
+  tab
+}
+
+// For each size in turn.
+fn boxes(tab: BrowserTab, selector: Str) -> List<List<BoundingBox>> {
+  sizes.map(((width, height)) => {
+    tab.resize(width, height)
+    tab.bounding_boxes(css(selector))
+  })
+}
+
+test "messages cover no button and move none, and Undo is easy to hit, on any screen" {
+  set_time_limit(2m)
+  (scene, has_plan) = (each(Scene.all), each(false, true))
+  if scene == :example and not has_plan { return }
+  tab = open_scene(scene, has_plan)
+  tab.press_in(if scene == :day { "Bottle 1: Take out" } else { "WWWWWWWWWWWWW0: Dirty" }, "enter")
+  undo = boxes(tab, ".toast > button:not([aria-label])")
+
+  // Each of these brings another message.
+  if scene != :day {
+    for _ in 0..3 { tab.press_in("WWWWWWWWWWWWW0: Awake", "enter") }
+  }
+
+  // A screen is drawn afresh each time, so this goes back to the top.
+  for label in ["Log", "Tonight"] { tab.click(label) }
+  (messages, buttons) = (boxes(tab, ".toast"), boxes(tab, ".frame button"))
+  for index, (width, _) in sizes {
+    for message in messages[index] {
+      expect not buttons[index].any(button => button.overlaps(message))
+      expect messages[index].count(other => other.overlaps(message)) == 1
+      expect 0.0 <= message.x and message.x + message.width <= F64(width) and 0.0 <= message.y
+    }
+
+    expect undo[index][0].width >= 44.0 and undo[index][0].height >= 44.0
+  }
+
+  expect boxes(tab, ".toast > button:not([aria-label])") == undo
+  wait(10s)
+  expect tab.count(css(".toast")) == 0 and boxes(tab, ".frame button") == buttons
 }

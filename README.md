@@ -15,7 +15,7 @@ Enter four names and your bottle limits, or choose **Try it on an example night*
 - **Tonight.** Say who has the first shift. Tap each twin as they sleep, wake and are changed. Make, chill, warm, split, feed from and pour away bottles on the shelf, between nights too. The large button on a twin's card starts the bottle to use first, and then finishes it. If a tap looks meant for the other twin, the page asks.
 - **The plan.** Give a twin a routine in Settings, and their card says when they're due. A line at the top of Tonight and Handover says whether the bottles will last until morning. Tap it to go to the list of feeds, each with its bottle or the amount to make.
 - **Handover.** Read each baby's night, each parent's longest chance to sleep and where the milk went. Leave a note, take over, or end the night. Earlier nights are here too.
-- **Log.** Tap an entry to change its twin, time or amount, or to remove it. The latest tap also has an Undo for a few seconds.
+- **Log.** Tap an entry to change its twin, time or amount, or to remove it. The latest tap also has an Undo for a few seconds. That's in the bar at the top of every screen, where a message covers no button and moves none.
 
 The limits that it starts with are only examples. It isn't medical advice, and it knows only what's tapped and what the device's clock says.
 

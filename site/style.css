@@ -12,6 +12,7 @@
   --rest: #c3b5ff;
   --cold: #93c2f5;
   --gutter: clamp(0.65rem, 2vw, 1.25rem);
+  --toast-height: 3rem;
   --margin: max(var(--gutter), (100% - 78rem) / 2);
 
   --background: var(--night);
@@ -74,7 +75,8 @@ input { min-height: 2.75rem; }
 
 .screen > * { flex: none; }
 
-.example { display: flex; justify-content: center; gap: 1rem; align-items: center; padding: 0.2rem var(--gutter); background: #0d0f22; color: var(--muted-foreground); font-size: 0.85rem; line-height: 1.2; }
+.top-bar { display: grid; flex: none; padding-inline: var(--margin); background: #0d0f22; color: var(--muted-foreground); }
+.example { display: flex; justify-content: space-between; gap: 1rem; align-items: center; padding-block: 0.1rem; font-size: 0.85rem; line-height: 1.2; }
 .example button { flex: none; min-height: 2rem; font-size: inherit; }
 
 .dock {
@@ -105,8 +107,31 @@ input { min-height: 2.75rem; }
 .dock svg { width: 1.35rem; height: 1.35rem; }
 .dock [aria-selected="true"] { background: var(--card); color: var(--lamp); }
 
-/* Toasts are at the top, where they cover no button that a thumb is about to press. */
-.toasts { --toasts-inset: 0.4rem 0 auto 0; margin-inline: auto; }
+/* Toasts have a place of their own in the top bar, so that they cover no button and move none. */
+.toast-place { display: flex; align-items: center; height: calc(var(--toast-height) + 0.25rem); font-weight: 600; }
+:root:has(.toast) .toast-place { visibility: hidden; }
+.toasts { --toasts-inset: 0.125rem var(--toasts-end, 0.25rem) auto 0.25rem; display: flex; flex-direction: row; justify-content: end; gap: 0.25rem; width: auto; max-width: none; margin: 0; padding: 0; pointer-events: none; }
+.toast { flex: 0 1 26rem; gap: 0.2rem; min-width: 0; height: var(--toast-height); margin: 0; padding: 1px 1px 1px 0.6rem; line-height: 1.1; pointer-events: auto; }
+.toast > span { display: -webkit-box; min-width: 0; overflow: hidden; overflow-wrap: anywhere; -webkit-box-orient: vertical; -webkit-line-clamp: 2; }
+.toast > button { flex: none; min-height: 2.75rem; margin: 0; }
+
+/* The place holds the one with Undo, which stays put, and beside it the newest of the others. */
+.toast:has(button ~ button) { order: 1; }
+.toast:not(:has(button ~ button)) ~ .toast:not(:has(button ~ button)) { display: none; }
+.toasts:has(button ~ button):has(.toast + .toast) span { font-size: 0.8rem; -webkit-line-clamp: 3; }
+.toasts:has(button ~ button) .toast:not(:has(button ~ button)) { flex-basis: 18rem; }
+.toasts:has(button ~ button) .toast:not(:has(button ~ button)) button { display: none; }
+
+@media (width >= 48rem) {
+  .top-bar { grid-template-columns: 1fr 22rem; }
+  .toasts { --toasts-end: calc(var(--margin) + 22.5rem); }
+}
+
+/* On a very short screen the frame gives up room, so that the twins' buttons need no scrolling. */
+@media (height < 42rem) {
+  .screen { padding-top: 0.4rem; }
+  .dock [role="tab"] { min-height: 3rem; }
+}
 
 /* A sheet sets its own width and margins in its style attribute. */
 dialog.thumb-sheet { width: min(100%, 32rem) !important; margin-inline: auto !important; border-radius: 1.4rem 1.4rem 0 0; }

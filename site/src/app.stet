@@ -85,12 +85,15 @@ view Screens() {
 
   <div class="frame">
     <main>
-      if state.is_example {
-        <p class="example">
-          "This is an example, and nothing here is saved."
-          <button on.click={state.close_example()}>"Leave the example"</button>
-        </p>
-      }
+      <div class="top-bar">
+        <p class="toast-place">"Twins Night Handover"</p>
+        if state.is_example {
+          <p class="example">
+            "This is an example, and nothing here is saved."
+            <button on.click={state.close_example()}>"Leave the example"</button>
+          </p>
+        }
+      </div>
       <Notices/>
       <tabs.Panel id="screens" class="screen" key={@screen}>
         <Trouble/>

@@ -9,6 +9,6 @@
   .tonight > :global(.shelf) { grid-area: shelf; }
 
   /* However long the plan is, the shelf ends above the tabs. */
-  .outlook ~ :global(.shelf) { position: sticky; top: 0; max-height: calc(100dvh - 13.5rem); }
+  .outlook ~ :global(.shelf) { position: sticky; top: 0; max-height: calc(100dvh - 16.75rem); }
   .ahead { grid-area: ahead; margin-top: calc(var(--gutter) * 0.7); }
 }

@@ -64,3 +64,7 @@ small, dt { color: var(--muted-foreground); }
     header :is(p, small) { grid-column: 1 / -1; }
   }
 }
+
+@media (height < 42rem) {
+  .pad > :global(button) { min-height: 3.5rem; }
+}

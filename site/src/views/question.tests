@@ -1,5 +1,5 @@
 import test_tabs { BrowserTab, css, wait }
-import ../helpers { feed, make_bottles, open_night }
+import ../helpers { feed, make_bottles, open_night, open_set_up }
 
 with test_tabs
 
@@ -63,4 +63,53 @@ test "a doubted feed of the second twin's goes to the first after a yes, and sta
   wait(1s)
   tab.click(answer)
   expect tab.texts(css(".total")).join(", ") == totals and tab.count(css(".question")) == 0
+}
+
+// It's 9:00 AM, with no night running.
+fn open_as_ben_starts_by_day() -> BrowserTab {
+  tab = open_set_up()
+  make_bottles(tab, 3)
+  wait(1s)
+  tab.click("Bottle 1: Feed")
+  wait(1s)
+  tab.click("Feed Ben")
+  tab
+}
+
+test "a feed isn't questioned while the other twin is at one that began just before the night" {
+  tab = open_as_ben_starts_by_day()
+  wait(2m)
+  tab.click("Maya")
+  wait(1s)
+  bottle = if each(false, true) {
+    tab.click("Ada: Asleep")
+    wait(10m)
+    2
+  } else {
+    feed(tab, "Ada", 2, 120, "All gone")
+    wait(1s)
+    3
+  }
+
+  tab.click("Ada: Start bottle {bottle}")
+  expect tab.texts(css(".status-line")) == ["Feeding 0m", "Feeding 12m"]
+  expect tab.count(css(".question")) == 0
+}
+
+test "the other twin's feed from before the night counts for 90 minutes, and in no total" {
+  set_time_limit(2m)
+  (delay, questions) = each((1s, 0), (1m, 1))
+  tab = open_as_ben_starts_by_day()
+  wait(1m)
+  tab.click("Bottle 1: Finish")
+  wait(1s)
+  tab.click("All gone")
+  wait(1m)
+  tab.click("Maya")
+  wait(78m)
+  feed(tab, "Ada", 2, 120, "All gone")
+  wait(delay)
+  tab.click("Ada: Start bottle 3")
+  expect tab.count(css(".question h2", text: "Was that Ben?")) == questions
+  expect tab.texts(css(".total")) == ["120 ml", "0 ml"]
 }

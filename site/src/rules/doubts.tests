@@ -120,3 +120,65 @@ test "a tap that would be just as odd for the other twin isn't doubted" {
     expect reasons(journal).is_empty()
   }
 }
+
+type Gap = Int where 0 <= it <= 3
+type Lead = Int where 0 <= it <= 7
+
+// Something that a twin does, so many quarters of an hour after the last thing. None is a feed.
+data Doing { gap: Gap, twin: Twin, care: Care? }
+type Doings = List<Doing> where it.size <= 8
+
+type EarlyFeed = absent | by_day | in_the_last_night | in_this_night
+
+// The doings follow minute 1000. The second twin's early feed is `lead` quarters of an hour before.
+fn night_after(early: EarlyFeed, lead: Lead, is_finished: Bool, doings: Doings) -> Journal {
+  var journal = Journal {}, at = 1000 - lead * 15
+  if early is :in_the_last_night | :in_this_night { nights.begin(edit journal, :first, 0) }
+  if early != :absent {
+    id = journal.next_id
+    _ = journal.make_bottle(150, at, false)
+    journal.move_bottle(id, :start(:second), at)
+    if is_finished { journal.move_bottle(id, :finish(90), at) }
+  }
+
+  at = 1000
+  if early == :in_the_last_night { nights.end(edit journal, at) }
+  nights.begin(edit journal, :first, at)
+
+  // Each doing has the same id, whatever came before.
+  journal.next_id = 100
+  for Doing { gap, twin, care } in doings {
+    at += gap * 15
+    if care is some(given) {
+      journal.record(:cared(twin, given), at)
+    } else {
+      id = journal.next_id
+      _ = journal.make_bottle(150, at, false)
+      journal.move_bottle(id, :start(twin), at)
+    }
+  }
+
+  journal
+}
+
+fn doubts_now(journal: Journal) -> List<Doubt> {
+  in_night(journal, nights.running(journal) else panic("a night was begun"))
+}
+
+test "a feed before the night spares the other twin's feeds as one in it would, and does no more" (
+  lead: Lead,
+  is_finished: Bool,
+  doings: Doings,
+) {
+  without = doubts_now(night_after(:absent, lead, is_finished, doings))
+  within = doubts_now(night_after(:in_this_night, lead, is_finished, doings))
+  expected = without.filter(doubt => {
+    Happening { stamp, twin, activity } = doubt.entry
+    is_judged_by_it = twin == :first and activity is :fed(_) and stamp.at - (1000 - lead * 15) <= 90
+    not is_judged_by_it or within.has(doubt)
+  })
+
+  for early in [EarlyFeed.by_day, :in_the_last_night] {
+    expect doubts_now(night_after(early, lead, is_finished, doings)) == expected
+  }
+}

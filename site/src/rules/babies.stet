@@ -18,11 +18,18 @@ pub fn happenings(journal: Journal, night: Night) -> List<Happening> {
     found.push(Happening { stamp: tap.stamp, twin, activity: :tapped(care) })
   }
 
-  for feed in feeds.in_night(journal, night) {
-    found.push(Happening { stamp: feed.stamp, twin: feed.twin, activity: :fed(feed.bottle_id) })
-  }
-
+  for feed in feeds.in_night(journal, night) { found.push(of_feed(feed)) }
   found.sorted_by(happening => happening.stamp)
+}
+
+// There's one for each twin who had been fed by then.
+pub fn last_feeds_before(journal: Journal, night: Night) -> List<Happening> {
+  earlier = feeds.all(journal).filter(feed => feed.stamp < night.began)
+  Twin.all.filter_map(twin => of_feed(try earlier.last_where(feed => feed.twin == twin)))
+}
+
+fn of_feed(feed: feeds.Feed) -> Happening {
+  Happening { stamp: feed.stamp, twin: feed.twin, activity: :fed(feed.bottle_id) }
 }
 
 // A feed or a change counts as waking, so that nobody has to tap twice with a baby in one arm.

@@ -29,15 +29,26 @@ pub data Doubt { entry: Happening, reason: Reason }
 // The night's open questions, oldest first.
 pub fn in_night(journal: Journal, night: Night) -> List<Doubt> {
   happened = babies.happenings(journal, night)
+  earlier = babies.last_feeds_before(journal, night)
   var found = List<Doubt>()
   for index, entry in happened {
     if journal.settled.has(entry.stamp.id) { continue }
-    if reason_to_doubt(entry, happened[..index]) is some(reason) {
-      found.push(Doubt { entry, reason })
+    doubted = match earlier.first_where(feed => bears_on(feed, entry)) {
+      some(feed) => reason_to_doubt(entry, [feed] + happened[..index])
+      none => reason_to_doubt(entry, happened[..index])
     }
+
+    if doubted is some(reason) { found.push(Doubt { entry, reason }) }
   }
 
   found
+}
+
+// A recent feed from before the night only says whether the other twin's feed would suit this one.
+fn bears_on(earlier: Happening, entry: Happening) -> Bool {
+  entry.is_feed()
+    and earlier.twin != entry.twin
+    and not is_due(earlier.stamp.at, entry, other_is_due_a_feed)
 }
 
 // Saying that a twin is asleep or awake when both already are tells the log nothing.

@@ -103,6 +103,40 @@ test "a day feed gets the usual warnings" {
   }
 }
 
+test "a bottle that's corrected to empty during a feed keeps its place and number until Finish" {
+  set_time_limit(2m)
+  tab = open_set_up()
+  make_bottles(tab, 2)
+  for is_first_go in [true, false] {
+    for label in ["Bottle 1: Feed", "Feed Ada"] { tab.press_in(label, "enter") }
+    if is_first_go { finish_from_shelf(tab, 110) }
+  }
+
+  correct(tab, "Ada drank 110 ml from bottle 1", ["Drunk: more", "Drunk: more", "Save"])
+  tab.click("Tonight")
+  expect tab.is_visible("Bottle 1: Finish")
+  expect tab.texts(css(".where"))[0] == "0 of 120 ml, Ada is drinking it"
+
+  wait(13h)
+  tab.reload()
+  make_bottles(tab, 1)
+  expect tab.texts(css(".bottle h3")) == ["Bottle 1", "Bottle 2", "Bottle 3"]
+
+  // It's past a limit by now, but has nothing in it to pour away.
+  if each(false, true) {
+    for label in ["Maya", "Handover"] { tab.press_in(label, "enter") }
+    expect tab.count(css(".past")) == 0
+    expect tab.texts(css(".equation")) == ["120 drunk + 0 discarded + 240 left = 360 made"]
+    tab.click("Tonight")
+  }
+
+  for label in ["Bottle 1: Finish", "All gone"] { tab.press_in(label, "enter") }
+  expect tab.texts(css(".bottle h3")) == ["Bottle 2", "Bottle 3"]
+  for label in ["Bottle 2: Feed", "Feed Ada", "Log"] { tab.press_in(label, "enter") }
+  expect tab.texts(css(".entry span"))[..2]
+    == ["Ada started bottle 2", "Ada drank 0 ml from bottle 1"]
+}
+
 type Deed = rest | chill | take_out | warm | feed_ada | feed_ben | sip | drain | pour_away
 type Deeds = List<Deed> where it.size <= 6
 

@@ -18,6 +18,7 @@ import ./rules/nights
 import ./rules/plan as planning
 import ./rules/revivals { Facts, NeedsYes }
 import ./rules/schedule
+import ./rules/shelf
 import ./saving
 import ./words
 
@@ -63,7 +64,7 @@ pub live is_unreadable = @saved_journal.is_unreadable and not @is_example
 pub live tonight = nights.running(@journal)
 pub live duty = nights.duty(@journal)
 
-pub live on_shelf = @journal.bottles.filter(bottle => not bottle.is_empty())
+pub live on_shelf = shelf.listed(@journal.bottles)
 
 pub live unread_renumberings =
   @announced.filter(it => it.is_example == @is_example).map(it => it.change)

@@ -53,6 +53,10 @@ pub type Bottle {
   claim every method {
     if (old self).discards_what_was_poured() { @discards_what_was_poured() }
   }
+  // Nor is this. It's what lets every feed be finished, if only at 0 ml.
+  claim every method {
+    if (old self).counts_only_finished_feeds() { @counts_only_finished_feeds() }
+  }
   // Only saying that a step happened at another time, or not at all, can set a clock back.
   claim every method except [correct_time, take_back] {
     @clocks().carries_on_from(old @clocks(), @clocks().handled_at)
@@ -70,8 +74,12 @@ spec fn Bottle.discards_what_was_poured(self) -> Bool {
     }
 }
 
+spec fn Bottle.counts_only_finished_feeds(self) -> Bool {
+  if @marks.last()?.step is some(:started(_, ml)) { ml == 0 } else { true }
+}
+
 pub fn Bottle.new(made: Stamp, number: Int, ml: Ml) -> Bottle {
-  claim result.discards_what_was_poured()
+  claim result.discards_what_was_poured() and result.counts_only_finished_feeds()
 
   Bottle { made, number, made_ml: ml, discarded_ml: 0, remaining_ml: ml, marks: [] }
 }
@@ -198,6 +206,10 @@ pub fn Bottle.start(edit self, twin: Twin, stamp: Stamp) {
 
 // Ends the feed. Whatever wasn't drunk stays in the bottle.
 pub fn Bottle.finish(edit self, drunk_ml: Ml, stamp: Stamp) {
+  claim if old @is_being_fed() and (old self).counts_only_finished_feeds() {
+    succeeds == (drunk_ml <= old @remaining_ml)
+  }
+
   claim if succeeds { @remaining_ml == old @remaining_ml - drunk_ml }
   claim @discarded_ml == old @discarded_ml and @made_ml == old @made_ml
   claim if succeeds { @clocks() == (old @clocks()).after(:other, stamp.at) }

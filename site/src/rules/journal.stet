@@ -86,7 +86,7 @@ pub fn Journal.make_bottle(edit self, ml: Ml, made_at: Minute, is_chilled: Bool)
   }
 
   claim if succeeds {
-    every other in before { other.remaining_ml == 0 or other.number != result }
+    every other in before { not shelf.is_in_use(other) or other.number != result }
   }
 
   claim if shelf.are_told_apart(before) { shelf.are_told_apart(@bottles) }
@@ -223,7 +223,7 @@ pub fn Journal.split_bottle(edit self, id: Int, ml: Ml, now: Minute) {
       and is_part_of(new, whole, ml, mark)
       and (kept.id(), kept.number) == (id, whole.number)
       and new.id() == mark.stamp.id
-      and every other in before { other.remaining_ml == 0 or other.number != new.number }
+      and every other in before { not shelf.is_in_use(other) or other.number != new.number }
   }
 
   // Milk is no fresher for being in two bottles.

@@ -1,6 +1,7 @@
 // A bottle's number may be written on it, so a parent has to hear when a correction changes that.
 import ./bottle { Bottle }
 import ./journal { Journal }
+import ./shelf
 
 pub data Renumbering { bottle_id: Int, from: Int, to: Int }
 
@@ -18,7 +19,7 @@ pub type Which = older | newer | only
 pub data Relabel { bottle: Bottle, which: Which }
 
 spec fn is_shelved_as(bottle: Bottle, number: Int) -> Bool {
-  bottle.remaining_ml > 0 and bottle.number == number
+  shelf.is_in_use(bottle) and bottle.number == number
 }
 
 // A tie goes to the one that was logged first.

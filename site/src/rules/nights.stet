@@ -2,6 +2,7 @@
 import ./family { Parent }
 import ./journal { Journal, Tap }
 import ./minutes { Minute, Stamp }
+import ./shelf
 import ./spans { Span }
 
 pub const nights_kept = 30
@@ -58,9 +59,9 @@ pub fn duty(journal: Journal) -> Duty? {
 
 // Does nothing if a night is running already.
 pub fn begin(edit journal: Journal, parent: Parent, now: Minute) {
-  // However old a bottle is, it isn't forgotten while there's milk in it.
+  // However old a bottle is, it isn't forgotten while there's milk in it or a feed to finish.
   claim every bottle in old journal.bottles {
-    bottle.remaining_ml == 0 or journal.bottles.has(bottle)
+    not shelf.is_in_use(bottle) or journal.bottles.has(bottle)
   }
 
   claim every bottle in journal.bottles { (old journal.bottles).has(bottle) }

@@ -1,4 +1,4 @@
-// Which bottle to use first.
+// Which bottles are on the shelf, what they're called, and which to use first.
 import ./bottle { Bottle }
 import ./clocks { Limit, Limits }
 import ./family { Twin }
@@ -6,6 +6,19 @@ import ./minutes { Minute }
 
 // A bottle's number is free again this long after it was emptied.
 const minutes_until_reuse = 12 * 60
+
+// A parent has something left to do with it: it has milk in it, or a feed to finish.
+pub spec fn is_in_use(bottle: Bottle) -> Bool {
+  bottle.remaining_ml > 0 or bottle.marks.last()?.step is some(:started(_, _))
+}
+
+pub fn listed(bottles: [Bottle]) -> List<Bottle> {
+  claim every bottle: Bottle {
+    result.has(bottle) == (bottles.has(bottle) and is_in_use(bottle))
+  }
+
+  bottles.filter(bottle => not bottle.is_empty())
+}
 
 // A bottle that one twin has drunk from isn't offered to the other. Nor is one that was handled
 // later than now, since that means the device's clock is wrong and its age can't be known.
@@ -58,15 +71,15 @@ pub spec fn are_told_apart(bottles: [Bottle]) -> Bool {
 pub spec fn is_told_apart(one: Bottle, bottles: [Bottle]) -> Bool {
   every other in bottles {
     one.id() == other.id()
-      or one.remaining_ml == 0
-      or other.remaining_ml == 0
+      or not is_in_use(one)
+      or not is_in_use(other)
       or one.number != other.number
   }
 }
 
 // The lowest number that nobody could mistake for another bottle's.
 pub fn free_number(bottles: [Bottle], now: Minute) -> Int {
-  claim every bottle in bottles { bottle.is_empty() or bottle.number != result }
+  claim every bottle in bottles { not is_in_use(bottle) or bottle.number != result }
 
   var number = 1
   while bottles.any(bottle => bottle.number == number and holds_its_number(bottle, now)) {

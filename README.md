@@ -107,10 +107,11 @@ Only tested: finding when morning is, the last feed that a card shows, and the s
 
 Proved:
 - A parent's longest chance to sleep overlaps no time when they were busy, and no free stretch is longer. Finding those busy times is only tested.
+- The shelf lists exactly the bottles with milk in them or a feed under way, and such a feed can be finished at any amount from 0 ml to what's in the bottle. That its card has a Finish button is only tested.
 - A new bottle starts with the time and the amount that it's given.
-- Making, handling or splitting a bottle, correcting an amount and removing an entry never leave two bottles with milk in them sharing a number.
+- Making, handling or splitting a bottle, correcting an amount and removing an entry never leave two bottles on the shelf sharing a number, if none did before.
 - A parent is told to change a label only while the shelf has that bottle under the new number, and it's truly called older or newer than the one with its old number. Noticing that a number has changed is only tested.
-- Forgetting old nights never drops a bottle with milk in it, nor one of a split's bottles without the other.
+- Forgetting old nights never drops a bottle that's on the shelf, nor one of a split's bottles without the other.
 - A button starts a feed only if the same tap found the bottle good, or got a yes. The example's script and the sheet that finishes a feed are left out of this proof.
 - The code that ends a night runs only if the same tap found no feed under way, or got a yes. Finding those feeds is only tested.
 - The code that erases the log runs only after a yes.
@@ -125,7 +126,8 @@ Everything else is only tested, including the twins' sleep figures and the wrong
 - **Corrections change the record.** Limits apply to all bottles at once.
 - **Bringing a bottle back takes a yes.** The page asks first if a change in the Log or Settings would leave a bottle that's now past a limit with milk in it and within every limit. That goes for one that's empty now, or of unknown age, too. One question names them all. No, or closing it, saves none of the change and keeps what was entered. If another such bottle runs out before the yes, the page asks again. Other changes ask nothing, and nor does Undo. So pouring a bottle away, lengthening a limit and then removing the pouring asks nothing, and the owner has decided that it stays so.
 - **Only pouring away discards milk.** If an "All gone" feed is corrected to less, the bottle is back on the shelf with the rest, and its clocks have run on.
-- **A bottle's number is used again** 12 hours after it's emptied. If a correction then refills a bottle whose number is on the shelf, the refilled one gets a new number.
+- **A bottle is on the shelf** while it has milk in it or a feed under way, by day or night. If a correction empties it during a feed, that feed finishes at 0 ml.
+- **A bottle's number is used again** 12 hours after it leaves the shelf. If a correction then puts it back while another there has its number, the one that's put back gets a new number.
 - **The page says which label to change.** It calls that bottle older or newer by when the two were made, and in a tie by which was logged first, and gives the time that it was made. If the other has left the shelf, it's neither. The message is on every screen until it's dismissed or the page is closed, but only while the shelf has that bottle under its new number, so Undo takes it away.
 - **The bottle to use first** is the one that runs out soonest, unless that's planned for the other twin. Then it's the first to run out of the usable bottles that aren't, if there's one and that doesn't swap a warmed bottle for an unwarmed one. A bottle that has ever been warmed counts as warmed, even back in the fridge. What one twin has started isn't suggested for the other. The shelf can feed any bottle to either twin.
 - **A feed from a bottle that's past a limit, or of unknown age, can be logged,** after a warning, so that the totals stay true.
@@ -139,7 +141,7 @@ Everything else is only tested, including the twins' sleep figures and the wrong
 - **If the device's clock is behind the log,** the page says so, and suggests no bottle and calls none good until that's put right or the clock catches up. The real time could be any amount later than the latest entry. A bottle that had reached a limit by that entry is shown as past it, even if it's the entry that's wrong. In the Log, one tap moves such an entry to now, and saving that asks about any bottle that it brings back.
 - **If the device's clock goes back,** every bottle logged by then is of unknown age for good, and so is one that's handled while the clock is behind the log. Those aren't suggested or called good again, even if the clock is set right, since the page can't tell that from time passing. A parent can't vouch for one. Bottles made afterward are judged as usual. A slip into the minute before is waited out, and summer time doesn't count. A clock that's put back while the page is closed or dark, to no earlier than the page last saw, can't be noticed.
 - **A tap that can't be saved stays on the page,** under a warning that says to keep the page open. The page tries again every 15 seconds and on waking, and the warning goes once it's saved. If another tab has saved meanwhile, that's never overwritten. This tab then saves nothing more, and says to reload and enter those taps again. A change in Settings is treated the same way.
-- **The last 30 nights are kept,** along with any bottle that still has milk in it. Bottles that were split from one making are kept until they can all be forgotten.
+- **The last 30 nights are kept,** along with any bottle that's still on the shelf. Bottles that were split from one making are kept until they can all be forgotten.
 
 ## The rules of a split
 

@@ -298,7 +298,7 @@ pub fn remove(edit journal: Journal, id: Int) {
   }
 }
 
-// A correction can refill a bottle whose number has since gone to a newer one.
+// A correction can put a bottle back on the shelf, where another has its number.
 fn keep_number_apart(edit journal: Journal, position: Size) {
   require position < journal.bottles.size
   spec before = old journal.bottles
@@ -309,10 +309,10 @@ fn keep_number_apart(edit journal: Journal, position: Size) {
 
   refilled = journal.bottles[position]
   is_taken = journal.bottles.any(other => {
-    other.id() != refilled.id() and other.number == refilled.number and not other.is_empty()
+    other.id() != refilled.id() and other.number == refilled.number and other.is_on_shelf()
   })
 
-  if is_taken and not refilled.is_empty() {
+  if is_taken and refilled.is_on_shelf() {
     number = shelf.free_number(journal.bottles, journal.latest_minute())
     journal.bottles[position].renumber(number)
   }

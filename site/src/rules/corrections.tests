@@ -282,3 +282,16 @@ test "a refilled bottle keeps its number unless a bottle with milk in it has tak
   remove(edit journal, poured_id)
   expect journal.bottles.map(it => it.number) == numbers
 }
+
+test "an empty bottle that's put back on the shelf by removing its Finish gets a free number" {
+  var journal = Journal {}
+  first_feed = feed(edit journal, :first, 140, 0)
+  journal.move_bottle(1, :start(:first), 20)
+  set_amount(edit journal, first_feed, 150)
+  finish_id = journal.next_id
+  journal.move_bottle(1, :finish(0), 30)
+  _ = journal.make_bottle(120, 750, false)
+  remove(edit journal, finish_id)
+  expect shelf.listed(journal.bottles).map(it => (it.number, Int(it.remaining_ml)))
+    == [(2, 0), (1, 120)]
+}

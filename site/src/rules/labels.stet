@@ -46,7 +46,7 @@ pub fn to_relabel(journal: Journal, change: Renumbering) -> Relabel? {
     }
   }
 
-  shelved = journal.bottles.filter(it => not it.is_empty())
+  shelved = shelf.listed(journal.bottles)
   bottle = try shelved.first_where(it => it.id() == change.bottle_id and it.number == change.to)
   which: Which = match shelved.first_where(it => it.number == change.from) {
     some(other) if (bottle.made.at, bottle.id()) < (other.made.at, other.id()) => :older

@@ -14,7 +14,7 @@ pub fn bottles_of(journal: Journal, night: Night) -> List<Bottle> {
 fn counts_in(bottle: Bottle, night: Night) -> Bool {
   night.has(bottle.made)
     or bottle.marks.any(mark => night.has(mark.stamp))
-    or (night.ended is none and not bottle.is_empty())
+    or (night.ended is none and bottle.is_on_shelf())
 }
 
 pub fn account(bottles: [Bottle]) -> Account {

@@ -94,7 +94,7 @@ fn forget_old_nights(edit journal: Journal) {
   journal.settled.retain(id => id >= oldest.id)
 
   // A split is an entry of both its bottles, so those of one making are forgotten together.
-  in_use = journal.bottles.filter(it => not it.is_empty() or it.clocks().handled_at >= oldest.at)
+  in_use = journal.bottles.filter(it => it.is_on_shelf() or it.clocks().handled_at >= oldest.at)
   makings = in_use.map(bottle => bottle.made.id)
   journal.bottles.retain(bottle => makings.has(bottle.made.id))
 }

@@ -4,7 +4,7 @@ import ./clocks { Limit, Limits }
 import ./family { Twin }
 import ./minutes { Minute }
 
-// A bottle's number is free again this long after it was emptied.
+// A bottle's number is free again this long after it left the shelf.
 const minutes_until_reuse = 12 * 60
 
 // A parent has something left to do with it: it has milk in it, or a feed to finish.
@@ -17,7 +17,7 @@ pub fn listed(bottles: [Bottle]) -> List<Bottle> {
     result.has(bottle) == (bottles.has(bottle) and is_in_use(bottle))
   }
 
-  bottles.filter(bottle => not bottle.is_empty())
+  bottles.filter(bottle => bottle.is_on_shelf())
 }
 
 // A bottle that one twin has drunk from isn't offered to the other. Nor is one that was handled
@@ -90,5 +90,5 @@ pub fn free_number(bottles: [Bottle], now: Minute) -> Int {
 }
 
 fn holds_its_number(bottle: Bottle, now: Minute) -> Bool {
-  not bottle.is_empty() or now - bottle.clocks().handled_at < minutes_until_reuse
+  bottle.is_on_shelf() or now - bottle.clocks().handled_at < minutes_until_reuse
 }

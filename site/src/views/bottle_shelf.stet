@@ -1,4 +1,5 @@
-// Every bottle that has milk in it. They keep their order, so that none moves under a thumb.
+// Every bottle with milk in it or a feed to finish. They keep their order, so that none moves under
+// a thumb.
 import icons { Icon }
 import ../rules/family { Twin }
 import ../state

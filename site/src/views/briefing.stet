@@ -110,6 +110,7 @@ pub view Chances(night: Night) {
 
 pub view Warnings() {
   for bottle in state.on_shelf key bottle.id() {
+    if bottle.is_empty() { continue }
     if state.verdict(bottle) == :past {
       <p class="panel note past">
         <Icon name={icons.triangle_alert}/>

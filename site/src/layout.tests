@@ -100,3 +100,21 @@ test "messages cover no button and move none, and Undo is easy to hit, on any sc
   wait(10s)
   expect tab.count(css(".toast")) == 0 and boxes(tab, ".frame button") == buttons
 }
+
+fn top_of(tab: BrowserTab, target: Str) -> F64 { tab.bounding_boxes(target)[0].y }
+
+test "with no plan showing, the shelf starts level with the twins" {
+  set_time_limit(2m)
+  tab = open_set_up()
+  tab.resize(1024, 768)
+  tab.click("Maya")
+  make_bottles(tab, 3)
+  if each(false, true) {
+    give_ada_a_routine(tab)
+    expect tab.count(css(".plan-summary")) == 1
+    turn_and_wake(tab, 23h)
+  }
+
+  expect tab.count(css(".plan-summary")) == 0
+  expect (top_of(tab, "Make bottles") - top_of(tab, css(".twin"))).abs() <= 20.0
+}

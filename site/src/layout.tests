@@ -118,3 +118,20 @@ test "with no plan showing, the shelf starts level with the twins" {
   expect tab.count(css(".plan-summary")) == 0
   expect (top_of(tab, "Make bottles") - top_of(tab, css(".twin"))).abs() <= 20.0
 }
+
+test "on any wide screen, the shelf starts at the top of its column, or just under the plan's line" {
+  set_time_limit(2m)
+  (scene, has_plan) = (each(Scene.all), each(false, true))
+  tab = open_scene(scene, has_plan)
+  for (width, height) in sizes.filter(size => size.0 >= 960) {
+    tab.resize(width, height)
+    (column, shelf) = (tab.bounding_box(css(".nursery")), tab.bounding_box(css(".shelf")))
+    expect shelf.x >= column.x + column.width
+    if tab.count(css(".plan-summary")) == 0 {
+      expect shelf.y == column.y
+    } else {
+      line = tab.bounding_box(css(".plan-summary"))
+      expect line.y == column.y and 0.0 <= shelf.y - (line.y + line.height) <= 20.0
+    }
+  }
+}

@@ -8,6 +8,9 @@
   .nursery { grid-area: nursery; }
   .tonight > :global(.shelf) { grid-area: shelf; }
 
+  /* With no plan, the shelf takes the row of the plan's line, which would otherwise be a gap. */
+  .nursery:first-child ~ :global(.shelf) { grid-row-start: outlook; }
+
   /* However long the plan is, the shelf ends above the tabs. */
   .outlook ~ :global(.shelf) { position: sticky; top: 0; max-height: calc(100dvh - 16.75rem); }
   .ahead { grid-area: ahead; margin-top: calc(var(--gutter) * 0.7); }

@@ -111,7 +111,13 @@ test "a full month of busy nights loads, takes a tap, and can be read back and c
   tab.store(:unsent, "journal", json.encode(saved))
   tab.store(:unsent, "household", json.encode(Household { ..example.household, morning: 12 * 60 }))
   tab.reload()
+  tab.set_storage_full(true)
   tab.click("Ada: Awake")
+  wait(15s)
+  tab.set_storage_full(false)
+  wait(15s)
+  expect json.decode<Journal>(tab.stored(:unsent, "journal") else "").taps.size
+    == saved.taps.size + 1
   expect tab.texts(css(".plan-summary")) == ["2 feeds have no bottle, the first at 9:10 AM."]
   expect tab.texts(css(".total")) == ["600 ml", "600 ml"]
   tab.click("Handover")

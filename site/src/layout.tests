@@ -101,6 +101,16 @@ test "messages cover no button and move none, and Undo is easy to hit, on any sc
   expect tab.count(css(".toast")) == 0 and boxes(tab, ".frame button") == buttons
 }
 
+test "a note with a link in it leaves Undo on a phone's screen" {
+  tab = open_set_up()
+  tab.resize(340, 640)
+  for label in ["Maya", "Handover", "Leave a note"] { tab.click(label) }
+  tab.type("Note", "See https://www.example.org/baby/feeding/bottles/formula")
+  tab.click("Add")
+  undo = tab.bounding_box("Undo")
+  expect undo.x + undo.width <= 340.0 and undo.width >= 44.0
+}
+
 fn top_of(tab: BrowserTab, target: Str) -> F64 { tab.bounding_boxes(target)[0].y }
 
 test "with no plan showing, the shelf starts level with the twins" {

@@ -107,7 +107,7 @@ Only tested: finding when morning is, the last feed that a card shows, and the s
 
 Proved:
 - A parent's longest chance to sleep overlaps no time when they were busy, and no free stretch is longer. Finding those busy times is only tested.
-- The shelf lists exactly the bottles with milk in them or a feed under way, and such a feed can be finished at any amount from 0 ml to what's in the bottle. That its card has a Finish button is only tested.
+- The shelf lists exactly the bottles with milk in them or a feed under way, and in a log that the page wrote, such a feed can be finished at any amount from 0 ml to what's in the bottle. That its card has a Finish button is only tested.
 - A new bottle starts with the time and the amount that it's given.
 - Making, handling or splitting a bottle, correcting an amount and removing an entry never leave two bottles on the shelf sharing a number, if none did before.
 - A parent is told to change a label only while the shelf has that bottle under the new number, and it's truly called older or newer than the one with its old number. Noticing that a number has changed is only tested.
@@ -118,7 +118,7 @@ Proved:
 
 The proofs about a yes rely on Stet's experimental model of a page, and don't cover what the question says.
 
-Everything else is only tested, including the twins' sleep figures and the wrong-twin questions. So is opening without a network, once the page has been loaded. That test uses a simulated network, so it doesn't show that the build that ships works offline on your host.
+Everything else is only tested, including the twins' sleep figures, the wrong-twin questions and the layout. So is opening without a network, once the page has been loaded. That test uses a simulated network, so it doesn't show that the build that ships works offline on your host.
 
 ## The rules where the brief is silent
 
@@ -163,11 +163,26 @@ Everything else is only tested, including the twins' sleep figures and the wrong
 - **While the clock is behind the log,** no plan or due time shows.
 - **Morning is by the device's time zone.** When the clocks change, a time that comes twice is taken the first time, and one that's skipped moves forward. Intervals are real minutes. A browser that doesn't know its zone shows no plan.
 
+## Known limits
+
+The owner has decided that these stay as they are.
+
+- Two changes can bring back a spoiled bottle with no question: correcting its time while it's poured away, and then removing the pouring.
+- A clock that's put back while the page is dark can make a spoiled bottle look good, and the page doesn't warn of that.
+- "Good for 20h" holds only while the bottle stays in the fridge. It may have just minutes of time out left, and is still offered and planned.
+- Moving a chilled bottle's making earlier counts that time as out of the fridge, until its fridge entry is moved too.
+- "End it at its last entry" goes by taps and feeds, and ignores a bottle's other entries.
+- A night that's ended by mistake can't be reopened or joined to the next, once that has begun.
+- After a forgotten Finish, a twin who has slept and woken shows as feeding since that bottle was started.
+- Swapping the twins' names in Settings swaps their records, with no warning.
+- A long note, or one with a link, may be cut short in the message beside Undo. Handover has all of it.
+- A build from before splits can't read a log that has one. It starts empty, its first tap replaces the log, and the page can't bring that back.
+
 ## The code
 
-site/src/rules/ has the rules and their claims, with no vars or views. Screens get every verdict on a bottle from advice.stet there, and ages.stet has the separate definition of the clocks. schedule.stet has the due times, and plan.stet the plan, whose bottles sharing.stet hands out. site/src/state.stet holds the saved journal and the time, and notices the clock going back, site/src/saving.stet saves again after a failure, site/src/device.stet has the clock that tests can turn, site/src/words.stet has the shared wording, and site/src/views/ draws the screens.
+site/src/rules/ has the rules and their claims, with no vars or views. Screens get every verdict on a bottle from advice.stet there, and ages.stet has the separate definition of the clocks. schedule.stet has the due times, and plan.stet the plan, whose bottles sharing.stet hands out. labels.stet says which label to change. site/src/state.stet holds the saved journal and the time, and notices the clock going back, site/src/saving.stet saves again after a failure, site/src/device.stet has the clock that tests can turn, site/src/words.stet has the shared wording, and site/src/views/ draws the screens.
 
-It uses Stet's look, icons, tabs, dialogs, toasts and data table. Three parts were left:
+It uses Stet's look, icons, tabs, dialogs, toasts and data table. The messages about a label and a failed save aren't toasts, since they may stay for hours and mustn't cover a button. Three parts were left:
 - extra/data_table, for the Log, which is a list of large buttons under day headings and has no columns to sort.
 - extra/undo, since there's one step to undo, and it has to be refused if another tab has logged something since.
 - widgets/relative_time, which says "3 hours ago" where a parent needs "3h 44m ago".

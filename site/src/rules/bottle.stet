@@ -118,7 +118,8 @@ pub fn Bottle.last_step(self) -> Step? { @marks.last()?.step }
 
 pub fn Bottle.is_being_fed(self) -> Bool { @last_step() is some(:started(_, _)) }
 
-// A correction can empty a bottle while a feed is under way, and that feed still has to be finished.
+// A correction can empty a bottle while a feed is under way, and that feed still has to be
+// finished.
 pub fn Bottle.is_on_shelf(self) -> Bool { not @is_empty() or @is_being_fed() }
 
 pub fn Bottle.was_warmed(self) -> Bool { @marks.any(mark => mark.step == :warmed) }

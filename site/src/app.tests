@@ -99,7 +99,7 @@ test "a full month of busy nights loads, takes a tap, and can be read back and c
       (twin, at) = (Twin.all[round % 2], began_at + round * 55)
       saved.record(:cared(twin, :woke), at)
       _ = logging.feed(edit saved, twin, 100, at)
-      saved.move_bottle(saved.bottles[saved.bottles.size - 1].made.id, :pour_away, at + 10)
+      saved.move_bottle(saved.bottles[saved.bottles.size - 1].id(), :pour_away, at + 10)
       saved.record(:cared(twin, :wet), at + 15)
       saved.record(:cared(twin, :fell_asleep), at + 20)
     }

@@ -160,7 +160,7 @@ fn spoiled_shelf(now: Minute) -> Journal {
   }
 
   for (number, move, ago) in steps {
-    journal.move_bottle(journal.bottles[number - 1].made.id, move, now - ago)
+    journal.move_bottle(journal.bottles[number - 1].id(), move, now - ago)
   }
 
   _ = journal.make_bottle(120, now - 30, false)

@@ -5,6 +5,7 @@ import ./device { DeviceClock }
 import ./helpers { ClockDial, Tablet, correct, make_bottles, turn_and_wake, type_routine }
 import ./rules/example
 import ./rules/family { Household, Routine, Twin }
+import ./rules/helpers as logging { feed_from }
 import ./rules/journal { Journal }
 import ./rules/minutes { Minute, minute_of }
 import ./rules/nights
@@ -33,18 +34,12 @@ fn open_at(now: Minute, journal: Journal, household: Household = example.househo
   tab
 }
 
-fn log_feed(edit journal: Journal, number: Int, twin: Twin, ml: Int, at: Minute) {
-  id = journal.bottles[number - 1].made.id
-  journal.move_bottle(id, :start(twin), at)
-  journal.move_bottle(id, :finish(ml), at + 10)
-}
-
 fn the_evening() -> Journal {
   var journal = Journal {}
   for _ in 0..6 { _ = journal.make_bottle(120, pm(8, 30), true) }
   nights.begin(edit journal, :first, pm(9, 0))
-  log_feed(edit journal, 1, :first, 120, pm(9, 0))
-  log_feed(edit journal, 2, :second, 120, pm(9, 10))
+  _ = feed_from(edit journal, journal.bottles[0].id(), :first, 120, pm(9, 0))
+  _ = feed_from(edit journal, journal.bottles[1].id(), :second, 120, pm(9, 10))
   journal
 }
 
@@ -86,7 +81,7 @@ test "a day feed sets the due time, and follows its twin and amount when they're
   set_time_limit(2m)
   var journal = Journal {}
   _ = journal.make_bottle(120, pm(7, 0), false)
-  log_feed(edit journal, 1, :first, 115, pm(7, 0))
+  _ = feed_from(edit journal, journal.bottles[0].id(), :first, 115, pm(7, 0))
   nights.begin(edit journal, :first, pm(7, 30))
   tab = open_at(pm(7, 30), journal)
   expect facts(tab) == ["30m ago", "not yet", "0 ml", "not yet", "not yet", "0 ml"]
@@ -116,7 +111,7 @@ test "a feed counts if it began six hours before the night, and not a minute ear
   (minute, fed, due) = each((30, "6h ago", "3h overdue"), (29, "not yet", "Due now"))
   var journal = Journal {}
   _ = journal.make_bottle(120, pm(1, 0), false)
-  log_feed(edit journal, 1, :first, 120, pm(1, minute))
+  _ = feed_from(edit journal, journal.bottles[0].id(), :first, 120, pm(1, minute))
   nights.begin(edit journal, :first, pm(7, 30))
   tab = open_at(pm(7, 30), journal)
   expect facts(tab)[0] == fed and dues(tab)[0] == due

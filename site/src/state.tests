@@ -48,7 +48,7 @@ test "a bottle that's chilled before the screen has caught up keeps all its time
 // Another tab warms bottle 1 while this one is frozen, so that it hears nothing of it.
 fn warm_unheard(tab: BrowserTab) {
   var saved = json.decode<Journal>(tab.stored(:unsent, "journal") else "")
-  saved.move_bottle(saved.bottles[0].made.id, :warm, minute_of(Clock.now()))
+  saved.move_bottle(saved.bottles[0].id(), :warm, minute_of(Clock.now()))
   tab.store(:unsent, "journal", json.encode(saved), is_heard: false)
 }
 
@@ -83,7 +83,7 @@ test "a tap isn't logged if this tab hadn't heard that its night is over, or its
   if button == "Ada: Wet" {
     nights.end(edit saved, minute_of(Clock.now()))
   } else {
-    saved.move_bottle(saved.bottles[0].made.id, :pour_away, minute_of(Clock.now()))
+    saved.move_bottle(saved.bottles[0].id(), :pour_away, minute_of(Clock.now()))
   }
 
   tab.store(:unsent, "journal", json.encode(saved), is_heard: false)
@@ -281,7 +281,7 @@ fn TrueAge.after(self, happening: Happening) -> TrueAge {
 // This logs as another tab would, since a tap needs Chromium, which is too slow for so many runs.
 fn log_move(tab: BrowserTab, move: Move) {
   var saved = json.decode<Journal>(tab.stored(:unsent, "journal") else "")
-  _ = saved.move_bottle(saved.bottles[0].made.id, move, minute_of(DeviceClock.now())) catch _ {}
+  _ = saved.move_bottle(saved.bottles[0].id(), move, minute_of(DeviceClock.now())) catch _ {}
   tab.store(:unsent, "journal", json.encode(saved))
 }
 

@@ -34,7 +34,7 @@ test "no bottle is called good until a clock that was put back has caught up wit
 
 test "a step of another bottle shows the time too, even once that one is empty" {
   var journal = with_diaper_at(8 * 60)
-  journal.move_bottle(journal.bottles[1].made.id, :pour_away, 10 * 60)
+  journal.move_bottle(journal.bottles[1].id(), :pour_away, 10 * 60)
   expect verdicts(journal, 9 * 60)[0] == :past
   expect suggestion(journal, :first, starting_limits, 9 * 60) is none
 }
@@ -45,7 +45,7 @@ test "an empty log has nothing to suggest" {
 
 test "a bottle that's handled while the clock is behind the log is never called good again" {
   var journal = with_diaper_at(9 * 60)
-  journal.move_bottle(journal.bottles[1].made.id, :warm, 8 * 60)
+  journal.move_bottle(journal.bottles[1].id(), :warm, 8 * 60)
   expect verdicts(journal, 9 * 60) == [:good_for(60), :unknown]
   expect suggestion(journal, :first, starting_limits, 9 * 60 + 30)?.bottle.number == 1
 }
@@ -55,10 +55,10 @@ fn offered(warmed: [Int], reserved: [Int]) -> Int? {
   var journal = Journal {}
   for minute in 0..4 { _ = journal.make_bottle(120, minute, true) }
   for number in warmed {
-    journal.move_bottle(journal.bottles[number - 1].made.id, :warm, 600)
+    journal.move_bottle(journal.bottles[number - 1].id(), :warm, 600)
   }
 
-  if warmed.has(1) { journal.move_bottle(journal.bottles[0].made.id, :chill, 600) }
+  if warmed.has(1) { journal.move_bottle(journal.bottles[0].id(), :chill, 600) }
   kept = reserved.map(number => journal.bottles[number - 1])
   offer(journal, :first, starting_limits, 600, kept)?.bottle.number
 }

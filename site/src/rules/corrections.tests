@@ -20,7 +20,7 @@ test "a corrected amount comes out of the bottle, or out of what was poured away
   id = feed(edit journal, :first, 90, 10)
   set_amount(edit journal, id, 100)
   expect amounts(journal) == (100, 0, 50)
-  journal.move_bottle(journal.bottles[0].made.id, :pour_away, 30)
+  journal.move_bottle(journal.bottles[0].id(), :pour_away, 30)
   set_amount(edit journal, id, 70)
   expect amounts(journal) == (70, 80, 0)
   expect set_amount(edit journal, id, 155) fails bottle.Refusal.too_much
@@ -29,7 +29,7 @@ test "a corrected amount comes out of the bottle, or out of what was poured away
 test "a bottle's steps are taken back from the latest, and the milk comes back" {
   var journal = begun_at(0)
   id = feed(edit journal, :first, 90, 10)
-  bottle_id = journal.bottles[0].made.id
+  bottle_id = journal.bottles[0].id()
   journal.move_bottle(bottle_id, :pour_away, 30)
   expect not can_remove(journal, id) and not can_remove(journal, bottle_id)
   remove(edit journal, id + 2)
@@ -168,7 +168,7 @@ fn two_nights() -> Journal {
   journal.record(:cared(:first, :wet), 1135)
   journal.record(:lay_down, 1140)
   nights.hand_over(edit journal, :first, 1150)
-  journal.move_bottle(journal.bottles[6].made.id, :start(:first), 1160)
+  journal.move_bottle(journal.bottles[6].id(), :start(:first), 1160)
   journal
 }
 

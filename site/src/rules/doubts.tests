@@ -1,4 +1,4 @@
-import ./helpers { feed }
+import ./helpers { feed, start_feed }
 
 // A night in which the taps come a minute apart, from minute 1. Their ids count up from 2.
 fn night_with(taps: [(Twin, Care)]) -> Journal {
@@ -67,7 +67,7 @@ test "a second bottle is doubted for 45 minutes, if the other twin is awake and 
 test "going back to the same bottle isn't doubted" {
   var journal = night_with([])
   _ = feed(edit journal, :first, 40, 10)
-  journal.move_bottle(journal.bottles[0].made.id, :start(:first), 30)
+  journal.move_bottle(journal.bottles[0].id(), :start(:first), 30)
   expect reasons(journal).is_empty()
 }
 
@@ -135,9 +135,7 @@ fn night_after(early: EarlyFeed, lead: Lead, is_finished: Bool, doings: Doings) 
   var journal = Journal {}, at = 1000 - lead * 15
   if early is :in_the_last_night | :in_this_night { nights.begin(edit journal, :first, 0) }
   if early != :absent {
-    id = journal.next_id
-    _ = journal.make_bottle(150, at, false)
-    journal.move_bottle(id, :start(:second), at)
+    id = start_feed(edit journal, :second, at)
     if is_finished { journal.move_bottle(id, :finish(90), at) }
   }
 
@@ -152,9 +150,7 @@ fn night_after(early: EarlyFeed, lead: Lead, is_finished: Bool, doings: Doings) 
     if care is some(given) {
       journal.record(:cared(twin, given), at)
     } else {
-      id = journal.next_id
-      _ = journal.make_bottle(150, at, false)
-      journal.move_bottle(id, :start(twin), at)
+      _ = start_feed(edit journal, twin, at)
     }
   }
 

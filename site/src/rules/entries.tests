@@ -4,7 +4,7 @@ test "each of a bottle's steps is listed as the move that made it, with its own 
   ]
   var journal = Journal {}
   _ = journal.make_bottle(120, 0, false)
-  for move in moves { journal.move_bottle(journal.bottles[0].made.id, move, 0) }
+  for move in moves { journal.move_bottle(journal.bottles[0].id(), move, 0) }
 
   listed = newest_first(journal).reversed()
   expect listed[0].deed == :made(1, 120)

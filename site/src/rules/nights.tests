@@ -34,7 +34,7 @@ test "thirty nights are kept, and so is any bottle that still has milk in it" {
   for day in 0..32 {
     begin(edit journal, :first, day * 1440)
     _ = journal.make_bottle(90, day * 1440, false)
-    journal.move_bottle(journal.bottles[journal.bottles.size - 1].made.id, :pour_away, day * 1440)
+    journal.move_bottle(journal.bottles[journal.bottles.size - 1].id(), :pour_away, day * 1440)
     end(edit journal, day * 1440 + 600)
   }
 
@@ -47,7 +47,7 @@ test "the oldest night that's kept still has its feeds and its answers" {
   for day in 0..31 {
     // Each night's bottle is made before it begins, and is empty by its end.
     _ = journal.make_bottle(90, day * 1440, true)
-    id = journal.bottles[journal.bottles.size - 1].made.id
+    id = journal.bottles[journal.bottles.size - 1].id()
     begin(edit journal, :first, day * 1440 + 60)
     journal.settled.push(journal.next_id)
     journal.move_bottle(id, :start(:second), day * 1440 + 70)

@@ -7,7 +7,7 @@ import ./feeds
 import ./journal { Move }
 import ./nights
 
-// The ticket's words, with each bottle judged by asking whether it would be suggested by itself.
+// A bottle would do if it holds enough, and would be suggested at that minute were it the only one.
 fn would_do(bottle: Bottle, feed: PlannedFeed, household: Household) -> Bool {
   bottle.remaining_ml >= feed.ml
     and advice.suggestion(Journal { bottles: [bottle] }, feed.twin, household.limits, feed.at)
@@ -78,7 +78,7 @@ const moves: List<Move> = [
 ]
 
 // Times go by tens of minutes, so that ties are common.
-test "after any steps and corrections, the plan is the best of all that the ticket allows" (
+test "after any steps and corrections, the plan is the best of all the ways to share the bottles" (
   seed: u32,
 ) {
   set_time_limit(2m)
@@ -106,7 +106,7 @@ test "after any steps and corrections, the plan is the best of all that the tick
         corrections.give_to(edit journal, fed[rng.below(fed.size)].stamp.id, Twin.all[rng.below(2)])
       4 => nights.begin(edit journal, :first, now)
       _ if not journal.bottles.is_empty() => {
-        id = journal.bottles[rng.below(journal.bottles.size)].made.id
+        id = journal.bottles[rng.below(journal.bottles.size)].id()
         _ = journal.move_bottle(id, moves[rng.below(moves.size)], now) catch bottle.Refusal(_) {}
       }
       else => {}

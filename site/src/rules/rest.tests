@@ -1,4 +1,4 @@
-import ./helpers { feed }
+import ./helpers { feed, start_feed }
 import ./journal { Care }
 import ./feeds
 
@@ -37,12 +37,6 @@ type Act =
   | finish(Twin)
   | next_night(fed_by_day: Twin?)
 
-fn start_feed(edit journal: Journal, twin: Twin, now: Minute) {
-  bottle_id = journal.next_id
-  _ = journal.make_bottle(120, now, false)
-  journal.move_bottle(bottle_id, :start(twin), now)
-}
-
 // The model walks through the night a minute at a time, and counts each parent's unbroken run.
 test "the longest chance agrees with counting minute by minute" (acts: List<Act>, parent: Parent) {
   var journal = Journal {}, now = 0, run = 0, longest = 0
@@ -69,7 +63,7 @@ test "the longest chance agrees with counting minute by minute" (acts: List<Act>
         journal.record(if is_helping { :got_up } else { :lay_down }, now)
       }
       :start(twin) => {
-        start_feed(edit journal, twin, now)
+        _ = start_feed(edit journal, twin, now)
         (asleep[Int(twin)], feeding[Int(twin)]) = (false, true)
       }
       :finish(twin) => {
@@ -81,7 +75,7 @@ test "the longest chance agrees with counting minute by minute" (acts: List<Act>
       :next_night(fed_by_day) => {
         nights.end(edit journal, now)
         if fed_by_day is some(twin) {
-          start_feed(edit journal, twin, now)
+          _ = start_feed(edit journal, twin, now)
           feeding[Int(twin)] = true
         }
 
@@ -112,13 +106,12 @@ test "the longest chance agrees with counting minute by minute" (acts: List<Act>
 test "a parent can sleep once the baby nods off over a feed, and is woken by finishing it" {
   var journal = Journal {}
   nights.begin(edit journal, :first, 0)
-  _ = journal.make_bottle(120, 0, false)
-  journal.move_bottle(2, :start(:first), 0)
+  bottle_id = start_feed(edit journal, :first, 0)
   for twin in Twin.all { journal.record(:cared(twin, :fell_asleep), 5) }
   night = nights.all(journal)[0]
   expect longest_chance(journal, night, :first, 40) == spans.between(5, 40)
 
-  journal.move_bottle(2, :finish(60), 40)
+  journal.move_bottle(bottle_id, :finish(60), 40)
   expect longest_chance(journal, night, :first, 50) == spans.between(5, 40)
 }
 
@@ -130,7 +123,7 @@ test "making a bottle or handling one wakes the parent on duty, and not the othe
   _ = journal.make_bottle(120, 30, false)
   expect longest_chance(journal, night, :first, 100) == spans.between(30, 100)
 
-  journal.move_bottle(journal.bottles[0].made.id, :chill, 80)
+  journal.move_bottle(journal.bottles[0].id(), :chill, 80)
   expect longest_chance(journal, night, :first, 100) == spans.between(30, 80)
   expect longest_chance(journal, night, :second, 100) == spans.between(0, 100)
 }

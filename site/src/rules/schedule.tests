@@ -1,5 +1,5 @@
 import ./example { household }
-import ./helpers { feed }
+import ./helpers { feed, start_feed }
 
 test "a feed is remembered from six hours before the night, however long that runs" {
   (fed_at, expected) = each((640, some(640)), (639, none))
@@ -24,9 +24,7 @@ test "the last feed is the latest to begin, whichever bottle was made first" {
 test "a feed sets the due time while it's under way, and not once it's finished with nothing" {
   var journal = Journal {}
   _ = feed(edit journal, :first, 90, 100)
-  id = journal.next_id
-  _ = journal.make_bottle(120, 200, false)
-  journal.move_bottle(id, :start(:first), 200)
+  id = start_feed(edit journal, :first, 200)
   expect due_at(journal, household, :first, 205) == 380
 
   journal.move_bottle(id, :finish(0), 210)

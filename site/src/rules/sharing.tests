@@ -21,7 +21,8 @@ fn every_sharing(needs: [Need], supplies: [Supply]) -> List<List<Size?>> {
   found
 }
 
-// The ticket's three rules, as a key that's least for the best sharing.
+// The best sharing has the least key, by three rules in turn: it leaves the fewest needs unserved,
+// serves earlier ones before later ones, and gives each the supply that runs out soonest.
 fn by_trying_all(needs: [Need], supplies: [Supply]) -> List<Size?> {
   every_sharing(needs, supplies).min_by(
     sharing => (

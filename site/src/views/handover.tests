@@ -126,7 +126,7 @@ test "a forgotten Finish doesn't cost a parent's sleep, in its own night or the 
   var saved = Journal {}
   nights.begin(edit saved, :first, started_at)
   _ = saved.make_bottle(120, started_at, true)
-  saved.move_bottle(saved.bottles[0].made.id, :start(:first), started_at)
+  saved.move_bottle(saved.bottles[0].id(), :start(:first), started_at)
   if started_at < now {
     nights.end(edit saved, started_at + 10)
     nights.begin(edit saved, :first, now)

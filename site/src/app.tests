@@ -1,6 +1,9 @@
 import json
 import test_tabs { css, open_tab, wait }
-import ./helpers { make_bottles, open_example, open_night, open_set_up }
+import ./helpers {
+  all_that_is_saved, make_bottles, open_example, open_line, open_night, open_set_up, saved_journal,
+  store_household, store_journal,
+}
 import ./rules/example
 import ./rules/family { Household, Twin }
 import ./rules/helpers as logging
@@ -26,7 +29,7 @@ test "the example is a night in full swing, whose clock runs" {
 
 test "nothing that's done in the example reaches the real log" {
   tab = open_night()
-  before = (tab.stored(:unsent, "journal"), tab.stored(:unsent, "household"))
+  before = all_that_is_saved(tab)
   tab.click("Settings")
   tab.click("Try it on an example night")
   tab.click("Settings")
@@ -40,7 +43,7 @@ test "nothing that's done in the example reaches the real log" {
   expect tab.is_visible("Maya is on duty")
     and tab.is_visible("9:00 AM")
     and not tab.is_visible("Undo")
-  expect (tab.stored(:unsent, "journal"), tab.stored(:unsent, "household")) == before
+  expect all_that_is_saved(tab) == before
 }
 
 test "once it has been loaded, the page opens without a network, and shows its bottle" {
@@ -108,16 +111,15 @@ test "a full month of busy nights loads, takes a tap, and can be read back and c
   }
 
   expect json.encode(saved).size < 500_000
-  tab.store(:unsent, "journal", json.encode(saved))
-  tab.store(:unsent, "household", json.encode(Household { ..example.household, morning: 12 * 60 }))
+  store_journal(tab, saved)
+  store_household(tab, Household { ..example.household, morning: 12 * 60 })
   tab.reload()
   tab.set_storage_full(true)
   tab.click("Ada: Awake")
   wait(15s)
   tab.set_storage_full(false)
   wait(15s)
-  expect json.decode<Journal>(tab.stored(:unsent, "journal") else "").taps.size
-    == saved.taps.size + 1
+  expect saved_journal(tab).taps.size == saved.taps.size + 1
   expect tab.texts(css(".plan-summary")) == ["2 feeds have no bottle, the first at 9:10 AM."]
   expect tab.texts(css(".total")) == ["600 ml", "600 ml"]
   tab.click("Handover")
@@ -127,7 +129,7 @@ test "a full month of busy nights loads, takes a tap, and can be read back and c
   expect tab.count(css(".entry")) == 120
 
   // The last bottle was started 115 minutes ago, and this takes back its pouring.
-  tab.click(css(".log li:nth-child(4) .entry"))
+  open_line(tab, 4)
   tab.click("Remove")
   tab.click("Settings")
   tab.type("Since first sip, hours", "168")

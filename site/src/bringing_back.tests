@@ -1,7 +1,9 @@
 // A change that would put a spoiled bottle back within its limits has to ask first.
-import json
 import test_tabs { BrowserTab, css, open_tab, wait }
-import ./helpers { correct, fill_names, make_bottles, open_night, open_set_up, press_if_offered }
+import ./helpers {
+  all_that_is_saved, correct, fill_names, make_bottles, open_line, open_night, open_set_up, press,
+  press_if_offered, saved_household, saved_journal, store_journal,
+}
 import ./rules/clocks { Limit }
 import ./rules/family { Household }
 import ./rules/journal { Journal, Move }
@@ -16,10 +18,6 @@ const no = "No, leave it"
 fn verdicts(tab: BrowserTab) -> List<Text> {
   tab.click("Tonight")
   tab.texts(css(".verdict"))
-}
-
-fn all_that_is_saved(tab: BrowserTab) -> (Text?, Text?) {
-  (tab.stored(:unsent, "journal"), tab.stored(:unsent, "household"))
 }
 
 // It's 11:05 AM, and they were made at 9:00.
@@ -170,8 +168,8 @@ fn spoiled_shelf(now: Minute) -> Journal {
 data Standing { number: Int, has_milk: Bool, is_past: Bool }
 
 fn standings(tab: BrowserTab) -> List<Standing> {
-  journal = json.decode<Journal>(tab.stored(:unsent, "journal") else "")
-  limits = json.decode<Household>(tab.stored(:unsent, "household") else "").limits
+  journal = saved_journal(tab)
+  limits = saved_household(tab).limits
   now = max(minute_of(Clock.now()), journal.latest_minute())
   journal.bottles.map(it => Standing {
     number: it.number,
@@ -189,27 +187,22 @@ table Button | label: Str {
   other_twin | "It was Ben"
 }
 
-type Line = Int where 0 <= it < 13
+type Line = Int where 1 <= it <= 13
 type Hours = Int where 1 <= it <= 4
 type Buttons = List<Button> where it.size <= 4
 type Change = remove(Line) | correct(Line, Buttons) | limit(Limit, Hours)
 type Changes = List<Change> where it.size <= 4
 
-fn open_line(tab: BrowserTab, line: Line) {
-  tab.click("Log")
-  tab.click(css(".log li:nth-child({line % tab.count(css(".entry")) + 1}) .entry"))
-}
-
 fn make(tab: BrowserTab, change: Change) {
   match change {
     :remove(line) => {
       open_line(tab, line)
-      tab.press_in(if tab.is_visible("Remove") { "Remove" } else { "Cancel" }, "enter")
+      press(tab, [if tab.is_visible("Remove") { "Remove" } else { "Cancel" }])
     }
     :correct(line, buttons) => {
       open_line(tab, line)
       for button in buttons { press_if_offered(tab, button.label) }
-      tab.press_in("Save", "enter")
+      press(tab, ["Save"])
     }
     :limit(limit, hours) => {
       tab.click("Settings")
@@ -223,8 +216,8 @@ test "removing a feed asks once that stops the first-sip clock, whether or not t
   tab = open_set_up()
   var journal = spoiled_shelf(minute_of(Clock.now()))
   if each(false, true) { journal.doubt_ages() }
-  tab.store(:unsent, "journal", json.encode(journal))
-  for (line, is_asked) in [(0, false), (1, true)] {
+  store_journal(tab, journal)
+  for (line, is_asked) in [(1, false), (2, true)] {
     make(tab, :remove(line))
     expect tab.is_visible("Bring back bottle 3?") == is_asked
   }
@@ -232,8 +225,8 @@ test "removing a feed asks once that stops the first-sip clock, whether or not t
 
 test "one Save that refills an empty bottle and puts it within its limits asks" {
   tab = open_set_up()
-  tab.store(:unsent, "journal", json.encode(spoiled_shelf(minute_of(Clock.now()))))
-  make(tab, :correct(2, [:later, :less_drunk]))
+  store_journal(tab, spoiled_shelf(minute_of(Clock.now())))
+  make(tab, :correct(3, [:later, :less_drunk]))
   expect tab.is_visible("Bring back bottle 3?")
 }
 
@@ -246,7 +239,7 @@ test "any change asks about just the bottles that it brings back, and saves noth
   now = minute_of(Clock.now())
   var journal = spoiled_shelf(now)
   if is_clock_behind { journal.record(:began(:first), now + 100) }
-  tab.store(:unsent, "journal", json.encode(journal))
+  store_journal(tab, journal)
   for change in changes {
     (saved, before) = (all_that_is_saved(tab), standings(tab))
     make(tab, change)

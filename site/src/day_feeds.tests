@@ -1,6 +1,6 @@
 // Feeds that begin between nights.
 import test_tabs { BrowserTab, css, wait }
-import ./helpers { correct, make_bottles, open_set_up, press_if_offered }
+import ./helpers { correct, make_bottles, open_set_up, press, press_if_offered }
 
 with test_tabs
 
@@ -108,7 +108,7 @@ test "a bottle that's corrected to empty during a feed keeps its place and numbe
   tab = open_set_up()
   make_bottles(tab, 2)
   for is_first_go in [true, false] {
-    for label in ["Bottle 1: Feed", "Feed Ada"] { tab.press_in(label, "enter") }
+    press(tab, ["Bottle 1: Feed", "Feed Ada"])
     if is_first_go { finish_from_shelf(tab, 110) }
   }
 
@@ -124,15 +124,15 @@ test "a bottle that's corrected to empty during a feed keeps its place and numbe
 
   // It's past a limit by now, but has nothing in it to pour away.
   if each(false, true) {
-    for label in ["Maya", "Handover"] { tab.press_in(label, "enter") }
+    press(tab, ["Maya", "Handover"])
     expect tab.count(css(".past")) == 0
     expect tab.texts(css(".equation")) == ["120 drunk + 0 discarded + 240 left = 360 made"]
     tab.click("Tonight")
   }
 
-  for label in ["Bottle 1: Finish", "All gone"] { tab.press_in(label, "enter") }
+  press(tab, ["Bottle 1: Finish", "All gone"])
   expect tab.texts(css(".bottle h3")) == ["Bottle 2", "Bottle 3"]
-  for label in ["Bottle 2: Feed", "Feed Ada", "Log"] { tab.press_in(label, "enter") }
+  press(tab, ["Bottle 2: Feed", "Feed Ada", "Log"])
   expect tab.texts(css(".entry span"))[..2]
     == ["Ada started bottle 2", "Ada drank 0 ml from bottle 1"]
 }
@@ -155,10 +155,8 @@ table buttons_for(deed: Deed) -> List<Text> {
 test "whatever is done with a bottle, the shelf reads the same by day as by night" (deeds: Deeds) {
   set_time_limit(2m)
   (by_day, by_night) = (open_set_up(), open_set_up(browser: "another tablet"))
-  by_night.press_in("Maya", "enter")
-  for tab in [by_day, by_night] {
-    for label in ["Make bottles", "Straight in the fridge"] { tab.press_in(label, "enter") }
-  }
+  press(by_night, ["Maya"])
+  for tab in [by_day, by_night] { press(tab, ["Make bottles", "Straight in the fridge"]) }
 
   for deed in deeds {
     for tab in [by_day, by_night] {

@@ -1,5 +1,8 @@
+import json
 import test_tabs { BrowserTab, css, open_tab, wait }
 import ./device { DeviceClock }
+import ./rules/family { Household }
+import ./rules/journal { Journal }
 
 with test_tabs
 
@@ -80,9 +83,25 @@ pub fn correct(tab: BrowserTab, line: Str, steps: [Str]) {
   for step in steps { tab.click(step) }
 }
 
-// This goes by keyboard, since a tap needs Chromium, which is too slow for so many runs.
+// The Log's lines count from 1, newest first. Past the last, they begin again.
+pub fn open_line(tab: BrowserTab, line: Int) {
+  tab.click("Log")
+  tab.click(css(".log li:nth-child({(line - 1) % tab.count(css(".entry")) + 1}) .entry"))
+}
+
+// Goes to the Log, and reads it from the newest entry back.
+pub fn log_lines(tab: BrowserTab) -> List<Text> {
+  tab.click("Log")
+  tab.texts(css(".entry span"))
+}
+
+// Presses each by keyboard. A tap needs Chromium, which is too slow for a test of many runs.
+pub fn press(tab: BrowserTab, targets: [Str]) {
+  for target in targets { tab.press_in(target, "enter") }
+}
+
 pub fn press_if_offered(tab: BrowserTab, label: Str) {
-  if tab.is_visible(label) and tab.is_enabled(label) { tab.press_in(label, "enter") }
+  if tab.is_visible(label) and tab.is_enabled(label) { press(tab, [label]) }
 }
 
 // It's 2:40 AM there, and the night began at 7:30 PM.
@@ -90,4 +109,26 @@ pub fn open_example() -> BrowserTab {
   tab = open_tab("/")
   tab.click("Try it on an example night")
   tab
+}
+
+pub fn saved_journal(tab: BrowserTab) -> Journal {
+  json.decode<Journal>(tab.stored(:unsent, "journal") else "")
+}
+
+pub fn saved_household(tab: BrowserTab) -> Household {
+  json.decode<Household>(tab.stored(:unsent, "household") else "")
+}
+
+// The text of the log and of the settings, for seeing that neither has changed.
+pub fn all_that_is_saved(tab: BrowserTab) -> (Text?, Text?) {
+  (tab.stored(:unsent, "journal"), tab.stored(:unsent, "household"))
+}
+
+// These two save as another tab would. A tab that's frozen doesn't hear of it.
+pub fn store_journal(tab: BrowserTab, journal: Journal, is_heard: Bool = true) {
+  tab.store(:unsent, "journal", json.encode(journal), is_heard: is_heard)
+}
+
+pub fn store_household(tab: BrowserTab, household: Household, is_heard: Bool = true) {
+  tab.store(:unsent, "household", json.encode(household), is_heard: is_heard)
 }

@@ -1,7 +1,9 @@
 // Where things are on Tonight, on screens of many sizes.
 import test_tabs { BoundingBox, BrowserTab, css, wait }
 import ./device { DeviceClock }
-import ./helpers { ClockDial, Tablet, make_bottles, open_set_up, turn_and_wake, type_routine }
+import ./helpers {
+  ClockDial, Tablet, log_lines, make_bottles, open_set_up, press, turn_and_wake, type_routine,
+}
 
 with test_tabs
 with DeviceClock, ClockDial = Tablet {}
@@ -25,9 +27,7 @@ test "a finger on the button for the other parent logs that, just after another 
   wait(2s)
   tab.scroll_by(css(".screen"), 0.0, -2000.0)
   tab.tap("Sam's up too")
-  tab.click("Log")
-  expect tab.texts(css(".entry span"))
-    == ["Both parents are up", "Ada had a wet diaper", "Maya began the night"]
+  expect log_lines(tab) == ["Both parents are up", "Ada had a wet diaper", "Maya began the night"]
   tab.click("Undo")
   expect tab.texts(css(".entry span")) == ["Ada had a wet diaper", "Maya began the night"]
 }
@@ -75,12 +75,12 @@ test "messages cover no button and move none, and Undo is easy to hit, on any sc
   (scene, has_plan) = (each(Scene.all), each(false, true))
   if scene == :example and not has_plan { return }
   tab = open_scene(scene, has_plan)
-  tab.press_in(if scene == :day { "Bottle 1: Take out" } else { "WWWWWWWWWWWWW0: Dirty" }, "enter")
+  press(tab, [if scene == :day { "Bottle 1: Take out" } else { "WWWWWWWWWWWWW0: Dirty" }])
   undo = boxes(tab, ".toast > button:not([aria-label])")
 
   // Each of these brings another message.
   if scene != :day {
-    for _ in 0..3 { tab.press_in("WWWWWWWWWWWWW0: Awake", "enter") }
+    for _ in 0..3 { press(tab, ["WWWWWWWWWWWWW0: Awake"]) }
   }
 
   // A screen is drawn afresh each time, so this goes back to the top.

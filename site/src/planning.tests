@@ -2,7 +2,10 @@
 import json
 import test_tabs { BrowserTab, css, open_blank_tab, open_tab, wait }
 import ./device { DeviceClock }
-import ./helpers { ClockDial, Tablet, correct, make_bottles, turn_and_wake, type_routine }
+import ./helpers {
+  ClockDial, Tablet, correct, make_bottles, store_household, store_journal, turn_and_wake,
+  type_routine,
+}
 import ./rules/example
 import ./rules/family { Household, Routine, Twin }
 import ./rules/helpers as logging { feed_from }
@@ -29,8 +32,8 @@ fn set_clock(tab: BrowserTab, to: Minute) {
 fn open_at(now: Minute, journal: Journal, household: Household = example.household) -> BrowserTab {
   tab = open_tab("/")
   set_clock(tab, now)
-  tab.store(:unsent, "household", json.encode(household))
-  tab.store(:unsent, "journal", json.encode(journal))
+  store_household(tab, household)
+  store_journal(tab, journal)
   tab
 }
 
@@ -301,11 +304,7 @@ test "morning is by the kitchen's clock, on the night that it changes for summer
 
   // It's 9:00 PM there on March 13, and nine hours until 7:00 AM.
   set_clock(tab, am(2, 0) + 12 * 1440)
-  tab.store(:unsent, "household", json.encode(Household {
-    ..example.household,
-    second_routine: none,
-  }))
-
+  store_household(tab, Household { ..example.household, second_routine: none })
   expect plan(tab)[1..]
     == ["9:00 PM Ada Make 90 ml", "12:00 AM Ada Make 90 ml", "4:00 AM Ada Make 90 ml"]
 }

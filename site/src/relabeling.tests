@@ -1,8 +1,10 @@
 // Telling a parent to change a label, when a correction gives a bottle a new number.
-import json
 import test_tabs { BrowserTab, css, wait }
 import ./device { DeviceClock }
-import ./helpers { ClockDial, Tablet, correct, make_bottles, open_set_up, turn_and_wake }
+import ./helpers {
+  ClockDial, Tablet, correct, make_bottles, open_line, open_set_up, press, saved_journal,
+  store_journal, turn_and_wake,
+}
 import ./rules/journal { Journal, Move }
 import ./rules/minutes { minute_of }
 
@@ -18,14 +20,6 @@ fn make_and_pour_away(tab: BrowserTab) {
   tab.click("Bottle 1: Pour away")
 }
 
-// The Log's lines count from 1, newest first.
-fn remove_line(tab: BrowserTab, line: Int) {
-  tab.click("Log")
-  tab.click(css(".log li:nth-child({line}) .entry"))
-  wait(1s)
-  tab.click("Remove")
-}
-
 test "the message names the bottle whose number changed, whichever pouring is removed first" {
   (lines, message, bottles) =
     each(([4, 1], newer, "Bottle 1, Bottle 2"), ([1, 3], older, "Bottle 2, Bottle 1"))
@@ -33,7 +27,12 @@ test "the message names the bottle whose number changed, whichever pouring is re
   make_and_pour_away(tab)
   turn_and_wake(tab, 25h)
   make_and_pour_away(tab)
-  for line in lines { remove_line(tab, line) }
+  for line in lines {
+    open_line(tab, line)
+    wait(1s)
+    tab.click("Remove")
+  }
+
   expect [older, newer].filter(text => tab.is_visible(text)) == [message]
 
   tab.click("Tonight")
@@ -82,17 +81,12 @@ fn two_bottles_of_one_number(made_at: [Int], emptied: Int, how: Emptying) -> Jou
   journal
 }
 
-// This goes by keyboard, since a tap needs Chromium, which is too slow for so many runs.
-fn press(tab: BrowserTab, targets: [Str]) {
-  for target in targets { tab.press_in(target, "enter") }
-}
-
 test "a parent who does as the page says has the shelf's number on every bottle" {
   now = minute_of(Clock.now())
   var made_at = [now - 10, now - each(15, 10, 5)]
   (refilled, how, afterward) = (each(0, 1), each(Emptying.all), each(Afterward.all))
   tab = open_set_up()
-  tab.store(:unsent, "journal", json.encode(two_bottles_of_one_number(made_at, refilled, how)))
+  store_journal(tab, two_bottles_of_one_number(made_at, refilled, how))
   press(tab, ["Log", css(".log li:first-child .entry")])
   press(tab, if how == :poured { ["Remove"][..] } else { ["Drunk: less", "Save"] })
   match afterward {
@@ -107,7 +101,7 @@ test "a parent who does as the page says has the shelf's number on every bottle"
   }
 
   // The parent only now reads the page, and looks at the bottles that have milk in them.
-  bottles = json.decode<Journal>(tab.stored(:unsent, "journal") else "").bottles
+  bottles = saved_journal(tab).bottles
   in_kitchen = [0, 1].filter(it => not bottles[it].is_empty()).sorted_by(it => (made_at[it], it))
   var labels = [1, 1]
   if tab.has_text(css("body"), "is now bottle 2. Change its label.") {

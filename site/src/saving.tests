@@ -1,9 +1,9 @@
 // Taps that couldn't be saved at once.
-import json
 import test_tabs { BrowserTab, css, open_tab, role, wait }
-import ./helpers { make_bottles, open_night, open_set_up }
-import ./rules/family { Household }
-import ./rules/journal { Journal }
+import ./helpers {
+  log_lines, make_bottles, open_night, open_set_up, press, saved_household, saved_journal,
+  store_household, store_journal,
+}
 import ./rules/minutes { minute_of }
 
 with test_tabs
@@ -19,11 +19,6 @@ fn open_with_unsaved_warming() -> BrowserTab {
   tab.set_storage_full(true)
   tab.click("Bottle 1: Warm")
   tab
-}
-
-fn log_lines(tab: BrowserTab) -> List<Text> {
-  tab.click("Log")
-  tab.texts(css(".entry span"))
 }
 
 test "a warming that failed to save is saved once there's room, with no tap" {
@@ -74,32 +69,31 @@ data Counts { here: Int = 0, there: Int = 0 }
 
 fn saved_counts(tab: BrowserTab, kept: Kept) -> Counts {
   if kept == :settings {
-    limits = json.decode<Household>(tab.stored(:unsent, "household") else "").limits
+    limits = saved_household(tab).limits
     return Counts { here: limits.since_made - 24 * 60, there: limits.out_of_fridge - 2 * 60 }
   }
 
-  taps = json.decode<Journal>(tab.stored(:unsent, "journal") else "").taps
+  taps = saved_journal(tab).taps
   Counts {
     here: taps.count(tap => tap.event == :cared(:first, :wet)),
     there: taps.count(tap => tap.event == :cared(:second, :wet)),
   }
 }
 
-// This goes by keyboard, since a tap needs Chromium, which is too slow for so many runs.
 fn change_here(tab: BrowserTab, kept: Kept, count: Int) {
   if kept == :settings { tab.type("Since made, minutes", "{count}") }
-  tab.press_in(if kept == :settings { "Save" } else { "Ada: Wet" }, "enter")
+  press(tab, [if kept == :settings { "Save" } else { "Ada: Wet" }])
 }
 
 fn change_there(tab: BrowserTab, kept: Kept, is_heard: Bool) {
   if kept == :settings {
-    var household = json.decode<Household>(tab.stored(:unsent, "household") else "")
+    var household = saved_household(tab)
     household.limits.out_of_fridge += 1
-    tab.store(:unsent, "household", json.encode(household), is_heard: is_heard)
+    store_household(tab, household, is_heard: is_heard)
   } else {
-    var journal = json.decode<Journal>(tab.stored(:unsent, "journal") else "")
+    var journal = saved_journal(tab)
     journal.record(:cared(:second, :wet), minute_of(Clock.now()))
-    tab.store(:unsent, "journal", json.encode(journal), is_heard: is_heard)
+    store_journal(tab, journal, is_heard: is_heard)
   }
 }
 
@@ -110,7 +104,7 @@ test "every change is saved as soon as it safely can be, and there's a warning u
 ) {
   set_time_limit(2m)
   tab = open_set_up()
-  tab.press_in("Maya", "enter")
+  press(tab, ["Maya"])
   if kept == :settings { tab.click("Settings") }
   tab.set_storage_full(starts_full)
   var made = 0, saved = Counts {}, is_full = starts_full, is_overtaken = false

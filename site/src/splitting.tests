@@ -1,7 +1,10 @@
 // Splitting a bottle, as the screens show it.
 import json
 import test_tabs { BrowserTab, css, open_tab, wait }
-import ./helpers { correct, feed, open_night, open_set_up, type_routine }
+import ./helpers {
+  correct, feed, log_lines, open_night, open_set_up, saved_journal, store_household, store_journal,
+  type_routine,
+}
 import ./rules/example
 import ./rules/family { Household, Twin }
 import ./rules/journal { Journal }
@@ -49,11 +52,6 @@ fn shelf(tab: BrowserTab) -> List<Text> {
 
 fn splittable(tab: BrowserTab) -> List<Int> {
   [1, 2, 3, 4].filter(number => tab.is_visible("Bottle {number}: Split"))
-}
-
-fn log_lines(tab: BrowserTab) -> List<Text> {
-  tab.click("Log")
-  tab.texts(css(".entry span"))
 }
 
 test "between nights, a chilled bottle is split in half, and the log keeps what was made" {
@@ -194,9 +192,9 @@ test "a split isn't logged once another tab has started the bottle, heard or not
   if each(true, false) {
     open_tab("/").click("Ada: Start bottle 1")
   } else {
-    var saved = json.decode<Journal>(tab.stored(:unsent, "journal") else "")
+    var saved = saved_journal(tab)
     saved.move_bottle(saved.bottles[0].id(), :start(:first), minute_of(Clock.now()))
-    tab.store(:unsent, "journal", json.encode(saved), is_heard: false)
+    store_journal(tab, saved, is_heard: false)
     tap(tab, "Split off 120 ml")
     expect tab.is_visible("That has changed in the meantime, so nothing was logged.")
   }
@@ -301,8 +299,8 @@ test "a month of split bottles loads, and the largest bottle is split as far as 
 
   last = saved.bottles[saved.bottles.size - 1].number
   expect json.encode(saved).size < 500_000
-  tab.store(:unsent, "journal", json.encode(saved))
-  tab.store(:unsent, "household", json.encode(Household { ..example.household, morning: 12 * 60 }))
+  store_journal(tab, saved)
+  store_household(tab, Household { ..example.household, morning: 12 * 60 })
   tab.reload()
   split(tab, last, 10)
   expect tab.texts(css(".where")) == List.filled(36, "10 ml, in the fridge")

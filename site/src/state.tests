@@ -1,6 +1,9 @@
 import json
 import test_tabs { BrowserTab, css, open_tab, wait }
-import ./helpers { ClockDial, Tablet, make_bottles, open_night, open_set_up, turn_and_wake }
+import ./helpers {
+  ClockDial, Tablet, make_bottles, open_night, open_set_up, saved_household, saved_journal,
+  store_household, store_journal, turn_and_wake,
+}
 
 with test_tabs
 with DeviceClock, ClockDial = Tablet {}
@@ -47,16 +50,16 @@ test "a bottle that's chilled before the screen has caught up keeps all its time
 
 // Another tab warms bottle 1 while this one is frozen, so that it hears nothing of it.
 fn warm_unheard(tab: BrowserTab) {
-  var saved = json.decode<Journal>(tab.stored(:unsent, "journal") else "")
+  var saved = saved_journal(tab)
   saved.move_bottle(saved.bottles[0].id(), :warm, minute_of(Clock.now()))
-  tab.store(:unsent, "journal", json.encode(saved), is_heard: false)
+  store_journal(tab, saved, is_heard: false)
 }
 
 // The same, for cutting the limit on time out of the fridge to an hour.
 fn shorten_limit_unheard(tab: BrowserTab) {
-  var saved = json.decode<Household>(tab.stored(:unsent, "household") else "")
+  var saved = saved_household(tab)
   saved.limits.out_of_fridge = 60
-  tab.store(:unsent, "household", json.encode(saved), is_heard: false)
+  store_household(tab, saved, is_heard: false)
 }
 
 test "a tab that was frozen judges a bottle by what another tab saved meanwhile" {
@@ -79,14 +82,14 @@ test "a tap on a bottle gets the warning, even if this tab hadn't heard why it's
 test "a tap isn't logged if this tab hadn't heard that its night is over, or its bottle gone" {
   tab = open_with_bottle_out()
   button = each("Ada: Wet", "Ada: Start bottle 1", "Bottle 1: Chill")
-  var saved = json.decode<Journal>(tab.stored(:unsent, "journal") else "")
+  var saved = saved_journal(tab)
   if button == "Ada: Wet" {
     nights.end(edit saved, minute_of(Clock.now()))
   } else {
     saved.move_bottle(saved.bottles[0].id(), :pour_away, minute_of(Clock.now()))
   }
 
-  tab.store(:unsent, "journal", json.encode(saved), is_heard: false)
+  store_journal(tab, saved, is_heard: false)
   tab.click(button)
   expect tab.is_visible("That has changed in the meantime, so nothing was logged.")
   expect tab.stored(:unsent, "journal") == json.encode(saved)
@@ -94,14 +97,14 @@ test "a tap isn't logged if this tab hadn't heard that its night is over, or its
 
 test "a stale tap on a bottle that was undone doesn't land on the next one to be made" {
   tab = open_with_bottle_out()
-  undone = json.decode<Journal>(tab.stored(:unsent, "journal") else "")
+  undone = saved_journal(tab)
   tab.click("Undo")
-  var saved = json.decode<Journal>(tab.stored(:unsent, "journal") else "")
+  var saved = saved_journal(tab)
   _ = saved.make_bottle(90, minute_of(Clock.now()), true)
 
   // This tab now stands for one that was frozen before the Undo.
-  tab.store(:unsent, "journal", json.encode(undone))
-  tab.store(:unsent, "journal", json.encode(saved), is_heard: false)
+  store_journal(tab, undone)
+  store_journal(tab, saved, is_heard: false)
   tab.click("Bottle 1: Pour away")
   expect tab.stored(:unsent, "journal") == json.encode(saved)
 }
@@ -109,7 +112,7 @@ test "a stale tap on a bottle that was undone doesn't land on the next one to be
 test "no way of taking an entry back frees its id" {
   tab = open_with_bottle_out()
   tab.click(each("Ada: Wet", "Bottle 1: Warm"))
-  next_id = json.decode<Journal>(tab.stored(:unsent, "journal") else "").next_id
+  next_id = saved_journal(tab).next_id
   for step in each(
     [css("button", text: "Undo")][..],
     [
@@ -127,7 +130,7 @@ test "no way of taking an entry back frees its id" {
     tab.click(step)
   }
 
-  saved = json.decode<Journal>(tab.stored(:unsent, "journal") else "")
+  saved = saved_journal(tab)
   expect saved.taps.size <= 1 and saved.bottles.all(bottle => bottle.marks.is_empty())
   expect saved.next_id == next_id
 }
@@ -280,9 +283,9 @@ fn TrueAge.after(self, happening: Happening) -> TrueAge {
 
 // This logs as another tab would, since a tap needs Chromium, which is too slow for so many runs.
 fn log_move(tab: BrowserTab, move: Move) {
-  var saved = json.decode<Journal>(tab.stored(:unsent, "journal") else "")
+  var saved = saved_journal(tab)
   _ = saved.move_bottle(saved.bottles[0].id(), move, minute_of(DeviceClock.now())) catch _ {}
-  tab.store(:unsent, "journal", json.encode(saved))
+  store_journal(tab, saved)
 }
 
 test "however the clock is set, a bottle is called good only if it really is" (
@@ -292,7 +295,7 @@ test "however the clock is set, a bottle is called good only if it really is" (
   tab = open_set_up()
   var saved = Journal {}, age = TrueAge {}, is_clock_true = true
   _ = saved.make_bottle(120, minute_of(DeviceClock.now()), true)
-  tab.store(:unsent, "journal", json.encode(saved))
+  store_journal(tab, saved)
   for happening in happenings {
     match happening {
       :pass(stride) | :put_forward(stride) => turn_and_wake(tab, 15m * stride)

@@ -1,6 +1,5 @@
-import json
 import test_tabs { BrowserTab, css, open_tab, wait }
-import ../helpers { feed, make_bottles, open_example, open_night, open_set_up }
+import ../helpers { feed, make_bottles, open_example, open_night, open_set_up, store_journal }
 import ../rules/journal { Journal }
 import ../rules/minutes { Minute, minute_of }
 
@@ -132,7 +131,7 @@ test "a forgotten Finish doesn't cost a parent's sleep, in its own night or the 
     nights.begin(edit saved, :first, now)
   }
 
-  tab.store(:unsent, "journal", json.encode(saved))
+  store_journal(tab, saved)
   wait(10m)
   tab.click("Ada: Asleep")
   tab.click("Ben: Asleep")
@@ -180,7 +179,7 @@ test "wherever its feeds fall, a night's drunk is the twins' totals and what it 
     each([50][..], [95], [150], [195], [200], [350], [450], [50, 95, 150, 195, 250, 350, 450])
   tab = open_set_up()
   saved = two_nights_with_feeds_at(starts, minute_of(Clock.now()) - 500)
-  tab.store(:unsent, "journal", json.encode(saved))
+  store_journal(tab, saved)
   for step in ["Handover", "Earlier night"] {
     tab.click(step)
     (totals, outside) = (ml_in(tab, ".baby dl > div:nth-child(2) dd"), ml_in(tab, ".equation + p"))

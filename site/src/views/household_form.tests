@@ -1,6 +1,5 @@
-import json
 import test_tabs { BrowserTab, open_tab, role }
-import ../helpers { fill_names, open_set_up, type_routine }
+import ../helpers { fill_names, open_set_up, saved_household, store_household, type_routine }
 
 with test_tabs
 
@@ -72,10 +71,6 @@ test "two tabs that change different settings both get their way" {
   tab.reload()
   tab.click("Settings")
   expect fields.map(field => tab.value(field)) == expected
-}
-
-fn saved_household(tab: BrowserTab) -> Household {
-  json.decode<Household>(tab.stored(:unsent, "household") else "")
 }
 
 test "a routine that's out of range or half given is refused, saying why and saving nothing" {
@@ -155,7 +150,7 @@ test "a change to a routine or the morning doesn't undo another tab's, heard of 
     else => theirs.first_routine = Routine { interval: 120, ml: 90 }
   }
 
-  tab.store(:unsent, "household", json.encode(theirs), is_heard: is_heard)
+  store_household(tab, theirs, is_heard: is_heard)
   tab.click("Save")
   tab.reload()
   tab.click("Settings")

@@ -1,6 +1,5 @@
-import json
 import test_tabs { BrowserTab, css, role, wait }
-import ../helpers { make_bottles, open_night, open_set_up }
+import ../helpers { make_bottles, open_night, open_set_up, saved_journal, store_journal }
 import ../rules/journal { Journal }
 import ../rules/minutes { Minute, minute_of }
 import ../rules/nights
@@ -15,7 +14,7 @@ fn open_with_night_at(minutes_from_now: Int) -> BrowserTab {
   nights.begin(edit saved, :first, began_at)
   _ = saved.make_bottle(120, began_at + 60, true)
   saved.record(:cared(:first, :wet), began_at + 90)
-  tab.store(:unsent, "journal", json.encode(saved))
+  store_journal(tab, saved)
   tab.reload()
   tab
 }
@@ -41,9 +40,9 @@ test "while the clock is behind the log, the page says so and offers no bottle f
 test "an entry that's a year ahead is put right in one tap, and bottles are suggested again" {
   tab = open_night()
   make_bottles(tab, 1)
-  var saved = json.decode<Journal>(tab.stored(:unsent, "journal") else "")
+  var saved = saved_journal(tab)
   saved.record(:cared(:first, :wet), minute_of(Clock.now() + 24h * 365))
-  tab.store(:unsent, "journal", json.encode(saved))
+  store_journal(tab, saved)
   expect tab.is_visible("Ada: Make a bottle")
 
   tab.click("Log")

@@ -56,41 +56,6 @@ test "once it has been loaded, the page opens without a network, and shows its b
   expect open_tab("/").texts(css(".where")) == ["120 ml, in the fridge"]
 }
 
-test "every screen fits a small phone, with the longest names" {
-  tab = open_example()
-  tab.resize(340, 700)
-  tab.click("Settings")
-  for index, field in ["Twin on the left", "Twin on the right", "One parent", "The other parent"] {
-    tab.type(field, "Maximilianna-{index}")
-  }
-
-  tab.click("Save")
-  for screen in ["Tonight", "Handover", "Log", "Settings"] {
-    tab.click(screen)
-    expect not tab.overflows_horizontally(css(".screen"))
-  }
-}
-
-test "the plan's summary and all the twins' buttons are in view, on a tablet or a phone" {
-  set_time_limit(2m)
-  tab = open_example()
-  for (width, height) in [
-    (1280, 800), (1024, 600), (768, 1024), (390, 844), (375, 667), (360, 640),
-  ] {
-    tab.resize(width, height)
-    (screen, parts) =
-      (tab.bounding_box(css(".screen")), tab.bounding_boxes(css(".plan-summary, .pad button")))
-    expect parts.size == 11
-    expect parts.all(
-      part => screen.y <= part.y and part.y + part.height <= screen.y + screen.height
-    )
-  }
-
-  tab.click(css(".plan-summary"))
-  list = tab.bounding_box(css(".plan"))
-  expect 0.0 <= list.y and list.y + list.height <= tab.bounding_box(css(".dock")).y
-}
-
 test "a full month of busy nights loads, takes a tap, and can be read back and corrected" {
   set_time_limit(2m)
   tab = open_set_up()

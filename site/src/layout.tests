@@ -1,8 +1,9 @@
-// Where things are on Tonight, on screens of many sizes.
+// Where things are, on screens of many sizes.
 import test_tabs { BoundingBox, BrowserTab, css, wait }
 import ./device { DeviceClock }
 import ./helpers {
-  ClockDial, Tablet, log_lines, make_bottles, open_set_up, press, turn_and_wake, type_routine,
+  ClockDial, Tablet, log_lines, make_bottles, open_example, open_set_up, press, turn_and_wake,
+  type_routine,
 }
 
 with test_tabs
@@ -144,4 +145,48 @@ test "on any wide screen, the shelf starts at the top of its column, or just und
       expect line.y == column.y and 0.0 <= shelf.y - (line.y + line.height) <= 20.0
     }
   }
+}
+
+test "every screen fits a small phone, with the longest names" {
+  tab = open_example()
+  tab.resize(340, 700)
+  tab.click("Settings")
+  for index, field in ["Twin on the left", "Twin on the right", "One parent", "The other parent"] {
+    tab.type(field, "Maximilianna-{index}")
+  }
+
+  tab.click("Save")
+  for screen in ["Tonight", "Handover", "Log", "Settings"] {
+    tab.click(screen)
+    expect not tab.overflows_horizontally(css(".screen"))
+  }
+}
+
+test "the plan's summary and all the twins' buttons are in view, on a tablet or a phone" {
+  set_time_limit(2m)
+  tab = open_example()
+  for (width, height) in [
+    (1280, 800), (1024, 600), (768, 1024), (390, 844), (375, 667), (360, 640),
+  ] {
+    tab.resize(width, height)
+    (screen, parts) =
+      (tab.bounding_box(css(".screen")), tab.bounding_boxes(css(".plan-summary, .pad button")))
+    expect parts.size == 11
+    expect parts.all(
+      part => screen.y <= part.y and part.y + part.height <= screen.y + screen.height
+    )
+  }
+
+  tab.click(css(".plan-summary"))
+  list = tab.bounding_box(css(".plan"))
+  expect 0.0 <= list.y and list.y + list.height <= tab.bounding_box(css(".dock")).y
+}
+
+test "Split is large enough for a thumb on a small phone, and crowds no other button" {
+  set_time_limit(2m)
+  tab = open_set_up()
+  tab.resize(340, 700)
+  make_bottles(tab, 1)
+  buttons = tab.bounding_boxes(css(".bottle button"))
+  expect buttons.size == 5 and buttons.all(box => box.width >= 64.0 and box.height >= 48.0)
 }

@@ -1,4 +1,4 @@
-// Taps that couldn't be saved at once.
+// Taps and settings that couldn't be saved at once.
 import test_tabs { BrowserTab, css, open_tab, role, wait }
 import ./helpers {
   log_lines, make_bottles, open_night, open_set_up, press, saved_household, saved_journal,
@@ -174,4 +174,34 @@ test "of two tabs that are both waiting for room, one saves and the other says t
     if is_warned[0] { "Ben had a wet diaper" } else { "Bottle 1 was warmed" },
     "Bottle 1 went in the fridge",
   ]
+}
+
+test "waking doesn't lose a tap that couldn't be saved" {
+  tab = open_with_unsaved_warming()
+  expect tab.texts(css(".where")) == ["120 ml, warmed"]
+  tab.hide()
+  tab.show()
+  expect tab.texts(css(".where")) == ["120 ml, warmed"]
+}
+
+test "the page says when it can't save, and when it can't read what was saved" {
+  tab = open_night()
+  tab.set_storage_full(true)
+  tab.click("Ada: Asleep")
+  expect tab.has_text(role(:alert), "couldn't save the log")
+  tab.set_storage_full(false)
+  tab.store(:unsent, "journal", "[oops")
+  tab.reload()
+  expect tab.has_text(role(:alert), "couldn't be read")
+}
+
+test "Settings says that a limit is saved only if it is" {
+  is_full = each(false, true)
+  tab = open_set_up()
+  tab.click("Settings")
+  tab.set_storage_full(is_full)
+  tab.type("Out of the fridge, hours", "1")
+  tab.click("Save")
+  expect tab.is_visible("Saved") == not is_full
+  expect tab.has_text(css("body"), "couldn't be saved") == is_full
 }

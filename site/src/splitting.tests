@@ -247,15 +247,6 @@ test "a split's time can be corrected, but not its amount" {
   expect tab.texts(css(".entry time")) == ["9:05 AM", "9:00 AM", "9:00 AM"]
 }
 
-test "Split is large enough for a thumb on a small phone, and crowds no other button" {
-  set_time_limit(2m)
-  tab = open_set_up()
-  tab.resize(340, 700)
-  make(tab, 120)
-  boxes = tab.bounding_boxes(css(".bottle button"))
-  expect boxes.size == 5 and boxes.all(box => box.width >= 64.0 and box.height >= 48.0)
-}
-
 test "a log from before there were splits opens whole, and its bottle can be split" {
   set_time_limit(2m)
   tab = open_set_up()

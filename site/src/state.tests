@@ -135,16 +135,6 @@ test "no way of taking an entry back frees its id" {
   expect saved.next_id == next_id
 }
 
-test "waking doesn't lose a tap that couldn't be saved" {
-  tab = open_with_bottle_out()
-  tab.set_storage_full(true)
-  tab.click("Bottle 1: Warm")
-  expect tab.texts(css(".where")) == ["120 ml, warmed"]
-  tab.hide()
-  tab.show()
-  expect tab.texts(css(".where")) == ["120 ml, warmed"]
-}
-
 // Logs a diaper so long after 9:00 AM, and then puts the clock back to 10:00.
 fn log_diaper_and_put_clock_back(tab: BrowserTab, after: Duration) {
   ClockDial.turn(after)

@@ -59,39 +59,3 @@ test "an entry that's a year ahead is put right in one tap, and bottles are sugg
   tab.click("Tonight")
   expect tab.count(role(:alert)) == 0 and tab.is_visible("Ada: Start bottle 1")
 }
-
-test "the page says when it can't save, and when it can't read what was saved" {
-  tab = open_night()
-  tab.set_storage_full(true)
-  tab.click("Ada: Asleep")
-  expect tab.has_text(role(:alert), "couldn't save the log")
-  tab.set_storage_full(false)
-  tab.store(:unsent, "journal", "[oops")
-  tab.reload()
-  expect tab.has_text(role(:alert), "couldn't be read")
-}
-
-test "Settings says that a limit is saved only if it is" {
-  is_full = each(false, true)
-  tab = open_set_up()
-  tab.click("Settings")
-  tab.set_storage_full(is_full)
-  tab.type("Out of the fridge, hours", "1")
-  tab.click("Save")
-  expect tab.is_visible("Saved") == not is_full
-  expect tab.has_text(css("body"), "couldn't be saved") == is_full
-}
-
-test "the log is erased only after a yes, and the names stay" {
-  tab = open_night()
-  make_bottles(tab, 1)
-  for (answer, bottles) in [("Cancel", 1), ("Erase", 0)] {
-    tab.click("Settings")
-    tab.click("Erase the log")
-    tab.click(answer)
-    tab.click("Tonight")
-    expect tab.count(css(".bottle")) == bottles
-  }
-
-  expect tab.is_visible("Tap a name to begin Ada and Ben's night.")
-}

@@ -137,6 +137,21 @@ test "a bottle that's corrected to empty during a feed keeps its place and numbe
     == ["Ada started bottle 2", "Ada drank 0 ml from bottle 1"]
 }
 
+// A build that let a feed's empty bottle leave the shelf wrote this. That one was made at 6:40 PM
+// the day before, and its number was used again at 9:00 AM.
+const two_bottles_numbered_1 = `{"taps":[],"bottles":[{"made":{"at":30064000,"id":1},"number":1,"made_ml":120,"discarded_ml":0,"remaining_ml":0,"marks":[{"stamp":{"at":30064000,"id":2},"step":"chilled"},{"stamp":{"at":30064010,"id":3},"step":{"started":["first",120]}},{"stamp":{"at":30064020,"id":4},"step":"finished"},{"stamp":{"at":30064030,"id":5},"step":{"started":["first",0]}}],"is_age_known":true},{"made":{"at":30064860,"id":6},"number":1,"made_ml":120,"discarded_ml":0,"remaining_ml":120,"marks":[{"stamp":{"at":30064860,"id":7},"step":"chilled"}],"is_age_known":true}],"settled":[],"next_id":8}`
+
+test "an old log's two bottles of one number both show, until the empty one's feed is finished" {
+  tab = open_set_up()
+  tab.store(:unsent, "journal", two_bottles_numbered_1)
+  tab.reload()
+  expect tab.texts(css(".bottle h3")) == ["Bottle 1", "Bottle 1"]
+  expect tab.texts(css(".where")) == ["0 of 120 ml, Ada is drinking it", "120 ml, in the fridge"]
+  press(tab, ["Bottle 1: Finish", "All gone"])
+  expect tab.texts(css(".bottle h3, .where, .verdict"))
+    == ["Bottle 1", "120 ml, in the fridge", "Good for 24h, until Tue 9:00 AM"]
+}
+
 type Deed = rest | chill | take_out | warm | feed_ada | feed_ben | sip | drain | pour_away
 type Deeds = List<Deed> where it.size <= 6
 

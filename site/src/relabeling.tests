@@ -58,6 +58,26 @@ test "the message stays until it's dismissed, or its correction is undone" {
     == if ending == "Undo" { "Bottle 1" } else { "Bottle 2, Bottle 1" }
 }
 
+test "the message says when the bottle was made, stays out of the example, and follows the shelf" {
+  set_time_limit(2m)
+  tab = open_set_up()
+  make_and_pour_away(tab)
+  turn_and_wake(tab, 13h)
+  make_bottles(tab, 1)
+  correct(tab, "Bottle 1 was poured away", ["Remove", "Yes, change it"])
+  made = "It was made at 9:00 AM on Monday, March 1, 2027."
+  expect tab.texts(css(".pinned p, .pinned small")) == [older, made]
+
+  for label in ["Settings", "Try it on an example night"] { tab.click(label) }
+  expect not tab.has_text(css("body"), "Change its label.")
+  tab.click("Leave the example")
+  expect tab.texts(css(".pinned p, .pinned small")) == [older, made]
+
+  tab.click("Bottle 1: Pour away")
+  expect tab.texts(css(".pinned p, .pinned small"))
+    == ["Bottle 1 is now bottle 2. Change its label.", made]
+}
+
 // The milk is known by its amount, which is 120 ml for the bottle that was logged first.
 const amounts = [120, 90]
 

@@ -205,3 +205,20 @@ test "Settings says that a limit is saved only if it is" {
   expect tab.is_visible("Saved") == not is_full
   expect tab.has_text(css("body"), "couldn't be saved") == is_full
 }
+
+test "the log and the settings each have a warning, and both are saved once there's room" {
+  tab = open_night()
+  tab.set_storage_full(true)
+  tab.click("Ada: Wet")
+  tab.click("Settings")
+  tab.type("One parent", "Noor")
+  tab.click("Save")
+  expect tab.texts(role(:alert)).map(warning => Text(warning.cut('.').0))
+    == ["This browser couldn't save the log", "Your settings couldn't be saved"]
+
+  tab.set_storage_full(false)
+  wait(1m)
+  expect tab.count(role(:alert)) == 0
+  tab.reload()
+  expect log_lines(tab) == ["Ada had a wet diaper", "Noor began the night"]
+}

@@ -1,5 +1,7 @@
 import test_tabs { BrowserTab, css, open_tab, wait }
-import ../helpers { feed, make_bottles, open_example, open_night, open_set_up, store_journal }
+import ../helpers {
+  feed, make_bottles, open_example, open_night, open_set_up, press, store_journal,
+}
 import ../rules/journal { Journal }
 import ../rules/minutes { Minute, minute_of }
 
@@ -103,6 +105,18 @@ test "a new night starts from nothing, and the last one can still be read" {
   expect tab.is_visible("The night of Mar 1") and tab.is_visible("9:00 AM to 9:10 AM")
   expect figures(tab, ".twin-second")[1] == "60 ml 1 feed" and not tab.is_visible("End the night")
   expect tab.texts(css(".milk td"))[10..] == ["All", "240", "60", "60", "120"]
+}
+
+test "the arrows go to the earlier night and back, and each is grayed out at its end" {
+  tab = open_night()
+  wait(10m)
+  press(tab, ["Handover", "End the night", "Tonight", "Sam", "Handover"])
+  expect tab.is_disabled("Later night") and tab.is_enabled("Earlier night")
+
+  tab.click("Earlier night")
+  expect tab.is_visible("9:00 AM to 9:10 AM") and tab.is_disabled("Earlier night")
+  tab.click("Later night")
+  expect tab.is_visible("For Maya: the night so far") and tab.is_visible("Maya takes over")
 }
 
 test "each twin is pointed to their own next bottle, and the milk's bar is to scale" {

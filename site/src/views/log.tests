@@ -1,5 +1,5 @@
 import test_tabs { BrowserTab, css, open_tab, wait }
-import ../helpers { correct, feed, make_bottles, open_example, open_night }
+import ../helpers { correct, feed, log_lines, make_bottles, open_example, open_night, press }
 
 with test_tabs
 
@@ -189,4 +189,54 @@ test "moving the end of a feed leaves its start, and so the bottle's clocks, whe
     == ["9:05 AM Ben drank 50 ml from bottle 1", "9:00 AM Ben started bottle 1"]
   tab.click("Tonight")
   expect tab.texts(css(".verdict")) == ["Good for 50m, until 10:00 AM"]
+}
+
+// Maya begins a night, a bottle is made and split, and Ben is changed and starts the new bottle.
+fn open_with_each_kind_of_entry() -> BrowserTab {
+  tab = open_night()
+  make_bottles(tab, 1)
+  press(tab, ["Bottle 1: Split", "Split off 60 ml", "Ben: Wet", "Bottle 2: Feed", "Feed Ben"])
+  tab
+}
+
+const start = "Ben started bottle 2"
+const diaper = "Ben had a wet diaper"
+const splitting = "Split 60 ml from bottle 1 into bottle 2"
+const chilling = "Bottle 1 went in the fridge"
+const making = "Bottle 1 was made, 120 ml"
+
+test "the log can be narrowed to the bottles, or to a twin who has nothing in it" {
+  tab = open_with_each_kind_of_entry()
+  for label in ["Log", "Bottles"] { tab.click(label) }
+  expect log_lines(tab) == [start, splitting, chilling, making]
+  tab.click("Ben")
+  expect log_lines(tab) == [start, diaper]
+  tab.click("Ada")
+  expect log_lines(tab).is_empty() and tab.is_visible("Nothing has been logged here yet.")
+}
+
+test "each entry's sheet says how it can be changed, and has Remove only if that's allowed" {
+  set_time_limit(2m)
+  tab = open_with_each_kind_of_entry()
+  in_order = "A bottle's steps keep their order, and are removed from the latest back."
+  for (line, is_removable, explanation) in [
+    (start, true, "A feed can't move into or out of a night. {in_order}"),
+    (diaper, true, "It has to stay within its night."),
+    (
+      splitting,
+      false,
+      "A split keeps its place in both bottles' steps, and can be removed while it's the latest of each.",
+    ),
+    (chilling, false, in_order),
+    (making, false, in_order),
+    (
+      "Maya began the night",
+      false,
+      "A night has to cover all of its entries, and no feed that began outside it.",
+    ),
+  ] {
+    correct(tab, line, [])
+    expect tab.is_visible("Remove") == is_removable and tab.is_visible(explanation)
+    tab.click("Cancel")
+  }
 }

@@ -113,3 +113,23 @@ test "the other twin's feed from before the night counts for 90 minutes, and in 
   expect tab.count(css(".question h2", text: "Was that Ben?")) == questions
   expect tab.texts(css(".total")) == ["120 ml", "0 ml"]
 }
+
+test "a second tap of Asleep or Awake is asked about, and goes to the other twin after a yes" {
+  set_time_limit(2m)
+  tab = open_night()
+  for (button, question) in [
+    ("Ada: Asleep", "Ada was marked asleep at 9:05 AM, but was asleep already, and Ben was awake."),
+    ("Ada: Awake", "Ada was marked awake at 9:15 AM, but was awake already, and Ben was asleep."),
+  ] {
+    if button == "Ada: Awake" { wait(5m) }
+    tab.click(button)
+    wait(5m)
+    tab.click(button)
+    expect tab.texts(css(".question p")) == [question]
+    tab.click("Yes, it was Ben")
+  }
+
+  expect tab.texts(css(".status-line")) == ["Awake 5m", "Awake 0m"]
+  tab.click("Handover")
+  expect tab.texts(css(".twin-second dd"))[0] == "10m longest 10m"
+}

@@ -13,7 +13,7 @@ import ./spans { Span }
 pub fn give_to(edit journal: Journal, id: Int, twin: Twin) {
   spec before = old journal
   spec tapped = before.taps.find_where(tap => tap.stamp.id == id)
-  spec marked = feeds.find_mark(before, id)
+  spec marked = before.find_mark(id)
   claim succeeds
     == if tapped is some(index) {
       before.taps[index].event is :cared(_, _)
@@ -66,7 +66,7 @@ pub fn give_to(edit journal: Journal, id: Int, twin: Twin) {
 
 pub fn set_amount(edit journal: Journal, id: Int, drunk_ml: Ml) {
   spec before = old journal.bottles
-  spec marked = feeds.find_mark(old journal, id)
+  spec marked = (old journal).find_mark(id)
   claim if fails { identical(journal, old journal) }
   claim if are_told_apart(before) { are_told_apart(journal.bottles) }
   claim if succeeds and marked is some(place) {
@@ -88,7 +88,7 @@ pub fn set_amount(edit journal: Journal, id: Int, drunk_ml: Ml) {
     }
   }
 
-  place = feeds.find_mark(journal, id) else fail NoSuchEntry {}
+  place = journal.find_mark(id) else fail NoSuchEntry {}
   journal.bottles[place.bottle].correct_amount(place.mark, drunk_ml)
   keep_number_apart(edit journal, place.bottle)
 }
@@ -191,7 +191,7 @@ pub fn time_range(journal: Journal, id: Int, now: Minute) -> Span? {
     return spans.between(0, bottle.marks.first()?.stamp.at else max(now, bottle.made.at))
   }
 
-  place = try feeds.find_mark(journal, id)
+  place = try journal.find_mark(id)
   mark = journal.bottles[place.bottle].marks[place.mark]
   var fences =
     bottles_with_step(journal, id).flat_map(it => [it.made] + it.marks.map(other => other.stamp))
@@ -291,7 +291,7 @@ pub fn remove(edit journal: Journal, id: Int) {
   // A split is both a bottle and a step of the one that its milk goes back to.
   is_age_doubted = journal.bottle(id) is some(removed) and not removed.is_age_known
   journal.bottles.retain(bottle => bottle.id() != id)
-  if feeds.find_mark(journal, id) is some(place) {
+  if journal.find_mark(id) is some(place) {
     journal.bottles[place.bottle].take_back()
     if is_age_doubted { journal.bottles[place.bottle].doubt_age() }
     keep_number_apart(edit journal, place.bottle)

@@ -129,37 +129,12 @@ pub spec fn has_moved(feed: Mark, to: Twin, before: [Bottle], after: [Bottle]) -
   }
 }
 
-// Where a mark is: the position of its bottle, and its position among that bottle's marks.
-pub data Place { bottle: Size, mark: Size }
-
-pub fn find_mark(journal: Journal, id: Int) -> Place? {
-  claim if result is some(place) {
-    place.bottle < journal.bottles.size
-      and place.mark < journal.bottles[place.bottle].marks.size
-      and journal.bottles[place.bottle].marks[place.mark].stamp.id == id
-  }
-
-  claim if result is none {
-    every bottle in journal.bottles {
-      every mark in bottle.marks { mark.stamp.id != id }
-    }
-  }
-
-  for position, bottle in journal.bottles {
-    if bottle.marks.find_where(mark => mark.stamp.id == id) is some(index) {
-      return Place { bottle: position, mark: index }
-    }
-  }
-
-  none
-}
-
 // Gives a feed to a twin. If it was the other's, its whole amount leaves one total and joins the
 // other, in the night that it belongs to, and no other night's totals change.
 pub fn reassign(edit journal: Journal, id: Int, to: Twin) {
-  claim fails == (find_mark(old journal, id) is none)
+  claim fails == ((old journal).find_mark(id) is none)
   claim if fails { identical(journal, old journal) }
-  claim if find_mark(old journal, id) is some(place) {
+  claim if (old journal).find_mark(id) is some(place) {
     has_moved(
       (old journal).bottles[place.bottle].marks[place.mark],
       to,
@@ -175,6 +150,6 @@ pub fn reassign(edit journal: Journal, id: Int, to: Twin) {
         + drunk_by(old journal.bottles, :second, night)
   }
 
-  place = find_mark(journal, id) else fail NoSuchEntry {}
+  place = journal.find_mark(id) else fail NoSuchEntry {}
   journal.bottles[place.bottle].reassign(place.mark, to)
 }

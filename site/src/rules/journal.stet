@@ -272,6 +272,32 @@ pub fn Journal.bottle(self, id: Int) -> Bottle? {
   @bottles.first_where(bottle => bottle.id() == id)
 }
 
+// Where a mark is: the position of its bottle, and its position among that bottle's marks.
+pub data Place { bottle: Size, mark: Size }
+
+// A step that two bottles share, from a split or from before one, is found in the earlier bottle.
+pub fn Journal.find_mark(self, id: Int) -> Place? {
+  claim if result is some(place) {
+    place.bottle < @bottles.size
+      and place.mark < @bottles[place.bottle].marks.size
+      and @bottles[place.bottle].marks[place.mark].stamp.id == id
+  }
+
+  claim if result is none {
+    every bottle in @bottles {
+      every mark in bottle.marks { mark.stamp.id != id }
+    }
+  }
+
+  for position, bottle in @bottles {
+    if bottle.marks.find_where(mark => mark.stamp.id == id) is some(index) {
+      return Place { bottle: position, mark: index }
+    }
+  }
+
+  none
+}
+
 pub fn Journal.last_made_ml(self) -> Int? {
   (try @bottles.last_where(bottle => bottle.split_id is none)).ml_before_splits()
 }

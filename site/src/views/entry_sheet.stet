@@ -76,7 +76,7 @@ pub view EntrySheet(entry: Entry, on.close) {
 }
 
 fn most_for(feed: Feed) -> Int {
-  place = feeds.find_mark(state.journal, feed.stamp.id) else return feed.drunk_ml
+  place = state.journal.find_mark(feed.stamp.id) else return feed.drunk_ml
   state.journal.bottles[place.bottle].most_for_feed(place.mark)
 }
 

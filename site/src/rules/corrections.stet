@@ -3,11 +3,28 @@
 import ./bottle { Bottle, Mark, Ml }
 import ./family { Twin }
 import ./feeds
-import ./journal { Event, Journal, NoSuchEntry, Tap }
+import ./journal { Event, Journal, NoSuchEntry, Place, Tap }
 import ./minutes { Minute, Stamp }
 import ./nights
 import ./shelf { are_told_apart }
 import ./spans { Span }
+
+// What an entry's id names.
+type Target =
+  | tap(Tap)
+  | making(Bottle)
+  | step(Place)
+  // A split's id names two things: a step of both its bottles, and the new one of those.
+  | split(place: Place, new: Bottle)
+
+fn find_target(journal: Journal, id: Int) -> Target? {
+  match (journal.bottle(id), journal.find_mark(id)) {
+    (some(new), some(place)) => :split(place, new)
+    (some(bottle), none) => :making(bottle)
+    (none, some(place)) => :step(place)
+    (none, none) => :tap(try journal.tap(id))
+  }
+}
 
 // A parent has said whose entry this is, so it isn't doubted again.
 pub fn give_to(edit journal: Journal, id: Int, twin: Twin) {
@@ -177,26 +194,30 @@ pub fn set_time(edit journal: Journal, id: Int, wanted: Minute, now: Minute) {
 // The times that an entry can be moved to. It stays in its night, or between the same two, and out
 // of the future. A bottle's steps and the parents' shifts each keep their order.
 pub fn time_range(journal: Journal, id: Int, now: Minute) -> Span? {
-  if journal.tap(id) is some(tap) {
-    range = between_neighbors(tap.stamp, fences_of(journal, tap.event), now)
-    if tap.event != :ended { return range }
-
-    // A night's end doesn't move back into a feed that it covers.
-    begun = feeds.all(journal).filter(it => it.stamp < tap.stamp)
-    feed_ends = begun.filter_map(it => it.ended_at).filter(at => at <= tap.stamp.at)
-    return spans.between(max(range.from, feed_ends.max() else 0), range.to)
+  match try find_target(journal, id) {
+    :tap(tap) => range_of_tap(journal, tap, now)
+    :making(bottle) =>
+      spans.between(0, bottle.marks.first()?.stamp.at else max(now, bottle.made.at))
+    :step(place) | :split(place, _) => range_of_step(journal, place, now)
   }
+}
 
-  if journal.bottle(id) is some(bottle) and bottle.split_id is none {
-    return spans.between(0, bottle.marks.first()?.stamp.at else max(now, bottle.made.at))
-  }
+fn range_of_tap(journal: Journal, tap: Tap, now: Minute) -> Span {
+  range = between_neighbors(tap.stamp, fences_of(journal, tap.event), now)
+  if tap.event != :ended { return range }
 
-  place = try journal.find_mark(id)
-  mark = journal.bottles[place.bottle].marks[place.mark]
-  var fences =
-    bottles_with_step(journal, id).flat_map(it => [it.made] + it.marks.map(other => other.stamp))
-  if mark.step is :started(_, _) { fences.append(stamps_where(journal, is_edge)) }
-  between_neighbors(mark.stamp, fences, now)
+  // A night's end doesn't move back into a feed that it covers.
+  begun = feeds.all(journal).filter(it => it.stamp < tap.stamp)
+  feed_ends = begun.filter_map(it => it.ended_at).filter(at => at <= tap.stamp.at)
+  spans.between(max(range.from, feed_ends.max() else 0), range.to)
+}
+
+fn range_of_step(journal: Journal, place: Place, now: Minute) -> Span {
+  Mark { stamp, step } = journal.bottles[place.bottle].marks[place.mark]
+  bottles = bottles_with_step(journal, stamp.id)
+  var fences = bottles.flat_map(bottle => [bottle.made] + bottle.marks.map(mark => mark.stamp))
+  if step is :started(_, _) { fences.append(stamps_where(journal, is_edge)) }
+  between_neighbors(stamp, fences, now)
 }
 
 // There's more than one for a split, and for a step that came before one.
@@ -233,20 +254,22 @@ pub fn end_at_last_entry(edit journal: Journal, now: Minute) {
   set_time(edit journal, id, 0, now)
 }
 
-// A bottle's steps are taken back from the latest, and only the latest night can be reopened. Even
-// that one can't be once a feed has begun since, which would then be in it.
 pub fn can_remove(journal: Journal, id: Int) -> Bool {
-  if journal.tap(id) is some(tap) {
-    if tap.event != :ended { return not is_edge(tap.event) }
-    return journal.taps.last() == tap and feeds.all(journal).all(it => it.stamp < tap.stamp)
+  target = find_target(journal, id) else return false
+  match target {
+    :tap(tap) if tap.event == :ended => can_reopen(journal, tap)
+    :tap(tap) => tap.event is not :began(_)
+    // A making takes its bottle's steps with it, so none of those may be a feed or a split.
+    :making(bottle) => bottle.marks.all(mark => mark.step is not :started(_, _) | :split(_))
+    // Steps are taken back from the latest.
+    :step(_) | :split(_, _) =>
+      bottles_with_step(journal, id).all(bottle => bottle.marks.last()?.stamp.id == id)
   }
+}
 
-  if journal.bottle(id) is some(bottle) and bottle.split_id is none {
-    return bottle.marks.all(mark => mark.step is not :started(_, _) | :split(_))
-  }
-
-  bottles = bottles_with_step(journal, id)
-  not bottles.is_empty() and bottles.all(bottle => bottle.marks.last()?.stamp.id == id)
+// Only the latest night can be reopened, and not once a feed has begun since, which would be in it.
+fn can_reopen(journal: Journal, ending: Tap) -> Bool {
+  journal.taps.last() == ending and feeds.all(journal).all(feed => feed.stamp < ending.stamp)
 }
 
 // Whether this split is a step of `first`, which no twin has started and none of which was poured
@@ -285,17 +308,27 @@ pub fn remove(edit journal: Journal, id: Int) {
     }
   }
 
+  target = find_target(journal, id) else fail NoSuchEntry {}
   if not can_remove(journal, id) { fail NoSuchEntry {} }
-  journal.taps.retain(tap => tap.stamp.id != id)
-
-  // A split is both a bottle and a step of the one that its milk goes back to.
-  is_age_doubted = journal.bottle(id) is some(removed) and not removed.is_age_known
-  journal.bottles.retain(bottle => bottle.id() != id)
-  if journal.find_mark(id) is some(place) {
-    journal.bottles[place.bottle].take_back()
-    if is_age_doubted { journal.bottles[place.bottle].doubt_age() }
-    keep_number_apart(edit journal, place.bottle)
+  match target {
+    :tap(_) => journal.taps.retain(tap => tap.stamp.id != id)
+    :making(_) => journal.bottles.retain(bottle => bottle.id() != id)
+    :step(place) => take_back_step(edit journal, place)
+    :split(_, new) => take_back_split(edit journal, new)
   }
+}
+
+fn take_back_step(edit journal: Journal, place: Place) {
+  journal.bottles[place.bottle].take_back()
+  keep_number_apart(edit journal, place.bottle)
+}
+
+// The new bottle goes, and its milk goes back into the one that's left with the split as a step.
+fn take_back_split(edit journal: Journal, new: Bottle) {
+  journal.bottles.retain(bottle => bottle.id() != new.id())
+  source = journal.find_mark(new.id()) else panic("a split's bottles are kept together")
+  if not new.is_age_known { journal.bottles[source.bottle].doubt_age() }
+  take_back_step(edit journal, source)
 }
 
 // A correction can put a bottle back on the shelf, where another has its number.

@@ -4,10 +4,12 @@ import ./bottle { Bottle, Mark, Ml }
 import ./family { Twin }
 import ./feeds
 import ./journal { Event, Journal, NoSuchEntry, Place, Tap }
-import ./minutes { Minute, Stamp }
+import ./minutes { Minute, Stamp, first_minute }
 import ./nights
 import ./shelf { are_told_apart }
 import ./spans { Span }
+
+part proofs/corrections
 
 // What an entry's id names.
 type Target =
@@ -117,72 +119,28 @@ spec fn share_a_past(one: Bottle, other: Bottle, steps: Size) -> Bool {
     and every index in 0..steps { one.marks[index] == other.marks[index] }
 }
 
-spec fn is_retimed(was: Bottle, bottle: Bottle, id: Int, at: Minute) -> Bool {
-  found = was.marks.find_where(mark => mark.stamp.id == id)
-  bottle.made == (if was.made.id == id { Stamp { at, id } } else { was.made })
-    and bottle.marks.size == was.marks.size
-    and every index, mark in was.marks {
-      bottle.marks[index]
-        == if found == index { Mark { ..mark, stamp: Stamp { at, id } } } else { mark }
+// Whether each two bottles still share whatever past they did.
+spec fn keeps_shared_pasts(before: [Bottle], after: [Bottle]) -> Bool {
+  after.size == before.size and every one in 0..before.size {
+    every other in 0..before.size {
+      every steps: Size {
+        if share_a_past(before[one], before[other], steps) {
+          share_a_past(after[one], after[other], steps)
+        }
+      }
     }
-}
-
-proof fn retiming_keeps_past(
-  one: Bottle,
-  other: Bottle,
-  new_one: Bottle,
-  new_other: Bottle,
-  steps: Size,
-  id: Int,
-  at: Minute,
-) {
-  claim if is_retimed(one, new_one, id, at)
-      and is_retimed(other, new_other, id, at)
-      and share_a_past(one, other, steps) {
-    share_a_past(new_one, new_other, steps)
   }
 }
 
 // Moves an entry as near to `wanted` as it may go.
 pub fn set_time(edit journal: Journal, id: Int, wanted: Minute, now: Minute) {
-  spec before = old journal.bottles
-
   // Bottles that were split from one never come to disagree about what happened before that.
-  claim journal.bottles.size == before.size and every one in 0..before.size {
-    every other in 0..before.size {
-      every steps: Size {
-        if share_a_past(before[one], before[other], steps) {
-          share_a_past(journal.bottles[one], journal.bottles[other], steps)
-        }
-      }
-    }
-  }
+  claim keeps_shared_pasts(old journal.bottles, journal.bottles)
 
   range = time_range(journal, id, now) else fail NoSuchEntry {}
   at = wanted.clamp(range.from, range.to)
   for edit bottle in journal.bottles { bottle.correct_time(id, at) }
-  prove journal.bottles.size == before.size
-    and every index, was in before { is_retimed(was, journal.bottles[index], id, at) }
-
-  prove every one in 0..before.size {
-    every other in 0..before.size {
-      every steps: Size {
-        if share_a_past(before[one], before[other], steps) {
-          share_a_past(journal.bottles[one], journal.bottles[other], steps)
-        }
-      }
-    }
-  } by {
-    retiming_keeps_past(
-      before[one],
-      before[other],
-      journal.bottles[one],
-      journal.bottles[other],
-      steps,
-      id,
-      at,
-    )
-  }
+  proof retiming_keeps_shared_pasts(old journal.bottles, journal.bottles, id, at)
 
   for edit tap in journal.taps {
     if tap.stamp.id == id { tap.stamp.at = at }
@@ -246,12 +204,13 @@ fn between_neighbors(stamp: Stamp, fences: [Stamp], now: Minute) -> Span {
   spans.between(from, to)
 }
 
-// For a night that nobody remembered to end.
+// For a night that nobody remembered to end. It's ended now, and that end is then moved back as far
+// as it may go, which is to the night's last tap or feed.
 pub fn end_at_last_entry(edit journal: Journal, now: Minute) {
   if nights.running(journal) is none { return }
-  id = journal.next_id
+  end_id = journal.next_id
   nights.end(edit journal, now)
-  set_time(edit journal, id, 0, now)
+  set_time(edit journal, end_id, first_minute, now)
 }
 
 pub fn can_remove(journal: Journal, id: Int) -> Bool {

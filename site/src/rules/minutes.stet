@@ -2,6 +2,7 @@
 // them.
 import json { Json }
 
+pub const first_minute = 0
 const last_minute = 4_000_000_000
 
 // A time, in minutes since 1970 in UTC. Changing the clocks for summer doesn't move it.

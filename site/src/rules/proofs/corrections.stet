@@ -1,0 +1,47 @@
+// Shows that giving an entry its new time in every bottle leaves no two disagreeing about it.
+part of corrections
+
+// Whether `bottle` is `was`, with this time for its making or its step that has this id.
+spec fn is_retimed(was: Bottle, bottle: Bottle, id: Int, at: Minute) -> Bool {
+  found = was.marks.find_where(mark => mark.stamp.id == id)
+  bottle.made == (if was.made.id == id { Stamp { at, id } } else { was.made })
+    and bottle.marks.size == was.marks.size
+    and every index, mark in was.marks {
+      bottle.marks[index]
+        == if found == index { Mark { ..mark, stamp: Stamp { at, id } } } else { mark }
+    }
+}
+
+proof fn retiming_keeps_past(
+  one: Bottle,
+  other: Bottle,
+  new_one: Bottle,
+  new_other: Bottle,
+  steps: Size,
+  id: Int,
+  at: Minute,
+) {
+  claim if is_retimed(one, new_one, id, at)
+      and is_retimed(other, new_other, id, at)
+      and share_a_past(one, other, steps) {
+    share_a_past(new_one, new_other, steps)
+  }
+}
+
+proof fn retiming_keeps_shared_pasts(before: [Bottle], after: [Bottle], id: Int, at: Minute) {
+  require after.size == before.size
+  require every index, was in before { is_retimed(was, after[index], id, at) }
+  claim keeps_shared_pasts(before, after)
+
+  prove every one in 0..before.size {
+    every other in 0..before.size {
+      every steps: Size {
+        if share_a_past(before[one], before[other], steps) {
+          share_a_past(after[one], after[other], steps)
+        }
+      }
+    }
+  } by {
+    retiming_keeps_past(before[one], before[other], after[one], after[other], steps, id, at)
+  }
+}

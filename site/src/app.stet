@@ -15,10 +15,10 @@ import ./state
 import ./views/feed_sheets
 import ./views/handover { Handover }
 import ./views/log { History }
-import ./views/notices { Notices }
+import ./views/log_and_clock_warnings { LogAndClockWarnings }
+import ./views/save_and_label_warnings { SaveAndLabelWarnings }
 import ./views/settings { Settings }
 import ./views/tonight { Tonight }
-import ./views/trouble { Trouble }
 import ./views/welcome { Welcome }
 
 // The kitchen's wifi may be down at three in the morning.
@@ -94,9 +94,9 @@ view Screens() {
           </p>
         }
       </div>
-      <Notices/>
+      <SaveAndLabelWarnings/>
       <tabs.Panel id="screens" class="screen" key={@screen}>
-        <Trouble/>
+        <LogAndClockWarnings/>
         match @screen {
           :tonight => <Tonight/>
           :handover => <Handover on.taken_over={@screen = :tonight}/>

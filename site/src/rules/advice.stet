@@ -139,6 +139,8 @@ pub fn offer(
   first = try suggestion(journal, twin, limits, now)
   if not reserved.has(first.bottle) { return first }
 
+  // All that `suggestion` learns from the rest of the log is whether the clock is behind it. There
+  // would be no `first` if it were, so the other bottles are judged without the taps.
   unreserved = Journal { bottles: journal.bottles.filter(bottle => not reserved.has(bottle)) }
   other = suggestion(unreserved, twin, limits, now) else return first
   if first.bottle.was_warmed() and not other.bottle.was_warmed() { first } else { other }

@@ -86,18 +86,22 @@ pub fn Journal.make_bottle(edit self, ml: Ml, made_at: Minute, is_chilled: Bool)
   }
 
   claim if succeeds {
-    every other in before { not shelf.is_in_use(other) or other.number != result }
+    every other in before { not shelf.belongs_on_shelf(other) or other.number != result }
   }
 
   claim if shelf.are_told_apart(before) { shelf.are_told_apart(@bottles) }
 
+  // Going straight in the fridge is an entry of its own. Its id is set aside even for a bottle
+  // that's left out, since ids only have to count up. `next_stamp` would move both entries to after
+  // the log's latest.
+  (making_id, chilling_id) = (@next_id, @next_id + 1)
   number = shelf.free_number(@bottles, made_at)
-  var made = Bottle(Stamp { at: made_at, id: @next_id }, number, ml)
+  var made = Bottle(Stamp { at: made_at, id: making_id }, number, ml)
   if is_chilled {
-    made.set_chilled(true, Stamp { at: made_at, id: @next_id + 1 })
+    made.set_chilled(true, Stamp { at: made_at, id: chilling_id })
   }
 
-  @next_id += 2
+  @next_id = chilling_id + 1
   @bottles.push(made)
   number
 }
@@ -223,7 +227,9 @@ pub fn Journal.split_bottle(edit self, id: Int, ml: Ml, now: Minute) {
       and is_part_of(new, whole, ml, mark)
       and (kept.id(), kept.number) == (id, whole.number)
       and new.id() == mark.stamp.id
-      and every other in before { not shelf.is_in_use(other) or other.number != new.number }
+      and every other in before {
+        not shelf.belongs_on_shelf(other) or other.number != new.number
+      }
   }
 
   // Milk is no fresher for being in two bottles.

@@ -19,7 +19,7 @@ pub type Which = older | newer | only
 pub data Relabel { bottle: Bottle, which: Which }
 
 spec fn is_shelved_as(bottle: Bottle, number: Int) -> Bool {
-  shelf.is_in_use(bottle) and bottle.number == number
+  shelf.belongs_on_shelf(bottle) and bottle.number == number
 }
 
 // A tie goes to the one that was logged first.

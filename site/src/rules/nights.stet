@@ -61,7 +61,7 @@ pub fn duty(journal: Journal) -> Duty? {
 pub fn begin(edit journal: Journal, parent: Parent, now: Minute) {
   // However old a bottle is, it isn't forgotten while there's milk in it or a feed to finish.
   claim every bottle in old journal.bottles {
-    not shelf.is_in_use(bottle) or journal.bottles.has(bottle)
+    not shelf.belongs_on_shelf(bottle) or journal.bottles.has(bottle)
   }
 
   claim every bottle in journal.bottles { (old journal.bottles).has(bottle) }
@@ -94,7 +94,7 @@ fn forget_old_nights(edit journal: Journal) {
   journal.settled.retain(id => id >= oldest.id)
 
   // A split is an entry of both its bottles, so those of one making are forgotten together.
-  in_use = journal.bottles.filter(it => it.is_on_shelf() or it.clocks().handled_at >= oldest.at)
-  makings = in_use.map(bottle => bottle.made.id)
+  needed = journal.bottles.filter(it => it.is_on_shelf() or it.clocks().handled_at >= oldest.at)
+  makings = needed.map(bottle => bottle.made.id)
   journal.bottles.retain(bottle => makings.has(bottle.made.id))
 }

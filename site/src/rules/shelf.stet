@@ -7,14 +7,15 @@ import ./minutes { Minute }
 // A bottle's number is free again this long after it left the shelf.
 const minutes_until_reuse = 12 * 60
 
-// A parent has something left to do with it: it has milk in it, or a feed to finish.
-pub spec fn is_in_use(bottle: Bottle) -> Bool {
+// A parent has something left to do with it: it has milk in it, or a feed to finish. The claims
+// judge `Bottle.is_on_shelf` by this, so it mustn't call that.
+pub spec fn belongs_on_shelf(bottle: Bottle) -> Bool {
   bottle.remaining_ml > 0 or bottle.marks.last()?.step is some(:started(_, _))
 }
 
 pub fn listed(bottles: [Bottle]) -> List<Bottle> {
   claim every bottle: Bottle {
-    result.has(bottle) == (bottles.has(bottle) and is_in_use(bottle))
+    result.has(bottle) == (bottles.has(bottle) and belongs_on_shelf(bottle))
   }
 
   bottles.filter(bottle => bottle.is_on_shelf())
@@ -71,15 +72,15 @@ pub spec fn are_told_apart(bottles: [Bottle]) -> Bool {
 pub spec fn is_told_apart(one: Bottle, bottles: [Bottle]) -> Bool {
   every other in bottles {
     one.id() == other.id()
-      or not is_in_use(one)
-      or not is_in_use(other)
+      or not belongs_on_shelf(one)
+      or not belongs_on_shelf(other)
       or one.number != other.number
   }
 }
 
 // The lowest number that nobody could mistake for another bottle's.
 pub fn free_number(bottles: [Bottle], now: Minute) -> Int {
-  claim every bottle in bottles { not is_in_use(bottle) or bottle.number != result }
+  claim every bottle in bottles { not belongs_on_shelf(bottle) or bottle.number != result }
 
   var number = 1
   while bottles.any(bottle => bottle.number == number and holds_its_number(bottle, now)) {

@@ -65,7 +65,7 @@ pub view EntrySheet(entry: Entry, on.close) {
     if corrections.time_range(state.journal, entry.stamp.id, state.log_now) is some(range) {
       <TimePicker label="Happened" at={@at} range={range} on.pick={@at = value}/>
     }
-    <small class="muted">{limits_on(entry)}</small>
+    <small class="muted">{how_it_can_change(entry)}</small>
     <div class="pair">
       if corrections.can_remove(state.journal, entry.stamp.id) {
         <TapButton on.tap={remove()}>"Remove"</TapButton>
@@ -81,7 +81,7 @@ fn most_for(feed: Feed) -> Int {
 }
 
 // Says why a button may be grayed out or missing.
-fn limits_on(entry: Entry) -> Str {
+fn how_it_can_change(entry: Entry) -> Str {
   match entry.deed {
     :tapped(:cared(_, _) | :noted(_)) => "It has to stay within its night."
     :tapped(:began(_) | :ended) =>

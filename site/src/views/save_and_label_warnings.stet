@@ -1,11 +1,12 @@
-// What a parent has to act on. It's above the part that scrolls, so it's seen from anywhere.
+// What a tap has left for a parent to do: see to a save that failed, or change a bottle's label.
+// That tap may be far down a screen, so these are pinned above the part that scrolls.
 import ../rules/labels { Relabel, Renumbering }
 import ../saving { Standing }
 import ../state
 import ../words
 import ./controls { TapButton }
 
-pub view Notices() {
+pub view SaveAndLabelWarnings() {
   <div class="pinned">
     if log_warning(state.log_standing) is some(text) { <p class="panel" role="alert">{text}</p> }
     if settings_warning(state.settings_standing) is some(text) {

@@ -1,4 +1,5 @@
-// Things that have gone wrong with the log itself, which a parent has to know before trusting it.
+// Reasons not to trust the screen below: a log that couldn't be read, a clock that's behind it, or
+// a night that was left running. They head each screen, and scroll with it.
 import ../state
 import ../words
 import ./controls { TapButton }
@@ -7,7 +8,7 @@ import ./end_night
 // No night is this long, so somebody forgot to end it.
 const longest_night = 18 * 60
 
-pub view Trouble() {
+pub view LogAndClockWarnings() {
   if state.is_unreadable {
     <p class="panel" role="alert">
       "The saved log couldn't be read, so this one starts empty. Don't trust any bottle that isn't listed."

@@ -33,12 +33,9 @@ pub fn in_night(journal: Journal, night: Night) -> List<Doubt> {
   var found = List<Doubt>()
   for index, entry in happened {
     if journal.settled.has(entry.stamp.id) { continue }
-    doubted = match earlier.first_where(feed => bears_on(feed, entry)) {
-      some(feed) => reason_to_doubt(entry, [feed] + happened[..index])
-      none => reason_to_doubt(entry, happened[..index])
-    }
-
-    if doubted is some(reason) { found.push(Doubt { entry, reason }) }
+    other_came_in_fed = earlier.any(feed => bears_on(feed, entry))
+    reason = reason_to_doubt(entry, happened[..index], other_came_in_fed) else continue
+    found.push(Doubt { entry, reason })
   }
 
   found
@@ -57,7 +54,9 @@ pub fn is_pointless(care: Care, before: [Happening]) -> Bool {
     and Twin.all.all(twin => babies.is_asleep(before, twin) == (care == :fell_asleep))
 }
 
-fn reason_to_doubt(entry: Happening, before: [Happening]) -> Reason? {
+// `before` is the night so far. `other_came_in_fed` says that the entry is a feed, and that the
+// other twin had a recent one before the night began.
+fn reason_to_doubt(entry: Happening, before: [Happening], other_came_in_fed: Bool) -> Reason? {
   was_asleep = babies.is_asleep(before, entry.twin)
   other_was_asleep = babies.is_asleep(before, entry.twin.other())
   match entry.activity {
@@ -66,7 +65,8 @@ fn reason_to_doubt(entry: Happening, before: [Happening]) -> Reason? {
       :already_awake
     :tapped(:fell_asleep | :woke) => none
     _ if other_was_asleep => none
-    _ if was_asleep => doubt_care_of_sleeper(entry, before)
+    _ if was_asleep => doubt_care_of_sleeper(entry, before, other_came_in_fed)
+    _ if other_came_in_fed => none
     else => doubt_repeated_care(entry, before)
   }
 }
@@ -78,10 +78,18 @@ fn is_catching_up(entry: Happening, before: [Happening]) -> Bool {
 }
 
 // Parents often wake the second twin once they've seen to the first, so that isn't doubted.
-fn doubt_care_of_sleeper(entry: Happening, before: [Happening]) -> Reason? {
+fn doubt_care_of_sleeper(
+  entry: Happening,
+  before: [Happening],
+  other_came_in_fed: Bool,
+) -> Reason? {
   others = before.filter(it => it.twin != entry.twin)
-  woke_at = others.find_last_where(it => it.leaves_asleep()).map(index => index + 1) else 0
-  since_waking = others[woke_at..]
+  last_sleep = others.find_last_where(it => it.leaves_asleep())
+
+  // A feed before the night is seeing to them too, if they haven't slept since.
+  if other_came_in_fed and last_sleep is none { return none }
+
+  since_waking = others[(last_sleep.map(index => index + 1) else 0)..]
   if since_waking.any(it => is_same_job(it, entry)) { return none }
   match since_waking {
     [waking] if waking.activity == :tapped(:woke) => :was_asleep(waking.stamp.id)

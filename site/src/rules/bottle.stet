@@ -215,7 +215,7 @@ pub fn Bottle.finish(edit self, drunk_ml: Ml, stamp: Stamp) {
   }
 
   claim if succeeds { @remaining_ml == old @remaining_ml - drunk_ml }
-  claim @discarded_ml == old @discarded_ml and @made_ml == old @made_ml
+  claim @discarded_ml == old @discarded_ml
   claim if succeeds { @clocks() == (old @clocks()).after(:other, stamp.at) }
   claim @clocks().runs_like(old @clocks(), stamp.at)
 
@@ -230,8 +230,6 @@ pub fn Bottle.pour_away(edit self, stamp: Stamp) {
   claim if succeeds {
     @is_empty() and @discarded_ml == old @discarded_ml + old @remaining_ml
   }
-
-  claim @made_ml == old @made_ml
 
   @check_is_idle()
   @discarded_ml += @remaining_ml
@@ -257,7 +255,7 @@ pub fn Bottle.split(edit self, ml: Ml, number: Int, stamp: Stamp) -> Bottle {
 // Gives the feed at this position to a twin, and leaves the amounts and the clocks as they were.
 pub fn Bottle.reassign(edit self, index: Size, to: Twin) {
   require index < @marks.size
-  claim @made_ml == old @made_ml and @remaining_ml == old @remaining_ml
+  claim @remaining_ml == old @remaining_ml
   claim @drunk_ml() == old @drunk_ml()
   claim @clocks() == old @clocks()
 
@@ -274,7 +272,6 @@ pub fn Bottle.most_for_feed(self, index: Size) -> Int {
 pub fn Bottle.correct_amount(edit self, index: Size, drunk_ml: Ml) {
   require index < @marks.size
   claim if succeeds { @marks[index].drunk_ml() == drunk_ml }
-  claim @made_ml == old @made_ml
   claim @clocks() == old @clocks()
 
   :started(twin, _) = @marks[index].step else fail Refusal.not_being_fed

@@ -71,6 +71,10 @@ fn Clocks.time_out(self, now: Minute) -> Minute {
 pub fn Clocks.is_paused(self, limit: Limit) -> Bool { @is_chilled and limit == :out_of_fridge }
 
 pub fn Clocks.after(self, handling: Handling, at: Minute) -> Clocks {
+  // No handling restarts a clock, and that includes chilling again. Bottle and Journal claim this
+  // of a step that comes after all the others, and here it's so at any minute.
+  claim result.carries_on_from(self, at)
+
   Clocks {
     made_at: @made_at,
     handled_at: max(at, @handled_at),
@@ -126,19 +130,6 @@ pub spec fn Clocks.runs_like(self, other: Clocks, from: Minute) -> Bool {
   every limit: Limit {
     every later: Minute {
       if from <= later { @elapsed(limit, later) == other.elapsed(limit, later) }
-    }
-  }
-}
-
-// Whatever is done to a bottle, and that includes chilling it again, each clock reads just what it
-// did a moment before, and never less afterward.
-pub proof fn no_clock_restarts(clocks: Clocks, handling: Handling, at: Minute, later: Minute) {
-  require at <= later
-  claim every limit: Limit {
-    if clocks.elapsed(limit, at) is some(before) {
-      clocks.after(handling, at).elapsed(limit, at) == before
-        and clocks.after(handling, at).elapsed(limit, later) is some(minutes)
-        and minutes >= before
     }
   }
 }

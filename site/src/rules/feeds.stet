@@ -89,7 +89,9 @@ pub fn total_ml(journal: Journal, twin: Twin, night: Night) -> Int {
 }
 
 // If every feed was in one night, the twins' totals are all the milk that's gone and wasn't poured
-// away.
+// away. `milk.drunk_outside` claims only that the totals and its own figure make up a night's
+// "drunk". This adds that with no feed outside the night, the totals leave nothing for that figure.
+// It's a rule in its own right, so no other proof calls it.
 pub proof fn totals_account_for_the_milk(bottles: [Bottle], night: Night) {
   require every bottle in bottles {
     every mark in bottle.marks {

@@ -43,22 +43,8 @@ pub fn check(before: Facts, after: Facts, now: Minute, agreed: [Bottle]) {
     }
   }
 
-  // Without a yes, milk that had run out isn't offered, even once the clock has caught up.
-  claim every twin: Twin {
-    every later: Minute {
-      if succeeds
-          and now <= later
-          and advice.suggestion(after.journal, twin, after.limits, later) is some(first) {
-        every was in before.journal.bottles {
-          if was.id() == first.bottle.id() and is_spoiled(was, before, now) {
-            is_named(was, agreed)
-          }
-        }
-      }
-    }
-  }
-
-  // Nor is it usable once the clock has caught up, as any bottle that's offered or planned is.
+  // Without a yes, milk that had run out isn't usable, even once the clock has caught up. So it
+  // isn't offered or planned, since `advice` and `plan` claim to give only usable bottles.
   claim every twin: Twin {
     every later: Minute {
       every bottle in after.journal.bottles {

@@ -12,6 +12,7 @@ import ./rules/nights
 import ./rules/revivals
 import ./rules/shelf
 import ./state
+import ./state/store
 import ./views/feed_sheets
 import ./views/handover { Handover }
 import ./views/log { History }
@@ -57,11 +58,14 @@ claim before revivals.check(_, _, _, agreed) {
 }
 
 // The log is changed without that check only by erasing it and by Undo.
-claim never uses state.change_journal except [
+claim never uses store.write_journal_unchecked except [
   state.save_change,
   state.erase_journal,
   state.offer_undo,
 ]
+
+// The limits never are.
+claim never uses store.write_household_unchecked except [state.save_household]
 
 // These two know nothing of the rest of the log, so a screen has to ask `advice`, which does.
 claim never uses shelf.suggest except [advice.suggestion]

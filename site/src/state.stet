@@ -1,13 +1,11 @@
 // What the page knows, and the only code that changes it.
 import locale
-import storage
 import time
 import widgets/dialog
 import widgets/toasts
 import ./device { DeviceClock }
 import ./rules/advice { Verdict }
 import ./rules/bottle { Bottle }
-import ./rules/clocks { starting_limits }
 import ./rules/example as made_up
 import ./rules/family { Household, Twin }
 import ./rules/feeds { Feed }
@@ -19,32 +17,11 @@ import ./rules/plan as planning
 import ./rules/revivals { Facts, NeedsYes }
 import ./rules/schedule
 import ./rules/shelf
-import ./saving
+import ./state/store
+import ./state/timekeeper
 import ./words
 
-const nobody = Household {
-  first_twin: "",
-  second_twin: "",
-  first_parent: "",
-  second_parent: "",
-  limits: starting_limits,
-}
-
 const example_time = time.TimeOfDay { hour: 2, minute: 40, second: 0, ms: 0 }
-
-// The :unsent area is the one that outlasts a crash or a flat battery.
-live saved_household = storage.slot("household", nobody, area: :unsent, shows_notice: false)
-live saved_journal = storage.slot("journal", Journal {}, area: :unsent, shows_notice: false)
-live household_saves = saving.retrying(@saved_household, "household")
-live journal_saves = saving.retrying(@saved_journal, "journal")
-
-// The latest reading of the device's clock, by any tab, for noticing that it has gone back.
-live last_reading = storage.slot("clock", 0, shows_notice: false)
-
-// The example night is kept in memory alone. `clock_shift` makes it the small hours there.
-data Example { household: Household, journal: Journal, clock_shift: Int }
-
-var example: Example? = none
 
 // The new numbers that corrections have given, until a parent dismisses them.
 data Announcement { change: Renumbering, is_example: Bool }
@@ -52,15 +29,15 @@ data Announcement { change: Renumbering, is_example: Bool }
 var announced: List<Announcement> = []
 
 // The device's clock, which is what bottles are judged by.
-pub var now = minute_of(DeviceClock.now())
+pub live now = timekeeper.now
 
-pub live is_example = @example is not none
-pub live household = @example?.household else @saved_household.value
-pub live is_set_up = @household != nobody
-pub live journal = @example?.journal else @saved_journal.value
-pub live log_standing = @journal_saves.standing
-pub live settings_standing = @household_saves.standing
-pub live is_unreadable = @saved_journal.is_unreadable and not @is_example
+pub live is_example = store.source == :example
+pub live household = store.household
+pub live is_set_up = store.is_set_up
+pub live journal = store.journal
+pub live log_standing = store.log_standing
+pub live settings_standing = store.settings_standing
+pub live is_unreadable = store.is_journal_unreadable
 pub live tonight = nights.running(@journal)
 pub live duty = nights.duty(@journal)
 
@@ -92,44 +69,19 @@ pub live suggestions = Twin.all.map(twin => {
 pub live log_now = max(@now, @journal.latest_minute())
 pub live is_clock_behind = @now < @log_now
 
-// This wakes as each minute turns, and in between too, in case the clock has jumped.
-task keep_time {
-  loop {
-    read_clock()
-    moment = DeviceClock.now()
-    await sleep(min(15s, moment.round_down(1m) + 1m - moment))
-  }
-}
-
 // A tablet stops its timers while its screen is off, and a frozen tab misses what another saves.
 task catch_up {
   loop {
     await Window.wait_for(["visibilitychange", "focus"])
-    @household_saves.try_again()
-    @journal_saves.try_again()
+    store.retry_failed_saves()
     refresh()
   }
 }
 
 // Reads again all that a bottle is judged by.
 pub fn refresh() {
-  @saved_household.read_again()
-  @saved_journal.read_again()
-  @last_reading.read_again()
-  read_clock()
-}
-
-fn read_clock() {
-  (last, reading) = (@last_reading.value, minute_of(DeviceClock.now()))
-
-  // A clock that trims itself by a second can cross back into the minute before. That's waited out.
-  minute = if reading == last - 1 { last } else { reading }
-  if minute < last and not @saved_journal.value.bottles.is_empty() {
-    @saved_journal.change(journal => journal.doubt_ages())
-  }
-
-  if minute != last { @last_reading.set(minute) }
-  @now = minute + (@example?.clock_shift else 0)
+  store.read_again()
+  timekeeper.read_clock_afresh()
 }
 
 pub fn verdict(bottle: Bottle) -> Verdict {
@@ -145,17 +97,13 @@ pub fn set_household(wanted: Household) -> ignorable Bool {
   shown = @household
   is_made =
     await with_consent(agreed => save_household(@household.with_changes(shown, wanted), agreed))
-  is_made and (@is_example or not @saved_household.has_failed)
+  is_made and not store.is_household_unsaved
 }
 
 fn save_household(household: Household, agreed: [Bottle]) {
   before = Facts { journal: @journal, limits: @household.limits }
   revivals.check(before, Facts { ..before, limits: household.limits }, @now, agreed)
-  if edit @example is some(open) {
-    open.household = household
-  } else {
-    @saved_household.change(saved => saved = copy household)
-  }
+  store.write_household_unchecked(household)
 }
 
 // Makes a change, asking first if it would bring a bottle back, and returns false after a no. Time
@@ -197,27 +145,22 @@ pub fn open_example() {
   moment = DeviceClock.now()
   today = locale.local_date(moment) else time.date(moment)
   small_hours = minute_of(locale.moment_at(today, example_time) else moment)
-  @example = Example {
-    household: made_up.household,
-    journal: made_up.night_until(small_hours),
-    clock_shift: small_hours - minute_of(moment),
-  }
-
+  store.use_example(made_up.household, made_up.night_until(small_hours))
   offer_undo.stop()
-  read_clock()
+  timekeeper.set_shift(small_hours - minute_of(moment))
 }
 
 pub fn close_example() {
-  @example = none
+  store.use_saved()
   offer_undo.stop()
-  read_clock()
+  timekeeper.set_shift(0)
 }
 
 pub fn erase_journal() {
   offer_undo.stop()
 
   // Ids carry on, so that a sheet that's open in another tab can't point at some new entry.
-  change_journal(current => current = Journal { next_id: current.next_id })
+  store.write_journal_unchecked(current => current = Journal { next_id: current.next_id })
 }
 
 data NightIsOver {}
@@ -239,7 +182,7 @@ pub fn move_bottle(bottle: Bottle, move: Move) {
 // Makes one change to the journal, which is saved whole or not at all, and offers to undo it. It's
 // refused if it would bring a bottle back.
 pub fn change<E>(done: Str, make_change: pure fn(edit Journal, Minute) fails E) {
-  read_clock()
+  timekeeper.read_clock()
   save_change(done, make_change, []) catch _ { say_nothing_was_logged() }
 }
 
@@ -252,7 +195,7 @@ data OutOfDate {}
 
 fn save_change<E>(done: Str, make_change: pure fn(edit Journal, Minute) fails E, agreed: [Bottle]) {
   (minute, limits) = (@now, @household.limits)
-  (before, after) = change_journal(current => {
+  (before, after) = store.write_journal_unchecked(current => {
     var changed = copy current
     make_change(edit changed, minute) catch _ { fail OutOfDate {} }
     revivals.check(
@@ -282,21 +225,13 @@ pub fn dismiss_renumbering(change: Renumbering) {
   @announced.retain(it => it != Announcement { change, is_example: @is_example })
 }
 
-fn change_journal<R: Owned, E>(make_change: pure fn(edit Journal) -> R fails E) -> R {
-  open = @example else return @saved_journal.change(make_change)
-  var changed = copy open.journal
-  outcome = make_change(edit changed)
-  @example = Example { ..open, journal: changed }
-  outcome
-}
-
 action offer_undo(done: Text, before: Journal, after: Journal) {
   restart if running
 
   if not await toasts.show_with_button(done, "Undo", duration: 8s) { return }
 
   // Another tab may have logged something since, which mustn't be lost.
-  is_undone = change_journal(current => {
+  is_undone = store.write_journal_unchecked(current => {
     if current != after { return false }
 
     // Ids carry on, as they do when the log is erased.

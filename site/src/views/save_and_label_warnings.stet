@@ -1,8 +1,8 @@
 // What a tap has left for a parent to do: see to a save that failed, or change a bottle's label.
 // That tap may be far down a screen, so these are pinned above the part that scrolls.
 import ../rules/labels { Relabel, Renumbering }
-import ../saving { Standing }
 import ../state
+import ../state/saving { Standing }
 import ../words
 import ./controls { TapButton }
 

@@ -1,10 +1,10 @@
 // Taps and settings that couldn't be saved at once.
 import test_tabs { BrowserTab, css, open_tab, role, wait }
-import ./helpers {
+import ../helpers {
   log_lines, make_bottles, open_night, open_set_up, press, saved_household, saved_journal,
   store_household, store_journal,
 }
-import ./rules/minutes { minute_of }
+import ../rules/minutes { minute_of }
 
 with test_tabs
 

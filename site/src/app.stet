@@ -12,7 +12,11 @@ import ./rules/nights
 import ./rules/revivals
 import ./rules/shelf
 import ./state
+import ./state/changes
+import ./state/consent
+import ./state/example_night
 import ./state/store
+import ./state/undo
 import ./views/feed_sheets
 import ./views/handover { Handover }
 import ./views/log { History }
@@ -27,7 +31,7 @@ const config = site.Config { offline: site.Offline { files: ["icon.svg"] } }
 
 with DeviceClock = BrowserClock {}
 
-claim before state.erase_journal() { dialog.confirm returned true }
+claim before changes.erase_journal() { dialog.confirm returned true }
 
 // A night ends only if the same tap found no feed under way, or got a yes.
 claim before nights.end(_, _) {
@@ -35,7 +39,7 @@ claim before nights.end(_, _) {
 }
 
 // A feed is logged only if the same tap found that bottle to be good, or got a yes.
-claim before state.move_bottle(bottle, move) {
+claim before changes.move_bottle(bottle, move) {
   move is not :start(_)
     or (any state.verdict(judged) returned verdict { judged == bottle and verdict is :good_for(_) })
     or dialog.confirm returned true
@@ -43,9 +47,9 @@ claim before state.move_bottle(bottle, move) {
 
 // Nothing goes around that, but for finishing a feed and the example's script.
 claim never uses Journal.move_bottle except [
-  state.move_bottle,
+  changes.move_bottle,
   feed_sheets.FinishSheet,
-  state.open_example,
+  example_night.open,
 ]
 
 claim never uses Bottle.start except [Journal.move_bottle]
@@ -54,18 +58,21 @@ claim never uses Bottle.start except [Journal.move_bottle]
 claim before revivals.check(_, _, _, agreed) {
   agreed.is_empty()
     or (dialog.confirm returned true
-      and any state.ask_to_bring_back(named) returned true { named == agreed })
+      and any consent.ask_to_bring_back(named) returned true { named == agreed })
 }
 
 // The log is changed without that check only by erasing it and by Undo.
 claim never uses store.write_journal_unchecked except [
-  state.save_change,
-  state.erase_journal,
-  state.offer_undo,
+  changes.apply_if_agreed,
+  changes.erase_journal,
+  undo.offer,
 ]
 
-// The limits never are.
-claim never uses store.write_household_unchecked except [state.save_household]
+// Undo can only put back what a checked change replaced.
+claim never uses undo.offer except [changes.apply_if_agreed, undo.withdraw]
+
+// The limits are never changed without that check.
+claim never uses store.write_household_unchecked except [changes.set_household_if_agreed]
 
 // These two know nothing of the rest of the log, so a screen has to ask `advice`, which does.
 claim never uses shelf.suggest except [advice.suggestion]
@@ -94,7 +101,7 @@ view Screens() {
         if state.is_example {
           <p class="example">
             "This is an example, and nothing here is saved."
-            <button on.click={state.close_example()}>"Leave the example"</button>
+            <button on.click={example_night.close()}>"Leave the example"</button>
           </p>
         }
       </div>

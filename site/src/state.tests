@@ -1,9 +1,12 @@
 import json
 import test_tabs { BrowserTab, css, open_tab, wait }
+import ./device { DeviceClock }
 import ./helpers {
   ClockDial, Tablet, make_bottles, open_night, open_set_up, saved_household, saved_journal,
   store_household, store_journal, turn_and_wake,
 }
+import ./rules/journal { Journal, Move }
+import ./rules/minutes { minute_of }
 
 with test_tabs
 with DeviceClock, ClockDial = Tablet {}

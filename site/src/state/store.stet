@@ -52,22 +52,24 @@ pub live is_set_up = @household != nobody
 pub live is_household_unsaved = @open_household.has_failed
 pub live is_journal_unreadable = @open_journal.is_unreadable
 
-pub fn use_example(take household: Household, take journal: Journal) {
+internal fn use_example(take household: Household, take journal: Journal) {
   @open_household.set_stand_in(household)
   @open_journal.set_stand_in(journal)
 }
 
-pub fn use_saved() {
+internal fn use_saved() {
   @open_household.set_stand_in(none)
   @open_journal.set_stand_in(none)
 }
 
 // Neither of these two looks at whether a bottle comes back, so app.stet says who may call them.
-pub fn write_household_unchecked(household: Household) {
+internal fn write_household_unchecked(household: Household) {
   @open_household.change(current => current = copy household)
 }
 
-pub fn write_journal_unchecked<R: Owned, E>(make_change: pure fn(edit Journal) -> R fails E) -> R {
+internal fn write_journal_unchecked<R: Owned, E>(
+  make_change: pure fn(edit Journal) -> R fails E,
+) -> R {
   @open_journal.change(make_change)
 }
 
@@ -85,7 +87,7 @@ pub fn read_again() {
   @saved_journal.read_again()
 }
 
-pub fn doubt_saved_ages() {
+internal fn doubt_saved_ages() {
   if not @saved_journal.value.bottles.is_empty() {
     @saved_journal.change(journal => journal.doubt_ages())
   }

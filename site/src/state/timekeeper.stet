@@ -21,7 +21,7 @@ task keep_time {
   }
 }
 
-pub fn read_clock() {
+internal fn read_clock() {
   (last, reading) = (@last_reading.value, minute_of(DeviceClock.now()))
 
   // A clock that trims itself by a second can cross back into the minute before. That's waited out.
@@ -37,7 +37,7 @@ pub fn read_clock_afresh() {
   read_clock()
 }
 
-pub fn set_shift(minutes: Int) {
+internal fn set_shift(minutes: Int) {
   @shift = minutes
   read_clock()
 }

@@ -5,6 +5,7 @@ import ../rules/family { Twin }
 import ../rules/feeds
 import ../rules/journal { Move }
 import ../state
+import ../state/changes
 import ../words
 import ./bottle_picture { BottlePicture }
 import ./controls { TapButton }
@@ -124,7 +125,7 @@ table button_for(move: Move) -> (Str, icons.Drawing) {
 view MoveButton(bottle: Bottle, move: Move) {
   <TapButton
     aria-label="Bottle {bottle.number}: {button_for(move).0}"
-    on.tap={state.move_bottle(bottle, move)}
+    on.tap={changes.move_bottle(bottle, move)}
   >
     <Icon name={button_for(move).1}/>
     {button_for(move).0}

@@ -3,6 +3,7 @@ import icons { Icon }
 import ../rules/family { Parent }
 import ../rules/nights { Duty }
 import ../state
+import ../state/changes
 import ../words
 import ./controls { TapButton }
 import ./face { Face }
@@ -17,7 +18,7 @@ pub view DutyBar(duty: Duty) {
         "since {words.time(duty.since)}" if duty.has_help { ", with {@resting} helping" }
       </p>
     </hgroup>
-    <TapButton on.tap={state.record(if duty.has_help { :lay_down } else { :got_up })}>
+    <TapButton on.tap={changes.record(if duty.has_help { :lay_down } else { :got_up })}>
       if duty.has_help {
         <Icon name={icons.bed}/>
         "{@resting}'s back in bed"
@@ -42,7 +43,7 @@ pub view BeginNight() {
         name = state.household.parent(parent)
         <TapButton
           class="primary"
-          on.tap={state.change(
+          on.tap={changes.apply_or_refuse(
             "{name} began the night",
             (journal, now) => nights.begin(edit journal, parent, now),
           )}

@@ -4,6 +4,7 @@ import ../rules/corrections
 import ../rules/feeds { Feed }
 import ../rules/nights { Night }
 import ../state
+import ../state/changes
 
 pub type Ending = now | at_last_entry
 
@@ -25,7 +26,7 @@ pub action end(night: Night, ending: Ending) {
 
   // Another tab may have ended this night, and begun the next.
   if state.tonight?.began.id != night.began.id { return }
-  state.change("The night ended", (journal, now) => match ending {
+  changes.apply_or_refuse("The night ended", (journal, now) => match ending {
     :now => nights.end(edit journal, now)
     :at_last_entry => corrections.end_at_last_entry(edit journal, now)
   })

@@ -6,6 +6,7 @@ import ../rules/family { Twin }
 import ../rules/feeds { Feed }
 import ../rules/minutes { Minute }
 import ../state
+import ../state/changes
 import ../words
 import ./controls { Sheet, Stepper, TapButton, TimePicker, follow }
 import ./face { Face }
@@ -33,7 +34,7 @@ pub view EntrySheet(entry: Entry, on.close) {
     new_twin = if @twin != entry.twin() { @twin } else { none }
     new_ml = if @drunk != (entry.feed?.drunk_ml else 0) { Ml.of(@drunk) } else { none }
     new_at = if @at != entry.stamp.at { @at } else { none }
-    is_done = await state.correct("Corrected", (journal, now) => {
+    is_done = await changes.apply_or_ask("Corrected", (journal, now) => {
       if new_twin is some(owner) { corrections.give_to(edit journal, feed_id, owner) }
       if new_ml is some(ml) { corrections.set_amount(edit journal, feed_id, ml) }
       if new_at is some(minute) { corrections.set_time(edit journal, id, minute, now) }
@@ -46,7 +47,8 @@ pub view EntrySheet(entry: Entry, on.close) {
     skip if running
 
     id = entry.stamp.id
-    is_done = await state.correct("Removed", (journal, _) => corrections.remove(edit journal, id))
+    is_done =
+      await changes.apply_or_ask("Removed", (journal, _) => corrections.remove(edit journal, id))
     if is_done { await on.close() }
   }
 

@@ -4,6 +4,7 @@ import ../rules/bottle { Bottle, Ml }
 import ../rules/family { Twin }
 import ../rules/feeds { Feed }
 import ../state
+import ../state/changes
 import ./bottle_picture { BottlePicture }
 import ./controls { Sheet, Stepper, TapButton }
 import ./face { Face }
@@ -29,7 +30,7 @@ pub action start_feed(drawn: Bottle, twin: Twin) {
     if not is_sure { return }
   }
 
-  state.move_bottle(bottle, :start(twin))
+  changes.move_bottle(bottle, :start(twin))
 }
 
 pub view StartSheet(bottle: Bottle, on.close) {
@@ -71,7 +72,7 @@ view FinishForm(bottle: Bottle, twin: Twin, on.done) {
 
   fn finish(pours_rest: Bool) {
     (id, drunk_ml) = (bottle.id(), Ml(@drunk))
-    state.change("{state.household.twin(twin)} drank {drunk_ml} ml", (journal, now) => {
+    changes.apply_or_refuse("{state.household.twin(twin)} drank {drunk_ml} ml", (journal, now) => {
       journal.move_bottle(id, :finish(drunk_ml), now)
       if pours_rest { journal.move_bottle(id, :pour_away, now) }
     })

@@ -5,6 +5,7 @@ import ../rules/family { Twin }
 import ../rules/minutes { moment_of }
 import ../rules/nights { Duty, Night }
 import ../state
+import ../state/changes
 import ../words
 import ./briefing { BabySummary, Chances, Milk, Notes, Warnings }
 import ./controls { Sheet, TapButton }
@@ -77,7 +78,7 @@ view Changeover(night: Night, duty: Duty, edit note: Text, on.taken_over) {
 
   fn take_over() {
     next = duty.parent.other()
-    state.change(
+    changes.apply_or_refuse(
       words.event(state.household, :took_over(next)),
       (journal, now) => nights.hand_over(edit journal, next, now),
     )
@@ -99,7 +100,7 @@ view Changeover(night: Night, duty: Duty, edit note: Text, on.taken_over) {
 view NoteSheet(edit note: Text, on.close) {
   fn save() {
     if @note.is_blank() { return }
-    state.record(:noted(@note.trim()))
+    changes.record(:noted(@note.trim()))
     @note = ""
     on.close()
   }

@@ -2,6 +2,7 @@ import ../rules/bottle { Ml }
 import ../rules/minutes { Minute }
 import ../rules/spans
 import ../state
+import ../state/changes
 import ./controls { Sheet, Stepper, TapButton, TimePicker }
 
 const usual_ml = 120
@@ -16,11 +17,14 @@ pub view MakeSheet(on.close) {
 
   fn make(is_chilled: Bool) {
     (amount, batch, chosen_at) = (Ml(@ml), @count, @made_at)
-    state.change("Made {batch.with_noun("bottle", "bottles")} of {amount} ml", (journal, now) => {
-      for _ in 0..batch {
-        _ = journal.make_bottle(amount, chosen_at else now, is_chilled)
-      }
-    })
+    changes.apply_or_refuse(
+      "Made {batch.with_noun("bottle", "bottles")} of {amount} ml",
+      (journal, now) => {
+        for _ in 0..batch {
+          _ = journal.make_bottle(amount, chosen_at else now, is_chilled)
+        }
+      },
+    )
 
     on.close()
   }

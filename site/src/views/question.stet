@@ -4,6 +4,7 @@ import ../rules/doubts { Doubt }
 import ../rules/family { Twin }
 import ../rules/nights { Night }
 import ../state
+import ../state/changes
 import ../words
 import ./controls { TapButton }
 import ./face { Face }
@@ -20,7 +21,7 @@ view Question(doubt: Doubt, count: Int) {
   live other = state.household.twin(doubt.entry.twin.other())
 
   fn give(ids: [Int], twin: Twin) {
-    state.change("Logged for {state.household.twin(twin)}", (journal, _) => {
+    changes.apply_or_refuse("Logged for {state.household.twin(twin)}", (journal, _) => {
       for id in ids { corrections.give_to(edit journal, id, twin) }
     })
   }

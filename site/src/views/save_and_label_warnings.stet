@@ -2,6 +2,7 @@
 // That tap may be far down a screen, so these are pinned above the part that scrolls.
 import ../rules/labels { Relabel, Renumbering }
 import ../state
+import ../state/label_messages
 import ../state/saving { Standing }
 import ../words
 import ./controls { TapButton }
@@ -12,7 +13,7 @@ pub view SaveAndLabelWarnings() {
     if settings_warning(state.settings_standing) is some(text) {
       <p class="panel" role="alert">{text}</p>
     }
-    for change in state.unread_renumberings key change {
+    for change in label_messages.unread key change {
       if labels.to_relabel(state.journal, change) is some(relabel) {
         <ChangeLabel change={change} relabel={relabel}/>
       }
@@ -48,6 +49,6 @@ view ChangeLabel(change: Renumbering, relabel: Relabel) {
       // After a second correction, three bottles may have the same label.
       <small class="muted">"It was made at {words.time(made_at)} on {words.day(made_at)}."</small>
     </div>
-    <TapButton on.tap={state.dismiss_renumbering(change)}>"Dismiss"</TapButton>
+    <TapButton on.tap={label_messages.dismiss(change)}>"Dismiss"</TapButton>
   </div>
 }

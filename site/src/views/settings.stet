@@ -3,12 +3,14 @@ import widgets/toasts
 import ../rules/family { Household }
 import ../rules/nights
 import ../state
+import ../state/changes
+import ../state/example_night
 import ./household_form { HouseholdForm }
 
 action save(household: Household) {
   skip if running
 
-  if await state.set_household(household) { toasts.show("Saved", kind: :success) }
+  if await changes.set_household(household) { toasts.show("Saved", kind: :success) }
 }
 
 action ask_to_erase() {
@@ -21,7 +23,7 @@ action ask_to_erase() {
     is_destructive: true,
   )
 
-  if is_sure { state.erase_journal() }
+  if is_sure { changes.erase_journal() }
 }
 
 pub view Settings() {
@@ -33,7 +35,7 @@ pub view Settings() {
     </p>
     if not state.is_example {
       <div class="pair">
-        <button on.click={state.open_example()}>"Try it on an example night"</button>
+        <button on.click={example_night.open()}>"Try it on an example night"</button>
         <button on.click={ask_to_erase()}>"Erase the log"</button>
       </div>
     }

@@ -1,5 +1,5 @@
 import ../rules/bottle { Bottle, Ml, least_share_ml }
-import ../state
+import ../state/changes
 import ./controls { Sheet, Stepper, TapButton }
 
 const ml_step = 10
@@ -18,7 +18,7 @@ view SplitForm(bottle: Bottle, on.done) {
 
   fn split() {
     (id, amount) = (bottle.id(), Ml(@ml))
-    state.change("Split {amount} ml from bottle {bottle.number}", (journal, now) => {
+    changes.apply_or_refuse("Split {amount} ml from bottle {bottle.number}", (journal, now) => {
       journal.split_bottle(id, amount, now)
     })
 

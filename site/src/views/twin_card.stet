@@ -8,6 +8,7 @@ import ../rules/journal { Care }
 import ../rules/minutes { Minute, since }
 import ../rules/nights { Night }
 import ../state
+import ../state/changes
 import ../words
 import ./controls { TapButton }
 import ./face { Face, Mood }
@@ -100,7 +101,7 @@ view CareButton(twin: Twin, care: Care, night: Night, is_asleep: Bool) {
     if doubts.is_pointless(care, babies.happenings(state.journal, night)) {
       toasts.show("Both twins are already {if is_asleep { "asleep" } else { "awake" }}.")
     } else {
-      state.record(:cared(twin, care))
+      changes.record(:cared(twin, care))
     }
   }
 

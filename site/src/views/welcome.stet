@@ -1,4 +1,6 @@
 import ../state
+import ../state/changes
+import ../state/example_night
 import ./face { Face }
 import ./household_form { HouseholdForm }
 
@@ -12,13 +14,13 @@ pub view Welcome() {
       <p>
         "Leave it in the kitchen and tap with one thumb. It follows sleep, feeds and each bottle's clock, and briefs whoever wakes up next."
       </p>
-      <button on.click={state.open_example()}>"Try it on an example night"</button>
+      <button on.click={example_night.open()}>"Try it on an example night"</button>
       <small>"There's no account. Everything stays in this browser."</small>
     </header>
     <HouseholdForm
       initial={state.household}
       submit="Start our log"
-      on.save={await state.set_household(value)}
+      on.save={await changes.set_household(value)}
     />
   </main>
 }

@@ -13,6 +13,7 @@
   --cold: #93c2f5;
   --gutter: clamp(0.65rem, 2vw, 1.25rem);
   --toast-height: 3rem;
+  --top-bar-height: calc(var(--toast-height) + 0.25rem);
   --margin: max(var(--gutter), (100% - 78rem) / 2);
 
   --background: var(--night);
@@ -108,23 +109,35 @@ input { min-height: 2.75rem; }
 .dock [aria-selected="true"] { background: var(--card); color: var(--lamp); }
 
 /* Toasts have a place of their own in the top bar, so that they cover no button and move none. */
-.toast-place { display: flex; align-items: center; height: calc(var(--toast-height) + 0.25rem); font-weight: 600; }
+.toast-place { display: flex; align-items: center; height: var(--top-bar-height); font-weight: 600; }
 :root:has(.toast) .toast-place { visibility: hidden; }
 .toasts { --toasts-inset: 0.125rem var(--toasts-end, 0.25rem) auto 0.25rem; display: flex; flex-direction: row; justify-content: end; gap: 0.25rem; width: auto; max-width: none; margin: 0; padding: 0; pointer-events: none; }
 .toast { flex: 0 1 26rem; gap: 0.2rem; min-width: 0; height: var(--toast-height); margin: 0; padding: 1px 1px 1px 0.6rem; line-height: 1.1; pointer-events: auto; }
 .toast > span { display: -webkit-box; min-width: 0; overflow: hidden; overflow-wrap: anywhere; -webkit-box-orient: vertical; -webkit-line-clamp: 2; }
 .toast > button { flex: none; min-height: 2.75rem; margin: 0; }
 
-/* The place holds the one with Undo, which stays put, and beside it the newest of the others. */
-.toast:has(button ~ button) { order: 1; }
-.toast:not(:has(button ~ button)) ~ .toast:not(:has(button ~ button)) { display: none; }
-.toasts:has(button ~ button):has(.toast + .toast) span { font-size: 0.8rem; -webkit-line-clamp: 3; }
-.toasts:has(button ~ button) .toast:not(:has(button ~ button)) { flex-basis: 18rem; }
-.toasts:has(button ~ button) .toast:not(:has(button ~ button)) button { display: none; }
+/* The widget has no class for the toast with Undo, which is the one with a button besides its ×.
+   Below, `.toast:not(&)` is any other toast. */
+.toast:has(> button:not(.toast-dismiss)) {
+  /* It stays put, at the end of the place. */
+  order: 1;
 
+  /* Of the others, only the newest shows. */
+  .toast:not(&) ~ .toast:not(&) { display: none; }
+
+  /* Beside Undo, that one is narrower and has no ×. */
+  .offers-undo .toast:not(&) { flex-basis: 18rem; }
+  .offers-undo .toast:not(&) .toast-dismiss { display: none; }
+}
+
+/* Two toasts side by side have smaller text. */
+.offers-undo:has(.toast + .toast) span { font-size: 0.8rem; -webkit-line-clamp: 3; }
+
+/* On a wider screen the example's note is beside the toasts' place, so they stop short of it. */
 @media (width >= 48rem) {
-  .top-bar { grid-template-columns: 1fr 22rem; }
-  .toasts { --toasts-end: calc(var(--margin) + 22.5rem); }
+  :root { --example-width: 22rem; }
+  .top-bar { grid-template-columns: 1fr var(--example-width); }
+  .toasts { --toasts-end: calc(var(--margin) + var(--example-width) + 0.5rem); }
 }
 
 /* On a very short screen the frame gives up room, so that the twins' buttons need no scrolling. */

@@ -65,11 +65,11 @@ claim before revivals.check(_, _, _, agreed) {
 claim never uses store.write_journal_unchecked except [
   changes.apply_if_agreed,
   changes.erase_journal,
-  undo.offer,
+  undo.undo_if_tapped,
 ]
 
 // Undo can only put back what a checked change replaced.
-claim never uses undo.offer except [changes.apply_if_agreed, undo.withdraw]
+claim never uses undo.offer except [changes.apply_if_agreed]
 
 // The limits are never changed without that check.
 claim never uses store.write_household_unchecked except [changes.set_household_if_agreed]
@@ -88,7 +88,7 @@ table Screen | label: Str | icon: icons.Drawing {
 view Page() {
   if state.is_set_up { <Screens key={state.is_example}/> } else { <Welcome/> }
   <dialog.ConfirmDialog/>
-  <toasts.ToastList/>
+  <toasts.ToastList class.offers-undo={undo.is_offered}/>
 }
 
 view Screens() {

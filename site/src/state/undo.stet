@@ -3,8 +3,16 @@ import widgets/toasts
 import ../rules/journal { Journal }
 import ./store
 
+pub live is_offered = undo_if_tapped.running
+
+internal fn offer(done: Str, take before: Journal, take after: Journal) {
+  undo_if_tapped(done, before, after)
+}
+
+internal fn withdraw() { undo_if_tapped.stop() }
+
 // Undo puts back the log as it just was, so it doesn't ask about a bottle that comes back with it.
-internal action offer(done: Text, before: Journal, after: Journal) {
+action undo_if_tapped(done: Text, before: Journal, after: Journal) {
   restart if running
 
   if not await toasts.show_with_button(done, "Undo", duration: 8s) { return }
@@ -22,5 +30,3 @@ internal action offer(done: Text, before: Journal, after: Journal) {
     toasts.show("The log has changed since, so that wasn't undone.", kind: :warning)
   }
 }
-
-internal fn withdraw() { offer.stop() }

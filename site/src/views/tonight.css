@@ -9,9 +9,20 @@
   .tonight > :global(.shelf) { grid-area: shelf; }
 
   /* With no plan, the shelf takes the row of the plan's line, which would otherwise be a gap. */
-  .nursery:first-child ~ :global(.shelf) { grid-row-start: outlook; }
+  .tonight:not(.has-plan) > :global(.shelf) { grid-row-start: outlook; }
 
-  /* However long the plan is, the shelf ends above the tabs. */
-  .outlook ~ :global(.shelf) { position: sticky; top: 0; max-height: calc(100dvh - 16.75rem); }
+  /* However long the plan is, the shelf ends above the tabs. It has what's left of the screen after
+     the top bar and these, each of which is the most that it takes, rounded up. */
+  .has-plan > :global(.shelf) {
+    --duty-bar: 3.125rem;
+    --gutters-around-duty-bar: 2.5rem;
+    --plan-line-and-its-margin: 3.5rem;
+    --tabs: 4.375rem;
+
+    position: sticky;
+    top: 0;
+    max-height: calc(100dvh - var(--top-bar-height) - var(--duty-bar) - var(--gutters-around-duty-bar) - var(--plan-line-and-its-margin) - var(--tabs));
+  }
+
   .ahead { grid-area: ahead; margin-top: calc(var(--gutter) * 0.7); }
 }

@@ -9,7 +9,7 @@ import ./twin_card { TwinCard }
 
 pub view Tonight() {
   if state.duty is some(duty) { <DutyBar duty={duty}/> }
-  <div class="tonight">
+  <div class="tonight" class.has-plan={state.plan is not none}>
     if state.plan is some(plan) { <div class="outlook"><PlanSummary plan={plan}/></div> }
     <div class="nursery">
       if state.tonight is some(night) {

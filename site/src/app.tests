@@ -13,6 +13,30 @@ import ./rules/nights
 
 with test_tabs
 
+test "README.md's night runs as it's shown there" {
+  set_time_limit(2m)
+  tab = open_set_up()
+  for label in [
+    "Maya", "Make bottles", "How many: more", "Straight in the fridge", "Ada: Start bottle 1",
+    "Ada: Finish bottle 1", "Drunk: less", "Drunk: less", "Pour away 10 ml", "Ben: Wet",
+    "Ada: Asleep", "Ben: Asleep", "Handover",
+  ] {
+    wait(1s)
+    tab.click(label)
+  }
+
+  expect tab.is_visible("For Sam: the night so far") and tab.count(css(".question")) == 0
+  expect tab.texts(css(".twin-first dd"))[1] == "110 ml 1 feed"
+  expect tab.texts(css(".twin-second dd"))[3] == "1 wet 0 dirty"
+  expect tab.texts(css(".equation")) == ["110 drunk + 10 discarded + 120 left = 240 made"]
+
+  tab.click("Sam takes over")
+  expect tab.is_visible("Sam is on duty")
+  wait(1s)
+  for label in ["Handover", "End the night"] { tab.click(label) }
+  expect tab.is_visible("The night of Mar 1")
+}
+
 test "the example is a night in full swing, whose clock runs" {
   tab = open_example()
   expect tab.is_visible("2:40 AM") and tab.is_visible("Was that Ben?")

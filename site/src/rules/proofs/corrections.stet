@@ -12,36 +12,8 @@ spec fn is_retimed(was: Bottle, bottle: Bottle, id: Int, at: Minute) -> Bool {
     }
 }
 
-proof fn retiming_keeps_past(
-  one: Bottle,
-  other: Bottle,
-  new_one: Bottle,
-  new_other: Bottle,
-  steps: Size,
-  id: Int,
-  at: Minute,
-) {
-  claim if is_retimed(one, new_one, id, at)
-      and is_retimed(other, new_other, id, at)
-      and share_a_past(one, other, steps) {
-    share_a_past(new_one, new_other, steps)
-  }
-}
-
 proof fn retiming_keeps_shared_pasts(before: [Bottle], after: [Bottle], id: Int, at: Minute) {
   require after.size == before.size
   require every index, was in before { is_retimed(was, after[index], id, at) }
   claim keeps_shared_pasts(before, after)
-
-  prove every one in 0..before.size {
-    every other in 0..before.size {
-      every steps: Size {
-        if share_a_past(before[one], before[other], steps) {
-          share_a_past(after[one], after[other], steps)
-        }
-      }
-    }
-  } by {
-    retiming_keeps_past(before[one], before[other], after[one], after[other], steps, id, at)
-  }
 }
